@@ -1,0 +1,43 @@
+// Who is calling, and which rows they may reach. A statement takes each table from one of these
+// functions, so a handler can't forget a check.
+
+import json { Json }
+import keys
+import sql { Row }
+import server/auth
+import server/http { Staff }
+import server/tables
+
+// ## Callers
+
+// In order of rank, since the library knows a role by its number.
+pub type Role = engineer | lead
+pub Role is Json
+pub Role is Row
+
+pub type Lead = Staff<Text>
+
+// A caller's id is their name. The admin is a lead who isn't an engineer, and this is no one's
+// name.
+const admin_id: Str = ":admin"
+
+pub fn sign_in(request: http.SignInRequest, admin_token: keys.Key) -> auth.SignIn<Text> {
+  proof = auth.verify_key("ADMIN_TOKEN", request.bearer(), admin_token) catch e {
+    return auth.key_unavailable(e)
+  }
+
+  auth.by_proof_lookup(proof, _ => :found(copy admin_id, Int(Role.lead)))
+}
+
+// ## Tables
+
+pub type Engineers {}
+
+Engineers is tables.OfMember {
+  name = "engineer"
+  member_column = "name"
+}
+
+pub fn engineers(lead: Lead) -> sql.Writable<Engineers, sql.Everyone> {
+  Engineers.whole().for_staff(lead)
+}

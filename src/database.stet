@@ -1,0 +1,22 @@
+// The tables. They hold what people recorded and uploaded, and nothing that's worked out from it.
+import server/db
+
+pub type Migrations {}
+
+// At startup the server runs any of these that it hasn't run before. To change a table, add a step
+// at the end, and never edit one that has run.
+pub Migrations is db.Schema {
+  steps = [
+    // Another app has another id, so neither starts on the other's database.
+    db.app_id("7b3016c206c72df4"),
+    db.step(
+      "create_engineer",
+      """
+        create table engineer (
+          name text primary key,
+          role text not null check (role in ('engineer', 'lead')),
+          token_hash bytea unique)
+        """,
+    ),
+  ]
+}

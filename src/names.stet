@@ -1,0 +1,15 @@
+// The names by which requests and uploads refer to things.
+
+// An engineer's or a rotation's name. It has one spelling, and needs no escaping in a path.
+pub type Name = Text
+  where is_name(it), "must be 1 to 100 of a-z, 0-9 and .-_@+, and begin with a letter or a digit"
+
+fn is_name(text: Str) -> Bool {
+  first = text.get(0) else return false
+  text.size <= 100 and is_plain(first) and text.bytes.all(b => is_plain(b) or ".-_@+".has(b))
+}
+
+fn is_plain(byte: u8) -> Bool { byte is 'a'..='z' | '0'..='9' }
+
+expect is_name("ann") and is_name("ann.lee+ops@example.com") and is_name("2nd-line")
+expect not is_name(each("", "Ann", "..", "ann lee", "a/b", ":admin"))
