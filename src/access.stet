@@ -21,12 +21,22 @@ pub type Lead = Staff<Text>
 // name.
 const admin_id: Str = ":admin"
 
+data TokenOwner is Row { name: Text, role: Role }
+
+// The admin's token is a setting. Every other is stored, as its hash.
 pub fn sign_in(request: http.SignInRequest, admin_token: keys.Key) -> auth.SignIn<Text> {
   proof = auth.verify_key("ADMIN_TOKEN", request.bearer(), admin_token) catch e {
     return auth.key_unavailable(e)
   }
 
-  auth.by_proof_lookup(proof, _ => :found(copy admin_id, Int(Role.lead)))
+  if proof is not none {
+    return auth.by_proof_lookup(proof, _ => :found(copy admin_id, Int(Role.lead)))
+  }
+
+  auth.by_hash(request.bearer(), hash => {
+    owner = Engineers.whole().find_by_token<TokenOwner>("token_hash", hash) else return :unknown
+    :found(owner.name, Int(owner.role))
+  })
 }
 
 // ## Tables
