@@ -1,0 +1,32 @@
+fn turn(engineer: Str, start: Minute, end: Minute) -> Turn {
+  Turn { engineer, span: Span { start, end } }
+}
+
+// Has a letter for each of the first 12 minutes: its holder's name, or a dot.
+fn holders(shifts: [Turn], swaps: [Turn]) -> Text {
+  parts = Roster(shifts, swaps).divide(Span { start: 0, end: 12 })
+  var letters = ""
+  for minute in 0..12 {
+    letters.add(parts.first_where(part => part.span.has(minute))?.engineer else ".")
+  }
+
+  letters
+}
+
+test "a shift ends as the next begins, and a gap belongs to nobody" {
+  expect holders([turn("b", 4, 8), turn("a", -5, 4), turn("a", 10, 99)], []) == "aaaabbbb..aa"
+  expect holders([], []) == "............"
+}
+
+test "a swap takes over just its own minutes, even across shifts and gaps" {
+  shifts = [turn("a", 0, 4), turn("b", 4, 8)]
+  expect holders(shifts, [turn("c", 1, 3)]) == "accabbbb...."
+  expect holders(shifts, [turn("c", 3, 10)]) == "aaaccccccc.."
+}
+
+test "a later swap overrides an earlier one" {
+  shifts = [turn("a", 0, 12)]
+  expect holders(shifts, [turn("b", 2, 10), turn("c", 4, 6)]) == "aabbccbbbbaa"
+  expect holders(shifts, [turn("c", 4, 6), turn("b", 2, 10)]) == "aabbbbbbbbaa"
+  expect holders(shifts, [turn("b", 2, 10), turn("a", 2, 10)]) == "aaaaaaaaaaaa"
+}
