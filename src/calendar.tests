@@ -1,0 +1,40 @@
+import time
+
+fn routine(from: Day, hours_ahead: Int, bed_hour: Int, wake_hour: Int) -> Routine {
+  Routine { from, offset: hours_ahead * 60, bedtime: bed_hour * 60, wake_time: wake_hour * 60 }
+}
+
+fn calendar_of(routines: [Routine]) -> Calendar {
+  Calendar.of(routines) else panic("there's a routine")
+}
+
+// In hours since day 0 began in UTC.
+fn hours(start: Int, end: Int) -> Span { Span { start: start * 60, end: end * 60 } }
+
+test "a night is dated by the day on which it ends" {
+  expect calendar_of([routine(0, 0, 23, 7)]).night(0) == hours(-1, 7)
+  expect calendar_of([routine(0, 0, 1, 9)]).night(0) == hours(1, 9)
+  expect calendar_of([routine(0, 0, 16, 0)]).night(0) == hours(-8, 0)
+  expect calendar_of([routine(0, 9, 23, 7)]).night(0) == hours(-10, -2)
+  expect calendar_of([routine(0, -8, 23, 7)]).night(0) == hours(7, 15)
+}
+
+test "a new routine leaves earlier days alone, and the first covers the past" {
+  moved = calendar_of([routine(2, 1, 23, 7), routine(1, 0, 23, 7)])
+  expect moved.night(-1) == hours(-25, -17)
+  expect moved.night(1) == hours(23, 31)
+  expect moved.night(2) == hours(46, 54)
+  expect moved.days(1, 2) == hours(24, 47)
+}
+
+test "crossing the date line skips a day and a night" {
+  moved = calendar_of([routine(0, -12, 23, 7), routine(1, 14, 23, 7)])
+  expect moved.days(0, 1) is none and moved.days(1, 2) == hours(12, 34)
+  expect moved.night(0) == hours(11, 19) and moved.night(1) is none
+}
+
+test "weekdays agree with the library's" {
+  day = each(-10..10)
+  weekday = time.date(Moment.epoch() + 24h * day).weekday()
+  expect is_monday(day) == (weekday == 1) and is_saturday(day) == (weekday == 6)
+}
