@@ -34,6 +34,7 @@ pub fn Timeline.add(edit self, span: Span) -> Span? {
       and (added.start == span.start or covers(old @spans, added.start - 1))
   }
 
+  claim if result is some(added) { every earlier in old @spans { earlier.end <= added.start } }
   claim @spans.size > 0 and @spans[@spans.size - 1].start <= span.start
 
   if @spans.last() is some(last) and span.start <= last.end + @gap {
@@ -44,6 +45,23 @@ pub fn Timeline.add(edit self, span: Span) -> Span? {
 
   @spans.push(span)
   span
+}
+
+// Has just the minutes of these spans, which may overlap and be in any order.
+pub fn Timeline.union(all: [Span]) -> Timeline {
+  claim every minute: Int { covers(result.spans, minute) == covers(all, minute) }
+
+  sorted = all.sorted_by(span => span.start)
+  var timeline = Timeline(0)
+  for at, span in sorted {
+    invariant timeline.gap == 0
+    invariant timeline.spans.is_empty() or (at > 0 and timeline.spans[timeline.spans.size - 1].start <= sorted[at - 1].start)
+    invariant every minute: Int { covers(timeline.spans, minute) == covers(sorted[..at], minute) }
+
+    _ = timeline.add(span)
+  }
+
+  timeline
 }
 
 pub fn Timeline.starts_in(self, window: Span) -> Int {

@@ -36,3 +36,7 @@ test "the longest free stretch may be first, last, between spans or missing" {
   expect timeline.longest_free(span(0, 90)) == span(20, 50)  // A tie goes to the first.
   expect timeline.longest_free(span(12, 18)) is none
 }
+
+test "a union takes spans in any order" {
+  expect Timeline.union([span(9, 12), span(3, 8), span(0, 5)]).spans == [span(0, 8), span(9, 12)]
+}
