@@ -51,3 +51,11 @@ Engineers is tables.OfMember {
 pub fn engineers(lead: Lead) -> sql.Writable<Engineers, sql.Everyone> {
   Engineers.whole().for_staff(lead)
 }
+
+// Anyone who's signed in may read the tables below, and only leads may change them.
+
+pub type Policies {}
+Policies is tables.Shared { name = "policy" }
+
+pub fn policy() -> sql.Rows<Policies> { Policies.rows().read_only() }
+pub fn editable_policy(_: Lead) -> sql.Writable<Policies, sql.Everyone> { Policies.rows() }

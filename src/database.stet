@@ -18,5 +18,16 @@ pub Migrations is db.Schema {
           token_hash bytea unique)
         """,
     ),
+    db.step(
+      "create_policy",
+      """
+        create table policy (
+          is_only_row boolean primary key default true check (is_only_row),
+          rest_threshold_minutes integer not null,
+          merge_gap_minutes integer not null,
+          lost_weekend_minutes integer not null);
+        insert into policy values (true, 360, 15, 60)
+        """,
+    ),
   ]
 }

@@ -11,12 +11,14 @@ import server/http
 import ./access { Role }
 import ./database
 import ./engineers
+import ./policy
 
 fn add_routes(edit router: http.Router<Text>) {
   // Every write names what it sets, so it's safe to send again without a key.
   router.ignore_idempotency_keys()
 
   engineers.add_routes(edit router)
+  policy.add_routes(edit router)
   router.health("/healthz", () => true)
 }
 

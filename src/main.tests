@@ -61,3 +61,16 @@ test "a token stops working once it's replaced or revoked" {
     expect second.get("/engineers").status() == 401
   })
 }
+
+// ## The policy
+
+test "a lead changes part of the policy, and an engineer can only read it" {
+  with_server(() => {
+    ann = add_engineer("ann")
+    expect ann.patch("/policy", `{"rest_threshold_minutes":480}`).status() == 403
+    expect admin().patch("/policy", `{"rest_threshold_minutes":0}`).status() == 400
+    expect admin().patch("/policy", `{"merge_gap_minutes":30}`).status() == 200
+    expect ann.get("/policy").body
+      == `{"rest_threshold_minutes":360,"merge_gap_minutes":30,"lost_weekend_minutes":60}`
+  })
+}

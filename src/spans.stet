@@ -31,7 +31,9 @@ pub spec fn covers(spans: [Span], minute: Int) -> Bool {
 
 // The spans are in order, and no two share a minute.
 pub spec fn are_apart(spans: [Span]) -> Bool {
-  every j in 0..spans.size { every i in 0..j { spans[i].end <= spans[j].start } }
+  every j in 0..spans.size {
+    every i in 0..j { spans[i].end <= spans[j].start }
+  }
 }
 
 // Returns the positions of the spans that share a minute with the window, from the first up to the

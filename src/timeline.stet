@@ -34,7 +34,10 @@ pub fn Timeline.add(edit self, span: Span) -> Span? {
       and (added.start == span.start or covers(old @spans, added.start - 1))
   }
 
-  claim if result is some(added) { every earlier in old @spans { earlier.end <= added.start } }
+  claim if result is some(added) {
+    every earlier in old @spans { earlier.end <= added.start }
+  }
+
   claim @spans.size > 0 and @spans[@spans.size - 1].start <= span.start
 
   if @spans.last() is some(last) and span.start <= last.end + @gap {
@@ -55,8 +58,11 @@ pub fn Timeline.union(all: [Span]) -> Timeline {
   var timeline = Timeline(0)
   for at, span in sorted {
     invariant timeline.gap == 0
-    invariant timeline.spans.is_empty() or (at > 0 and timeline.spans[timeline.spans.size - 1].start <= sorted[at - 1].start)
-    invariant every minute: Int { covers(timeline.spans, minute) == covers(sorted[..at], minute) }
+    invariant timeline.spans.is_empty()
+      or (at > 0 and timeline.spans[timeline.spans.size - 1].start <= sorted[at - 1].start)
+    invariant every minute: Int {
+      covers(timeline.spans, minute) == covers(sorted[..at], minute)
+    }
 
     _ = timeline.add(span)
   }
