@@ -1,12 +1,16 @@
 // Who is calling, and which rows they may reach. A statement takes each table from one of these
 // functions, so a handler can't forget a check.
 
+import error
 import json { Json }
 import keys
 import sql { Row }
 import server/auth
-import server/http { Staff }
+import server/db { Tx }
+import server/http { MaybeStaff, Staff }
 import server/tables
+import server/verbs
+import ./names { Name }
 
 // ## Callers
 
@@ -39,6 +43,24 @@ pub fn sign_in(request: http.SignInRequest, admin_token: keys.Key) -> auth.SignI
   })
 }
 
+// The engineer whom the path names, or a lead who's acting on them.
+pub check SelfOrLead { pub readonly engineer: Name }
+
+data NamedInPath { name: Name }
+
+pub SelfOrLead is verbs.Caller<Text> {
+  checks = ["self or lead"]
+
+  fn admit(take by: MaybeStaff<Text>, given: NamedInPath, edit tx: Tx) -> SelfOrLead {
+    if by.staff is none and by.caller.id != given.name { fail error.forbidden() }
+    if by.staff is some(lead) {
+      _ = error.found(tx.one<Text>("select name from {engineers(lead)} where name = {given.name}"))
+    }
+
+    SelfOrLead { engineer: given.name }
+  }
+}
+
 // ## Tables
 
 pub type Engineers {}
@@ -50,6 +72,17 @@ Engineers is tables.OfMember {
 
 pub fn engineers(lead: Lead) -> sql.Writable<Engineers, sql.Everyone> {
   Engineers.whole().for_staff(lead)
+}
+
+pub type Routines {}
+
+Routines is tables.Shared {
+  name = "routine"
+  fixed = ["engineer"]
+}
+
+pub fn routines(caller: SelfOrLead) -> sql.Writable<Routines, sql.Everyone> {
+  Routines.rows().restrict_to("engineer = {caller.engineer}")
 }
 
 // Anyone who's signed in may read the tables below, and only leads may change them.

@@ -29,5 +29,17 @@ pub Migrations is db.Schema {
         insert into policy values (true, 360, 15, 60)
         """,
     ),
+    db.step(
+      "create_routine",
+      """
+        create table routine (
+          engineer text not null references engineer,
+          from_day date not null,
+          utc_offset text not null,
+          bedtime text not null,
+          wake_time text not null check (wake_time <> bedtime),
+          primary key (engineer, from_day))
+        """,
+    ),
   ]
 }

@@ -12,6 +12,7 @@ import ./access { Role }
 import ./database
 import ./engineers
 import ./policy
+import ./routines
 
 fn add_routes(edit router: http.Router<Text>) {
   // Every write names what it sets, so it's safe to send again without a key.
@@ -19,6 +20,7 @@ fn add_routes(edit router: http.Router<Text>) {
 
   engineers.add_routes(edit router)
   policy.add_routes(edit router)
+  routines.add_routes(edit router)
   router.health("/healthz", () => true)
 }
 

@@ -1,0 +1,111 @@
+// Engineers record their time offsets and sleeping hours. Each record is dated, so that a move or
+// daylight saving time doesn't change how earlier nights are judged.
+import error
+import json { Json }
+import sql { Row }
+import time { Date }
+import server/db { Tx }
+import server/http
+import server/row
+import server/verbs { Verbs }
+import ./access { SelfOrLead }
+import ./calendar { MinuteOfDay, Offset }
+
+pub fn add_routes(edit router: http.Router<Text>) {
+  router.query("GET /engineers/:name/routines", list_routines)
+  router.change("PUT /engineers/:name/routines/:from", put_routine)
+  router.change("DELETE /engineers/:name/routines/:from", delete_routine)
+}
+
+const max_routines_per_engineer = 1000
+
+// Written as 23:30.
+data ClockTime { minute: MinuteOfDay }
+
+ClockTime is Shown, FromText {
+  misfit = "must be a time from 00:00 to 23:59"
+  fn text(self) -> Text { hours_and_minutes(@minute) }
+  fn read(text: Str) -> ClockTime? { ClockTime { minute: try parse_hours_and_minutes(text) } }
+}
+
+// Written as +05:30 or -08:00.
+data UtcOffset { minutes: Offset }
+
+UtcOffset is Shown, FromText {
+  misfit = "must be an offset from -12:00 to +14:00"
+
+  fn text(self) -> Text {
+    sign = if @minutes < 0 { "-" } else { "+" }
+    "{sign}{hours_and_minutes(@minutes.abs())}"
+  }
+
+  fn read(text: Str) -> UtcOffset? {
+    minutes: Int = if text.strip_prefix("-") is some(behind) {
+      -(try parse_hours_and_minutes(behind))
+    } else {
+      try parse_hours_and_minutes(try text.strip_prefix("+"))
+    }
+
+    UtcOffset { minutes: try Offset.of(minutes) }
+  }
+}
+
+fn hours_and_minutes(minutes: Int) -> Text {
+  "{(minutes / 60).zero_pad(2)}:{(minutes % 60).zero_pad(2)}"
+}
+
+fn parse_hours_and_minutes(text: Str) -> MinuteOfDay? {
+  if text.size != 5 { return none }
+  shown = try time.TimeOfDay.parse(text)
+  shown.hour * 60 + shown.minute
+}
+
+data Hours is Json { utc_offset: UtcOffset, bedtime: ClockTime, wake_time: ClockTime }
+
+data Recorded is Json {
+  from: Date,
+  utc_offset: UtcOffset,
+  bedtime: ClockTime,
+  wake_time: ClockTime,
+}
+
+Recorded is Row { from as "from_day" }
+
+data Routines is Json { routines: List<Recorded> }
+
+fn list_routines(caller: SelfOrLead, edit tx: Tx) -> Routines {
+  Routines {
+    routines: tx.all<Recorded>("select * from {access.routines(caller)} order by from_day"),
+  }
+}
+
+// Postgres has no year 0.
+type StoredDate = Date where it.year >= 1
+
+fn put_routine(caller: SelfOrLead, edit tx: Tx, from: StoredDate, hours: Hours) -> Recorded {
+  if hours.bedtime == hours.wake_time {
+    fail error.with_field(error.bad_request("can't be the same as bedtime"), "wake_time")
+  }
+
+  routines = access.routines(caller)
+  others = row.required(tx.one<Int>("select count(*) from {routines} where from_day <> {from}"))
+  if others >= max_routines_per_engineer {
+    fail error.conflict("This engineer has too many routines.", code: "too_many_routines")
+  }
+
+  tx.execute("delete from {routines} where from_day = {from}")
+  tx.execute("""
+    insert into {routines} (engineer, from_day, utc_offset, bedtime, wake_time)
+    values ({caller.engineer}, {from}, {hours.utc_offset}, {hours.bedtime}, {hours.wake_time})
+    """)
+  Recorded {
+    from,
+    utc_offset: hours.utc_offset,
+    bedtime: hours.bedtime,
+    wake_time: hours.wake_time,
+  }
+}
+
+fn delete_routine(caller: SelfOrLead, edit tx: Tx, from: StoredDate) {
+  tx.must_change("delete from {access.routines(caller)} where from_day = {from}")
+}
