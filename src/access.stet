@@ -92,3 +92,15 @@ Policies is tables.Shared { name = "policy" }
 
 pub fn policy() -> sql.Rows<Policies> { Policies.rows().read_only() }
 pub fn editable_policy(_: Lead) -> sql.Writable<Policies, sql.Everyone> { Policies.rows() }
+
+pub type Rotations {}
+Rotations is tables.Shared { name = "rotation" }
+
+pub fn rotations() -> sql.Rows<Rotations> { Rotations.rows().read_only() }
+pub fn editable_rotations(_: Lead) -> sql.Writable<Rotations, sql.Everyone> { Rotations.rows() }
+
+pub type Shifts {}
+Shifts is tables.Shared { name = "shift" }
+
+pub fn shifts() -> sql.Rows<Shifts> { Shifts.rows().read_only() }
+pub fn editable_shifts(_: Lead) -> sql.Writable<Shifts, sql.Everyone> { Shifts.rows() }

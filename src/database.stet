@@ -41,5 +41,17 @@ pub Migrations is db.Schema {
           primary key (engineer, from_day))
         """,
     ),
+    db.step(
+      "create_rotation",
+      """
+        create table rotation (name text primary key);
+        create table shift (
+          rotation text not null references rotation on delete cascade,
+          engineer text not null references engineer,
+          starts_at timestamptz not null,
+          ends_at timestamptz not null check (ends_at > starts_at),
+          primary key (rotation, starts_at))
+        """,
+    ),
   ]
 }

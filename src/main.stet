@@ -12,6 +12,7 @@ import ./access { Role }
 import ./database
 import ./engineers
 import ./policy
+import ./rotations
 import ./routines
 
 fn add_routes(edit router: http.Router<Text>) {
@@ -21,6 +22,7 @@ fn add_routes(edit router: http.Router<Text>) {
   engineers.add_routes(edit router)
   policy.add_routes(edit router)
   routines.add_routes(edit router)
+  rotations.add_routes(edit router)
   router.health("/healthz", () => true)
 }
 

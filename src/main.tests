@@ -3,6 +3,7 @@
 import json
 import keys { FakeKeys }
 import sql
+import tasks
 import server/db { Schema }
 import server/scenarios { Reply, TestClient, anonymous, as_user }
 import server/test_db
@@ -137,5 +138,101 @@ test "at the quota, a routine can be corrected but not added" {
   test_db.run(main, database.Migrations.steps, inserts: [inserts], () => {
     expect set_offset(admin(), "ann", "+01:00").text_at("code") == "too_many_routines"
     expect set_offset(admin(), "ann", "+01:00", "2020-01-01").status() == 200
+  })
+}
+
+// ## Rotations
+
+// Takes a time in February 2027 in UTC, such as "01T09:00". The 1st is a Monday.
+fn february(day_and_time: Str) -> Text { "2027-02-{day_and_time}:00Z" }
+
+fn shift(engineer: Str, start: Str, end: Str) -> Text {
+  json.object()
+    .put("engineer", engineer)
+    .put("start", february(start))
+    .put("end", february(end))
+    .finish()
+}
+
+fn upload(list: Str, items: [Text]) -> Text { "\{\"{list}\":[{items.join(",")}]}" }
+
+fn put_shifts(shifts: [Text], rotation: Str = "primary") -> Reply {
+  admin().put("/rotations/{rotation}", upload("shifts", shifts))
+}
+
+test "an upload replaces a rotation's shifts, and no other's" {
+  with_server(() => {
+    (ann, _) = (add_engineer("ann"), add_engineer("bo"))
+    expect put_shifts([shift("ann", "01T09:00", "15T09:00")]).status() == 204
+    expect put_shifts([shift("bo", "01T09:00", "15T09:00")], "backup").status() == 204
+    expect put_shifts([shift("bo", "08T09:00", "15T09:00"), shift("ann", "01T09:00", "08T09:00")])
+        .status()
+      == 204
+
+    shown = ann.get("/rotations/primary")
+    expect shown.int_at("shifts.size") == 2 and shown.text_at("shifts.1.engineer") == "bo"
+    expect ann.get("/rotations/backup").int_at("shifts.size") == 1
+    expect ann.put("/rotations/primary", shown.body).status() == 403
+    expect admin().put("/rotations/primary", shown.body).status() == 204
+
+    expect ann.delete("/rotations/backup").status() == 403
+    expect admin().delete("/rotations/backup").status() == 204
+    expect ann.get("/rotations/backup").status() == 404
+    expect ann.get("/rotations").json_at("items") == `[{"name":"primary"}]`
+  })
+}
+
+test "one bad shift refuses the whole upload, and the error says which" {
+  with_server(() => {
+    ann = add_engineer("ann")
+    good = shift("ann", "08T09:00", "15T09:00")
+    expect put_shifts([shift("ann", "01T00:00", "02T00:00")]).status() == 204
+    before = ann.get("/rotations/primary").body
+
+    bad_shifts: List<(Text, Text)> = [
+      (shift("nobody", "01T09:00", "08T09:00"), "shifts[1].engineer"),
+      (shift("ann", "01T09:00", "01T09:00"), "shifts[1].end"),
+      (shift("ann", "01T09:00", "08T09:01"), "shifts[0].start"),
+      (shift("ann", "08T09:00", "09T09:00"), "shifts[1].start"),
+      (
+        shift("ann", "01T09:00", "08T09:00").replace("01T09:00:00", "01T09:00:30"),
+        "shifts[1].start",
+      ),
+      (shift("ann", "01T09:00", "07T09:00").replace("07T09:00:00", "07T09:00:30"), "shifts[1].end"),
+    ]
+    for (bad, field) in bad_shifts {
+      reply = put_shifts([good, bad])
+      expect reply.status() == 400 and reply.text_at("field") == field
+    }
+
+    expect ann.get("/rotations/primary").body == before
+  })
+}
+
+test "when two uploads of a rotation race, one of them is kept whole" {
+  with_server(() => {
+    names: List<Text> = ["ann", "bo"]
+    for name in names { _ = add_engineer(name) }
+    statuses = simulate(only: [], () => tasks.map_index(2, i => {
+      put_shifts([
+        shift(names[i], "01T0{i}:00", "08T09:00"),
+        shift(names[i], "09T0{i}:00", "15T09:00"),
+      ]).status()
+    }))
+
+    expect statuses == [204, 204]
+
+    shown = admin().get("/rotations/primary")
+    expect shown.int_at("shifts.size") == 2
+    expect shown.text_at("shifts.0.engineer") == shown.text_at("shifts.1.engineer")
+  })
+}
+
+test "a shift may have an offset, and any date" {
+  with_server(() => {
+    _ = add_engineer("ann")
+    forever = `{"engineer":"ann","start":"0000-01-01T05:30:00+05:30","end":"9999-12-31T23:59:00Z"}`
+    expect put_shifts([forever]).status() == 204
+    expect admin().get("/rotations/primary").text_at("shifts.0.start") == "0000-01-01T00:00:00.000Z"
   })
 }

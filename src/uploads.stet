@@ -1,0 +1,32 @@
+// What the uploads of shifts, swaps and pages have in common.
+import error
+import server/db { Tx }
+import server/http
+import ./access
+
+// This is room for over 30,000 pages at once.
+pub const options = http.Options { max_body: 4 << 20, cpu: 2s }
+
+// One item of an upload, by which an error says where it is.
+pub data Place { list: Literal, index: Int }
+
+pub fn Place.invalid(self, field: Literal, take reason: error.Sentence) -> error.Error {
+  error.with_field(error.bad_request(reason), "{@list}[{@index}].{field}")
+}
+
+// Checks a shift or a swap. Each minute has one holder, so a turn can't begin or end inside one.
+pub fn check_turn(place: Place, engineers: Set<Text>, engineer: Str, start: Moment, end: Moment) {
+  if not engineers.has(engineer) { fail place.invalid("engineer", "isn't a known engineer") }
+  if start != start.round_down(1m) { fail place.invalid("start", "must be on a whole minute") }
+  if end != end.round_down(1m) { fail place.invalid("end", "must be on a whole minute") }
+  if end <= start { fail place.invalid("end", "must be after start") }
+}
+
+pub fn known_engineers(edit tx: Tx, lead: access.Lead) -> Set<Text> {
+  Set.of(tx.all<Text>("select name from {access.engineers(lead)}"))
+}
+
+// Fails with 404 if there's no such rotation.
+pub fn check_rotation(edit tx: Tx, rotation: Str) {
+  _ = error.found(tx.one<Text>("select name from {access.rotations()} where name = {rotation}"))
+}
