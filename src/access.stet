@@ -104,3 +104,9 @@ Shifts is tables.Shared { name = "shift" }
 
 pub fn shifts() -> sql.Rows<Shifts> { Shifts.rows().read_only() }
 pub fn editable_shifts(_: Lead) -> sql.Writable<Shifts, sql.Everyone> { Shifts.rows() }
+
+pub type Swaps {}
+Swaps is tables.Shared { name = "swap" }
+
+pub fn swaps() -> sql.Rows<Swaps> { Swaps.rows().read_only() }
+pub fn editable_swaps(_: Lead) -> sql.Writable<Swaps, sql.Everyone> { Swaps.rows() }

@@ -53,5 +53,19 @@ pub Migrations is db.Schema {
           primary key (rotation, starts_at))
         """,
     ),
+    db.step(
+      "create_swap",
+      """
+        create table swap (
+          rotation text not null references rotation on delete cascade,
+          id text not null,
+          position bigint not null,
+          engineer text not null references engineer,
+          starts_at timestamptz not null,
+          ends_at timestamptz not null check (ends_at > starts_at),
+          primary key (rotation, id),
+          unique (rotation, position))
+        """,
+    ),
   ]
 }

@@ -14,6 +14,7 @@ import ./engineers
 import ./policy
 import ./rotations
 import ./routines
+import ./swaps
 
 fn add_routes(edit router: http.Router<Text>) {
   // Every write names what it sets, so it's safe to send again without a key.
@@ -23,6 +24,7 @@ fn add_routes(edit router: http.Router<Text>) {
   policy.add_routes(edit router)
   routines.add_routes(edit router)
   rotations.add_routes(edit router)
+  swaps.add_routes(edit router)
   router.health("/healthz", () => true)
 }
 

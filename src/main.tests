@@ -236,3 +236,60 @@ test "a shift may have an offset, and any date" {
     expect admin().get("/rotations/primary").text_at("shifts.0.start") == "0000-01-01T00:00:00.000Z"
   })
 }
+
+// ## Swaps
+
+fn swap(id: Str, engineer: Str, start: Str, end: Str) -> Text {
+  json.object()
+    .put("id", id)
+    .put("engineer", engineer)
+    .put("start", february(start))
+    .put("end", february(end))
+    .finish()
+}
+
+fn post_swaps(swaps: [Text], rotation: Str = "primary") -> Reply {
+  admin().post("/rotations/{rotation}/swaps", upload("swaps", swaps))
+}
+
+test "a swap that's sent again is corrected, and keeps its place" {
+  with_server(() => {
+    (ann, _, _) = (add_engineer("ann"), add_engineer("bo"), put_shifts([]))
+    expect post_swaps([swap("z/1", "ann", "02T00:00", "03T00:00")]).status() == 204
+    expect post_swaps([swap("a/2", "ann", "01T00:00", "04T00:00")]).status() == 204
+    expect post_swaps([swap("z/1", "bo", "02T00:00", "03T00:00")]).status() == 204
+
+    listed = ann.get("/rotations/primary/swaps")
+    expect listed.int_at("items.size") == 2
+    expect listed.text_at("items.0.id") == "z/1" and listed.text_at("items.0.engineer") == "bo"
+
+    expect ann.delete("/rotations/primary/swaps/z%2F1").status() == 403
+    expect admin().delete("/rotations/primary/swaps/z%2F1").status() == 204
+    expect ann.get("/rotations/primary/swaps").text_at("items.0.id") == "a/2"
+  })
+}
+
+test "one bad swap refuses the whole upload" {
+  with_server(() => {
+    (ann, _) = (add_engineer("ann"), put_shifts([]))
+    good = swap("1", "ann", "02T00:00", "03T00:00")
+    expect post_swaps([good, good]).text_at("field") == "swaps[1].id"
+    expect post_swaps([good, swap("2", "cy", "02T00:00", "03T00:00")]).text_at("field")
+      == "swaps[1].engineer"
+    expect post_swaps([good], "unknown").status() == 404
+    expect ann.post("/rotations/primary/swaps", upload("swaps", [good])).status() == 403
+    expect ann.get("/rotations/primary/swaps").int_at("items.size") == 0
+  })
+}
+
+test "swaps that are uploaded at the same time are all kept" {
+  with_server(() => {
+    (ann, _) = (add_engineer("ann"), put_shifts([]))
+    statuses = simulate(only: [], () => tasks.map_index(3, i => {
+      post_swaps([swap("{i}", "ann", "02T00:00", "03T00:00")]).status()
+    }))
+
+    expect statuses == [204, 204, 204]
+    expect ann.get("/rotations/primary/swaps").int_at("items.size") == 3
+  })
+}

@@ -22,6 +22,11 @@ pub fn check_turn(place: Place, engineers: Set<Text>, engineer: Str, start: Mome
   if end <= start { fail place.invalid("end", "must be after start") }
 }
 
+pub fn check_new_id(place: Place, edit seen: Set<Text>, id: Str) {
+  if seen.has(id) { fail place.invalid("id", "is in this upload twice") }
+  seen.add(id)
+}
+
 pub fn known_engineers(edit tx: Tx, lead: access.Lead) -> Set<Text> {
   Set.of(tx.all<Text>("select name from {access.engineers(lead)}"))
 }

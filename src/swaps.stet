@@ -1,0 +1,76 @@
+// Leads upload swaps. Each hands a stretch of one rotation to an engineer, so a trade is two swaps.
+import json { Json }
+import sql { Row }
+import server/db { Page, Tx }
+import server/http { SignedIn }
+import server/owned
+import server/row
+import server/verbs { Verbs }
+import ./access { Lead }
+import ./names { Label, Name }
+import ./uploads { Place }
+
+pub fn add_routes(edit router: http.Router<Text>) {
+  router.query("GET /rotations/:rotation/swaps", list_swaps)
+  router.change("DELETE /rotations/:rotation/swaps/:id*", delete_swap)
+  router.with(uploads.options, group => group.change("POST /rotations/:rotation/swaps", add_swaps))
+}
+
+data Swap is Json { id: Label, engineer: Name, start: Moment, end: Moment }
+
+Swap is Row {
+  start as "starts_at"
+  end as "ends_at"
+}
+
+data Upload is Json { swaps: List<Swap> }
+
+// Where swaps overlap, the one with the higher position wins.
+data SwapRow is Row { rotation: Text, position: Int, swap: Swap }
+
+data Listed is Json { position: Int, id: Text, engineer: Text, start: Moment, end: Moment }
+
+Listed is Row {
+  start as "starts_at"
+  end as "ends_at"
+}
+
+fn list_swaps(
+  _: SignedIn<Text>,
+  edit tx: Tx,
+  rotation: Name,
+  paging: owned.Wanted<1000>,
+) -> Page<Listed> {
+  uploads.check_rotation(edit tx, rotation)
+  tx.page<Listed>(access.swaps().where("rotation = {rotation}"), "position", paging.page())
+}
+
+// A swap whose id is known is corrected, and keeps its position. So sending an old file again can't
+// undo a newer swap.
+fn add_swaps(lead: Lead, edit tx: Tx, rotation: Name, upload: Upload) {
+  uploads.check_rotation(edit tx, rotation)
+  engineers = uploads.known_engineers(edit tx, lead)
+  swaps = access.editable_swaps(lead)
+  next = row.required(
+    tx.one<Int>("select coalesce(max(position) + 1, 0) from {swaps} where rotation = {rotation}")
+  )
+
+  var ids = Set<Text>(), rows = List<SwapRow>()
+  for index, swap in upload.swaps {
+    place = Place { list: "swaps", index }
+    uploads.check_new_id(place, edit ids, swap.id)
+    uploads.check_turn(place, engineers, swap.engineer, swap.start, swap.end)
+    rows.push(SwapRow { rotation, position: next + index, swap })
+  }
+
+  _ = tx.insert_all(swaps, rows, on_conflict: """
+    (rotation, id) do update
+    set engineer = excluded.engineer, starts_at = excluded.starts_at, ends_at = excluded.ends_at
+    """)
+}
+
+fn delete_swap(lead: Lead, edit tx: Tx, rotation: Name, id: http.WithSlashes) {
+  tx.must_change(
+    "delete from {access.editable_swaps(lead)} where rotation = {rotation} and id = {id.text}"
+  )
+}
