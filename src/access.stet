@@ -110,3 +110,9 @@ Swaps is tables.Shared { name = "swap" }
 
 pub fn swaps() -> sql.Rows<Swaps> { Swaps.rows().read_only() }
 pub fn editable_swaps(_: Lead) -> sql.Writable<Swaps, sql.Everyone> { Swaps.rows() }
+
+pub type Pages {}
+Pages is tables.Shared { name = "page" }
+
+pub fn pages() -> sql.Rows<Pages> { Pages.rows().read_only() }
+pub fn editable_pages(_: Lead) -> sql.Writable<Pages, sql.Everyone> { Pages.rows() }

@@ -67,5 +67,18 @@ pub Migrations is db.Schema {
           unique (rotation, position))
         """,
     ),
+    db.step(
+      "create_page",
+      """
+        create table page (
+          rotation text not null references rotation on delete cascade,
+          id text not null,
+          system text not null,
+          starts_at timestamptz not null,
+          ends_at timestamptz not null check (ends_at >= starts_at),
+          primary key (rotation, id));
+        create index page_by_start on page (starts_at)
+        """,
+    ),
   ]
 }

@@ -11,6 +11,7 @@ import server/http
 import ./access { Role }
 import ./database
 import ./engineers
+import ./pages
 import ./policy
 import ./rotations
 import ./routines
@@ -25,6 +26,7 @@ fn add_routes(edit router: http.Router<Text>) {
   routines.add_routes(edit router)
   rotations.add_routes(edit router)
   swaps.add_routes(edit router)
+  pages.add_routes(edit router)
   router.health("/healthz", () => true)
 }
 

@@ -1,0 +1,68 @@
+// Leads upload past pages.
+import json { Json }
+import sql { Row }
+import server/db { Tx }
+import server/http { SignedIn }
+import server/owned
+import server/verbs { Verbs }
+import ./access { Lead }
+import ./names { Label, Name }
+import ./uploads { Place }
+
+pub fn add_routes(edit router: http.Router<Text>) {
+  router.query("GET /rotations/:rotation/pages", list_pages)
+  router.change("DELETE /rotations/:rotation/pages/:id*", delete_page)
+  router.with(uploads.options, group => group.change("POST /rotations/:rotation/pages", add_pages))
+}
+
+// A longer page is taken for a mistyped date, which would break every night that it spans.
+const longest_page = 24h * 31
+
+// It starts when it fired, and ends when the engineer was done with it.
+data Page is Json { id: Label, system: Label, start: Moment, end: Moment }
+
+Page is Row {
+  start as "starts_at"
+  end as "ends_at"
+}
+
+data Upload is Json { pages: List<Page> }
+data PageRow is Row { rotation: Text, page: Page }
+
+fn list_pages(
+  _: SignedIn<Text>,
+  edit tx: Tx,
+  rotation: Name,
+  paging: owned.Wanted<1000>,
+) -> db.Page<Page> {
+  uploads.check_rotation(edit tx, rotation)
+  tx.page<Page>(access.pages().where("rotation = {rotation}"), "starts_at, id", paging.page())
+}
+
+// A page whose id is known is corrected, so exports that overlap add nothing twice.
+fn add_pages(lead: Lead, edit tx: Tx, rotation: Name, upload: Upload) {
+  uploads.check_rotation(edit tx, rotation)
+  now = Clock.now()
+  var ids = Set<Text>()
+  for index, page in upload.pages {
+    place = Place { list: "pages", index }
+    uploads.check_new_id(place, edit ids, page.id)
+    if page.end < page.start { fail place.invalid("end", "can't be before start") }
+    if page.end > now { fail place.invalid("end", "can't be in the future") }
+    if page.end - page.start > longest_page {
+      fail place.invalid("end", "must be within 31 days of start")
+    }
+  }
+
+  rows = upload.pages.map(page => PageRow { rotation, page })
+  _ = tx.insert_all(access.editable_pages(lead), rows, on_conflict: """
+    (rotation, id) do update
+    set system = excluded.system, starts_at = excluded.starts_at, ends_at = excluded.ends_at
+    """)
+}
+
+fn delete_page(lead: Lead, edit tx: Tx, rotation: Name, id: http.WithSlashes) {
+  tx.must_change(
+    "delete from {access.editable_pages(lead)} where rotation = {rotation} and id = {id.text}"
+  )
+}
