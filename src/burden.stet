@@ -1,0 +1,118 @@
+// Judges one engineer's workload by their own calendar.
+import json { Json }
+import ./calendar { Calendar, Day }
+import ./policy { Policy }
+import ./rest { Rest }
+import ./spans { Span }
+import ./workload { Workload }
+
+// The local days from `first` up to `end`, which isn't one of them. A night belongs to the day on
+// which it ends and a weekend to its Saturday, so the burdens of adjoining periods add up.
+pub data Period { first: Day, end: Day } where first < end
+
+// Cuts the period at each Monday.
+pub fn Period.weeks(self) -> List<Period> {
+  var weeks = List<Period>(), first = @first
+  for end in @first + 1..=@end {
+    if end < @end and not calendar.is_monday(end) { continue }
+    weeks.push(Period { first, end })
+    first = end
+  }
+
+  weeks
+}
+
+pub data Burden is Json {
+  on_call_minutes: Int = 0,
+  pages: Int = 0,
+  interruptions: Int = 0,
+  interrupted_minutes: Int = 0,
+  disturbed_nights: Int = 0,
+  broken_nights: Int = 0,
+  sleep_lost_minutes: Int = 0,
+  recovery_minutes: Int = 0,
+  weekend_minutes: Int = 0,
+  lost_weekends: Int = 0,
+}
+
+pub data Night { day: Day, span: Span, rest: Rest }
+
+pub data Engineer { calendar: Calendar, workload: Workload, policy: Policy }
+
+// The nights for any part of which they were on call or awake.
+pub fn Engineer.nights(self, period: Period) -> List<Night> {
+  var nights = List<Night>()
+  for day in period.first..period.end {
+    span = @calendar.night(day) else continue
+    slept = rest.of_night(span, @workload.interruptions.timeline, @policy.rest_threshold_minutes)
+    if slept.lost_minutes > 0 or @workload.on_call.minutes_in(span) > 0 {
+      nights.push(Night { day, span, rest: slept })
+    }
+  }
+
+  nights
+}
+
+pub fn Engineer.burden(self, period: Period) -> Burden {
+  interrupted = @workload.interruptions.timeline
+  var burden = Burden {}
+  if @calendar.days(period.first, period.end) is some(days) {
+    burden.on_call_minutes = @workload.on_call.minutes_in(days)
+    burden.pages = @workload.pages_in(days).size
+    burden.interruptions = interrupted.starts_in(days)
+    burden.interrupted_minutes = interrupted.minutes_in(days)
+  }
+
+  nights = @nights(period)
+  burden.disturbed_nights = nights.count(night => night.rest.lost_minutes > 0)
+  burden.broken_nights = nights.count(night => night.rest.is_broken())
+  burden.sleep_lost_minutes = nights.sum(night => night.rest.lost_minutes)
+  burden.recovery_minutes = nights.sum(night => night.rest.recovery_minutes)
+
+  for day in period.first..period.end {
+    if not calendar.is_saturday(day) { continue }
+    minutes = interrupted.minutes_in(@calendar.days(day, day + 2) else continue)
+    burden.weekend_minutes += minutes
+    if minutes >= @policy.lost_weekend_minutes { burden.lost_weekends += 1 }
+  }
+
+  burden
+}
+
+pub type Rate = Decimal(2)
+
+// A burden for each 168 hours on call, by which people with unequal shifts can be compared.
+pub data WeeklyRates is Json {
+  pages: Rate,
+  interruptions: Rate,
+  interrupted_minutes: Rate,
+  broken_nights: Rate,
+  sleep_lost_minutes: Rate,
+  recovery_minutes: Rate,
+  lost_weekends: Rate,
+}
+
+const minutes_per_week = 7 * spans.minutes_per_day
+
+fn ratio(amount: Int, divisor: Int) -> Rate {
+  Rate.from_ratio(amount, divisor, :half_even)
+    else panic("a period's totals are far too small to overflow")
+}
+
+pub fn Burden.weeks_on_call(self) -> Rate { ratio(@on_call_minutes, minutes_per_week) }
+
+fn Burden.per_week(self, amount: Int) -> Rate { ratio(amount * minutes_per_week, @on_call_minutes) }
+
+// Returns none if they weren't on call.
+pub fn Burden.weekly_rates(self) -> WeeklyRates? {
+  if @on_call_minutes == 0 { return none }
+  WeeklyRates {
+    pages: @per_week(@pages),
+    interruptions: @per_week(@interruptions),
+    interrupted_minutes: @per_week(@interrupted_minutes),
+    broken_nights: @per_week(@broken_nights),
+    sleep_lost_minutes: @per_week(@sleep_lost_minutes),
+    recovery_minutes: @per_week(@recovery_minutes),
+    lost_weekends: @per_week(@lost_weekends),
+  }
+}
