@@ -13,6 +13,7 @@ import ./database
 import ./engineers
 import ./pages
 import ./policy
+import ./reports
 import ./rotations
 import ./routines
 import ./swaps
@@ -27,6 +28,7 @@ fn add_routes(edit router: http.Router<Text>) {
   rotations.add_routes(edit router)
   swaps.add_routes(edit router)
   pages.add_routes(edit router)
+  reports.add_routes(edit router)
   router.health("/healthz", () => true)
 }
 

@@ -364,3 +364,106 @@ test "whatever fails, an upload is saved whole or not at all, and a retry adds n
     expect admin().get("/rotations/primary/pages").int_at("items.size") == 2
   })
 }
+
+// ## Reports
+
+const in_february: Str = "?from=2027-02-01&to=2027-02-28"
+
+// Ann is in London, and has the first week. Bo is in San Francisco, and has the second.
+fn set_up_team() -> (TestClient, TestClient) {
+  (ann, bo) = (add_engineer("ann"), add_engineer("bo"))
+  expect set_offset(ann, "ann", "+00:00").status() == 200
+  expect set_offset(bo, "bo", "-08:00").status() == 200
+  expect put_shifts([shift("ann", "01T09:00", "08T09:00"), shift("bo", "08T09:00", "15T09:00")])
+      .status()
+    == 204
+  (ann, bo)
+}
+
+test "an engineer's report has their weeks and nights" {
+  with_server(() => {
+    (ann, _) = set_up_team()
+    _ = post_pages([
+      page("1", "db", "02T03:00", "02T03:20"),
+      page("2", "api", "02T03:10", "02T03:30"),
+    ])
+
+    report = ann.get("/engineers/ann/report{in_february}")
+    expect report.json_at("engineer.weeks_on_call") == "1.00"
+    expect report.json_at("engineer.per_week_on_call.recovery_minutes") == "120.00"
+    expect report.int_at("weeks.size") == 2 and report.text_at("weeks.0.to") == "2027-02-07"
+    expect report.int_at("weeks.1.total.on_call_minutes") == 9 * 60
+    expect report.int_at("nights.size") == 7
+      and report.int_at("nights.1.longest_rest_minutes") == 480
+    expect report.json_at("nights.0")
+      == `{"date":"2027-02-02","start":"2027-02-01T23:00:00.000Z","end":"2027-02-02T07:00:00.000Z",`
+        + `"longest_rest_minutes":240,"sleep_lost_minutes":30,"recovery_minutes":120,`
+        + `"sleep_lost_by_system":{"db":20,"api":10}}`
+  })
+}
+
+fn total(name: Str, field: Str) -> Int {
+  admin().get("/engineers/{name}/report{in_february}").int_at("engineer.total.{field}")
+}
+
+test "a swap moves a page to its taker, who is judged by their own clock" {
+  with_server(() => {
+    _ = set_up_team()
+    _ = post_pages([page("1", "db", "02T03:00", "02T03:20")])
+    _ = post_swaps([swap("1", "bo", "01T21:00", "02T09:00")])
+    expect total("ann", "pages") == 0 and total("ann", "recovery_minutes") == 0
+    expect total("bo", "pages") == 1 and total("bo", "sleep_lost_minutes") == 0
+
+    _ = admin().delete("/rotations/primary/swaps/1")
+    expect total("ann", "recovery_minutes") == 120 and total("bo", "pages") == 0
+  })
+}
+
+test "a move leaves earlier nights alone, and a new threshold doesn't" {
+  with_server(() => {
+    (ann, _) = set_up_team()
+    _ = post_pages([
+      page("1", "db", "02T03:00", "02T03:20"),
+      page("2", "db", "05T03:00", "05T03:20"),
+    ])
+    expect total("ann", "broken_nights") == 2
+    _ = set_offset(ann, "ann", "+09:00", "2027-02-04")
+    expect total("ann", "broken_nights") == 1
+
+    _ = admin().patch("/policy", `{"rest_threshold_minutes":240}`)
+    expect total("ann", "broken_nights") == 0 and total("ann", "disturbed_nights") == 1
+  })
+}
+
+test "a shift counts only as far as now" {
+  with_server(() => {
+    (ann, _) = set_up_team()
+    _ = put_shifts([
+      `{"engineer":"ann","start":"2027-03-01T00:00:00Z","end":"2027-03-08T00:00:00Z"}`,
+    ])
+    report = ann.get("/engineers/ann/report?from=2027-03-01&to=2027-03-31")
+    expect report.int_at("engineer.total.on_call_minutes") == 9 * 60 + 1
+    expect report.int_at("nights.size") == 1
+  })
+}
+
+test "a report needs a routine, the right caller and a sensible period" {
+  with_server(() => {
+    ((ann, bo), cy) = (set_up_team(), add_engineer("cy"))
+    expect cy.get("/engineers/cy/report{in_february}").text_at("code") == "no_routine"
+    expect bo.get("/engineers/ann/report{in_february}").status() == 403
+
+    for dates in [
+      "from=2027-02-01", "from=2027-02-02&to=2027-02-01", "from=2017-01-01&to=2027-01-09",
+    ] {
+      expect ann.get("/engineers/ann/report?{dates}").status() == 400
+    }
+
+    for dates in [
+      "from=2017-01-01&to=2027-01-08", "from=0000-01-01&to=0000-01-01",
+      "from=9999-12-31&to=9999-12-31",
+    ] {
+      expect ann.get("/engineers/ann/report?{dates}").status() == 200
+    }
+  })
+}

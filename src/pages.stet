@@ -16,7 +16,7 @@ pub fn add_routes(edit router: http.Router<Text>) {
 }
 
 // A longer page is taken for a mistyped date, which would break every night that it spans.
-const longest_page = 24h * 31
+pub const longest_page = 24h * 31
 
 // It starts when it fired, and ends when the engineer was done with it.
 data Page is Json { id: Label, system: Label, start: Moment, end: Moment }

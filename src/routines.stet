@@ -9,7 +9,7 @@ import server/http
 import server/row
 import server/verbs { Verbs }
 import ./access { SelfOrLead }
-import ./calendar { MinuteOfDay, Offset }
+import ./calendar { Calendar, MinuteOfDay, Offset, Routine }
 
 pub fn add_routes(edit router: http.Router<Text>) {
   router.query("GET /engineers/:name/routines", list_routines)
@@ -70,6 +70,22 @@ data Recorded is Json {
 }
 
 Recorded is Row { from as "from_day" }
+
+fn Recorded.routine(self) -> Routine {
+  Routine {
+    from: @from.day_number(),
+    offset: @utc_offset.minutes,
+    bedtime: @bedtime.minute,
+    wake_time: @wake_time.minute,
+  }
+}
+
+// Returns none if they have recorded nothing.
+pub fn calendar_of(edit tx: Tx, caller: SelfOrLead) -> Calendar? {
+  Calendar.of(
+    tx.all<Recorded>("select * from {access.routines(caller)}").map(each => each.routine())
+  )
+}
 
 data Routines is Json { routines: List<Recorded> }
 

@@ -1,0 +1,48 @@
+// The routes for reports. Each reads one snapshot, and does its sums after giving back the
+// connection.
+import error
+import time { Date }
+import server/db
+import server/http
+import server/verbs { Verbs }
+import ./access { SelfOrLead }
+import ./burden { Period }
+import ./history
+import ./personal_report
+import ./routines
+
+pub fn add_routes(edit router: http.Router<Text>) {
+  router.with(http.Options { cpu: 2s }, group => {
+    group.read("GET /engineers/:name/report", report_on_engineer)
+  })
+}
+
+const max_days = 3660
+
+// Both are in the period.
+data Dates is http.Query { from: Date, to: Date }
+
+fn Dates.period(self) -> Period {
+  if @to < @from {
+    fail error.with_field(error.bad_request("can't be before from"), "to")
+  }
+
+  if time.days_between(@from, @to) >= max_days {
+    fail error.with_field(error.bad_request("makes the period over 3,660 days"), "to")
+  }
+
+  Period { first: @from.day_number(), end: @to.day_number() + 1 }
+}
+
+fn report_on_engineer(
+  caller: SelfOrLead,
+  request: http.Request,
+  dates: Dates,
+) -> personal_report.Report {
+  period = dates.period()
+  (recorded, past) =
+    db.snapshot(tx => (routines.calendar_of(edit tx, caller), history.load(edit tx, period)))
+  calendar = recorded
+    else fail error.conflict("Record an offset and sleeping hours first.", code: "no_routine")
+  request.compute(() => personal_report.make(caller.engineer, calendar, past, period))
+}
