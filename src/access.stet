@@ -85,6 +85,8 @@ pub fn routines(caller: SelfOrLead) -> sql.Writable<Routines, sql.Everyone> {
   Routines.rows().restrict_to("engineer = {caller.engineer}")
 }
 
+pub fn all_routines(_: Lead) -> sql.Rows<Routines> { Routines.rows().read_only() }
+
 // Anyone who's signed in may read the tables below, and only leads may change them.
 
 pub type Policies {}

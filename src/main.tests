@@ -5,7 +5,7 @@ import keys { FakeKeys }
 import sql
 import tasks
 import server/db { Schema }
-import server/scenarios { Reply, TestClient, anonymous, as_user }
+import server/scenarios { Reply, TestClient, anonymous, as_user, kill, start }
 import server/test_db
 
 with scenarios
@@ -465,5 +465,64 @@ test "a report needs a routine, the right caller and a sensible period" {
     ] {
       expect ann.get("/engineers/ann/report?{dates}").status() == 200
     }
+  })
+}
+
+test "the team's report ranks engineers by recovery time, and systems by sleep and not by pages" {
+  with_server(() => {
+    (ann, _) = set_up_team()
+    at_noon = List.filled_by(5, i => page("noon {i}", "api", "02T12:0{i}", "02T12:10"))
+    _ = post_pages(at_noon + [page("night", "db", "09T11:00", "09T11:05")])
+
+    report = admin().get("/report{in_february}")
+    expect report.text_at("engineers.0.name") == "bo"
+      and report.int_at("engineers.0.total.recovery_minutes") == 120
+    expect report.text_at("engineers.1.name") == "ann"
+      and report.int_at("engineers.1.total.interruptions") == 1
+    expect report.json_at("systems")
+      == `[{"name":"db","sleep_lost_minutes":5,"broken_nights":1,"disturbed_nights":1,"pages":1},`
+        + `{"name":"api","sleep_lost_minutes":0,"broken_nights":0,"disturbed_nights":0,"pages":5}]`
+
+    expect ann.get("/report{in_february}").status() == 403
+    expect admin().get("/report?from=2027-02-17&to=2027-02-28").int_at("engineers.size") == 0
+  })
+}
+
+test "the team's report names what it couldn't judge" {
+  with_server(() => {
+    _ = (set_up_team(), add_engineer("cy"))
+    _ = post_swaps([swap("1", "cy", "02T00:00", "03T00:00")])
+    _ = post_pages([
+      page("1", "db", "02T03:00", "02T03:20"),
+      page("2", "db", "20T03:00", "20T03:20"),
+    ])
+
+    report = admin().get("/report{in_february}")
+    expect report.json_at("engineers_without_routine")
+      == `[{"name":"cy","on_call_minutes":1440,"pages":1}]`
+    expect report.json_at("uncovered_pages")
+      == `{"count":1,"first":[{"rotation":"primary","id":"2"}]}`
+    expect report.int_at("systems.0.pages") == 2
+      and report.int_at("systems.0.sleep_lost_minutes") == 0
+  })
+}
+
+test "a report is the same after a restart, and after every upload is sent again" {
+  with_server(() => {
+    _ = set_up_team()
+    first_swaps = [swap("1", "bo", "02T00:00", "04T00:00")]
+    pages = [page("1", "db", "02T11:00", "02T11:20"), page("2", "db", "03T03:00", "03T03:20")]
+    _ = (
+      post_swaps(first_swaps),
+      post_swaps([swap("2", "ann", "03T00:00", "04T00:00")]),
+      post_pages(pages),
+    )
+    before = admin().get("/report{in_february}")
+    expect before.int_at("systems.0.broken_nights") == 2
+
+    kill()
+    start([])
+    _ = (set_up_team(), post_swaps(first_swaps), post_pages(pages))
+    expect admin().get("/report{in_february}").body == before.body
   })
 }

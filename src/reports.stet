@@ -5,14 +5,16 @@ import time { Date }
 import server/db
 import server/http
 import server/verbs { Verbs }
-import ./access { SelfOrLead }
+import ./access { Lead, SelfOrLead }
 import ./burden { Period }
 import ./history
 import ./personal_report
 import ./routines
+import ./team_report
 
 pub fn add_routes(edit router: http.Router<Text>) {
   router.with(http.Options { cpu: 2s }, group => {
+    group.read("GET /report", report_on_team)
     group.read("GET /engineers/:name/report", report_on_engineer)
   })
 }
@@ -32,6 +34,13 @@ fn Dates.period(self) -> Period {
   }
 
   Period { first: @from.day_number(), end: @to.day_number() + 1 }
+}
+
+fn report_on_team(lead: Lead, request: http.Request, dates: Dates) -> team_report.Report {
+  period = dates.period()
+  (calendars, past) =
+    db.snapshot(tx => (routines.all_calendars(edit tx, lead), history.load(edit tx, period)))
+  request.compute(() => team_report.make(calendars, past, period))
 }
 
 fn report_on_engineer(

@@ -8,7 +8,7 @@ import server/db { Tx }
 import server/http
 import server/row
 import server/verbs { Verbs }
-import ./access { SelfOrLead }
+import ./access { Lead, SelfOrLead }
 import ./calendar { Calendar, MinuteOfDay, Offset, Routine }
 
 pub fn add_routes(edit router: http.Router<Text>) {
@@ -85,6 +85,20 @@ pub fn calendar_of(edit tx: Tx, caller: SelfOrLead) -> Calendar? {
   Calendar.of(
     tx.all<Recorded>("select * from {access.routines(caller)}").map(each => each.routine())
   )
+}
+
+data RoutineRow is Row { engineer: Text, recorded: Recorded }
+
+// By name, for those who have recorded a routine.
+pub fn all_calendars(edit tx: Tx, lead: Lead) -> Map<Text, Calendar> {
+  stored = tx.all<RoutineRow>("select * from {access.all_routines(lead)}")
+  var calendars = Map<Text, Calendar>()
+  for engineer, theirs in stored.group_by(each => copy each.engineer) {
+    calendars[engineer] =
+      Calendar.of(theirs.map(each => each.recorded.routine())) else panic("a group isn't empty")
+  }
+
+  calendars
 }
 
 data Routines is Json { routines: List<Recorded> }
