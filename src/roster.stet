@@ -147,8 +147,19 @@ pub fn Roster.divide(self, span: Span) -> List<Turn> {
 
     holder = @holders[at] else continue
     shared = @slots[at].overlap(span) else panic("the slot was found to overlap the span")
-    parts.push(Turn { engineer: @turns[holder].engineer, span: shared })
+    push_or_join(edit parts, Turn { engineer: @turns[holder].engineer, span: shared })
   }
 
   parts
+}
+
+// A page that stays with one person has to stay in one part, since blame goes by when a part began.
+fn push_or_join(edit parts: List<Turn>, take next: Turn) {
+  if parts.last() is some(last)
+      and last.engineer == next.engineer
+      and last.span.end == next.span.start {
+    parts[parts.size - 1].span = Span { start: last.span.start, end: next.span.end }
+  } else {
+    parts.push(next)
+  }
 }

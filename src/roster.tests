@@ -30,3 +30,8 @@ test "a later swap overrides an earlier one" {
   expect holders(shifts, [turn("c", 4, 6), turn("b", 2, 10)]) == "aabbbbbbbbaa"
   expect holders(shifts, [turn("b", 2, 10), turn("a", 2, 10)]) == "aaaaaaaaaaaa"
 }
+
+test "turns that follow each other with the same holder are one part" {
+  held = Roster([turn("a", 0, 4), turn("a", 4, 8), turn("a", 9, 12)], [turn("a", 2, 6)])
+  expect held.divide(Span { start: 0, end: 12 }) == [turn("a", 0, 8), turn("a", 9, 12)]
+}
