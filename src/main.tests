@@ -4,9 +4,11 @@ import json
 import keys { FakeKeys }
 import sql
 import tasks
+import time
 import server/db { Schema }
 import server/scenarios { Reply, TestClient, anonymous, as_user, kill, start }
 import server/test_db
+import ./model { Totals, Turn, World }
 
 with scenarios
 
@@ -524,5 +526,122 @@ test "a report is the same after a restart, and after every upload is sent again
     start([])
     _ = (set_up_team(), post_swaps(first_swaps), post_pages(pages))
     expect admin().get("/report{in_february}").body == before.body
+  })
+}
+
+// ## Against the model
+
+// The model's day 0 is Saturday 2027-01-02.
+fn model_time(minute: Int) -> Moment {
+  (time.parse("2027-01-02T00:00:00Z") else panic("that's a time")) + 1m * minute
+}
+
+fn model_date(day: Int) -> Text { "{time.date(model_time(day * 1440))}" }
+
+fn on_clock(minutes: Int) -> Text { "{(minutes / 60).zero_pad(2)}:{(minutes % 60).zero_pad(2)}" }
+
+fn turn_json(turn: Turn, id: Str?) -> Text {
+  var written = json.object()
+  if id is some(text) { written = written.put("id", text) }
+  written
+    .put("engineer", model.names[turn.engineer])
+    .put("start", model_time(turn.start))
+    .put("end", model_time(turn.end))
+    .finish()
+}
+
+fn upload_world(world: World) {
+  policy = json.object()
+    .put("rest_threshold_minutes", world.threshold)
+    .put("merge_gap_minutes", world.gap)
+    .put("lost_weekend_minutes", world.weekend_limit)
+  expect admin().patch("/policy", policy.finish()).status() == 200
+
+  for name in model.names { _ = add_engineer(name) }
+  for routine in world.routines {
+    sign = if routine.offset < 0 { "-" } else { "+" }
+    hours = json.object()
+      .put("utc_offset", "{sign}{on_clock(routine.offset.abs())}")
+      .put("bedtime", on_clock(routine.bedtime))
+      .put("wake_time", on_clock(routine.wake_time))
+    path = "/engineers/{model.names[routine.engineer]}/routines/{model_date(routine.from)}"
+    expect admin().put(path, hours.finish()).status() == 200
+  }
+
+  for rotation, name in model.rotations {
+    shifts = world.shifts.filter(turn => turn.rotation == rotation)
+    expect put_shifts(shifts.map(turn => turn_json(turn, none)), name).status() == 204
+
+    swaps = world.swaps.filter(turn => turn.rotation == rotation)
+    expect post_swaps(List.filled_by(swaps.size, i => turn_json(swaps[i], "{99 - i}")), name)
+        .status()
+      == 204
+
+    var pages = List<Text>()
+    for i, each in world.pages {
+      if each.rotation != rotation { continue }
+      pages.push(
+        page_at(
+          i.zero_pad(4),
+          model.systems[each.system],
+          "{model_time(each.start)}",
+          "{model_time(each.end)}",
+        )
+      )
+    }
+
+    expect post_pages(pages.reversed(), name).status() == 204
+  }
+}
+
+fn add_numbers(edit totals: Totals, name: Str, object: json.Node) {
+  for member in object.entries() {
+    if member.value.as_int() is some(amount) and amount != 0 {
+      totals.get_or_insert("{name}.{member.name}", 0) += amount
+    }
+  }
+}
+
+fn reported_totals(first: Int, last: Int) -> Totals {
+  report = json.parse(admin().get("/report?from={model_date(first)}&to={model_date(last)}").body)
+  var totals = Totals()
+  for each in report.at("engineers").items() {
+    add_numbers(edit totals, each.at("name").text(), each.at("total"))
+  }
+
+  for each in report.at("systems").items() {
+    add_numbers(edit totals, each.at("name").text(), each)
+  }
+
+  uncovered = report.at("uncovered_pages").at("count").int()
+  if uncovered > 0 { totals["uncovered.pages"] = uncovered }
+  totals
+}
+
+test "reports on random histories match the model, for any period" {
+  set_time_limit(5m)
+  world = model.random_world(each(0..12))
+  expected = world.totals_by_day()
+  with_server(() => {
+    upload_world(world)
+    whole = reported_totals(0, model.day_count - 1)
+    expect whole == model.sum(expected)
+    for day in 0..model.day_count { expect reported_totals(day, day) == expected[day] }
+
+    // The systems' lost sleep adds up to the engineers'.
+    lost = model.names.sum(name => whole.get("{name}.sleep_lost_minutes") else 0)
+    expect lost > 0
+      and lost == model.systems.sum(name => whole.get("{name}.sleep_lost_minutes") else 0)
+
+    // An engineer's own weeks add up to what the leads see.
+    own = json.parse(
+      admin()
+        .get("/engineers/ann/report?from={model_date(0)}&to={model_date(model.day_count)}").body
+    )
+    var by_week = Totals()
+    for week in own.at("weeks").items() { add_numbers(edit by_week, "ann", week.at("total")) }
+    for key, amount in whole {
+      if key.starts_with("ann.") { expect by_week.get(key) == amount }
+    }
   })
 }

@@ -1,0 +1,248 @@
+// A slow and plain version of the report, which goes through every minute. It's written from
+// README.md, and calls none of the server's code. Minute 0 is when day 0 begins in UTC.
+import random
+
+pub const day_count = 32
+const minute_count = day_count * 1440
+
+pub const names: List<Text> = ["ann", "bo", "cy"]
+pub const rotations: List<Text> = ["backup", "primary"]
+pub const systems: List<Text> = ["api", "db", "dns"]
+
+// Engineers, rotations and systems are positions in the lists above.
+pub data Turn { rotation: Int, engineer: Int, start: Int, end: Int }
+pub data Page { rotation: Int, system: Int, start: Int, end: Int }
+pub data Routine { engineer: Int, from: Int, offset: Int, bedtime: Int, wake_time: Int }
+
+pub data World {
+  threshold: Int,
+  gap: Int,
+  weekend_limit: Int,
+  routines: List<Routine> = [],  // In order of date.
+  shifts: List<Turn> = [],
+  swaps: List<Turn> = [],
+  pages: List<Page> = [],  // In the order that they fired, and then of rotation.
+}
+
+// Times are multiples of ten minutes or one more, so ties and near misses are common.
+fn some_minutes(edit rng: random.Rng, below: Int) -> Int {
+  rng.below(below / 10) * 10 + rng.below(2)
+}
+
+// Everything happens from day 2 to day 28, so that no night or weekend of it is cut off.
+pub fn random_world(seed: Int) -> World {
+  var rng = random.new(u64(seed))
+  var world = World {
+    threshold: 180 + rng.below(6) * 60,
+    gap: [0, 10, 60, 1440][seed % 4],
+    weekend_limit: 1 + rng.below(900),
+  }
+
+  for engineer in 0..names.size {
+    var from = rng.below(8)
+    while from < day_count {
+      bedtime = rng.below(48) * 30
+      wake_time = (bedtime + 240 + rng.below(if seed % 3 == 0 { 40 } else { 12 }) * 30) % 1440
+      world.routines.push(Routine {
+        engineer,
+        from,
+        offset: rng.below(105) * 15 - 720,
+        bedtime,
+        wake_time,
+      })
+
+      from += 1 + rng.below(12)
+    }
+  }
+
+  for rotation in 0..rotations.size {
+    var start = 2 * 1440
+    while start < 24 * 1440 {
+      end = start + 10 + some_minutes(edit rng, 3 * 1440)
+      if rng.below(8) > 0 {
+        world.shifts.push(Turn { rotation, engineer: rng.below(3), start, end })
+      }
+
+      start = end
+    }
+  }
+
+  for _ in 0..14 {
+    start = 2 * 1440 + some_minutes(edit rng, 22 * 1440)
+    end = start + 10 + some_minutes(edit rng, 2 * 1440)
+    world.swaps.push(Turn { rotation: rng.below(2), engineer: rng.below(3), start, end })
+  }
+
+  for _ in 0..40 {
+    incident = 2 * 1440 + some_minutes(edit rng, 20 * 1440)
+    for _ in 0..1 + rng.below(4) {
+      start = incident + some_minutes(edit rng, 90)
+      end = start + some_minutes(edit rng, if rng.below(30) == 0 { 5 * 1440 } else { 60 })
+      world.pages.push(Page { rotation: rng.below(2), system: rng.below(3), start, end })
+    }
+  }
+
+  world.pages.sort_by(page => (page.start, page.rotation))
+  world
+}
+
+// For each rotation and minute, who held it.
+fn World.holders(self) -> List<List<Int?>> {
+  var holders = List.filled(rotations.size, List<Int?>.filled(minute_count, none))
+  for turn in @shifts + @swaps {
+    for minute in turn.start..turn.end { holders[turn.rotation][minute] = turn.engineer }
+  }
+
+  holders
+}
+
+data Blame { system: Int, reached_at: Int }
+
+// For each minute, what the engineer was interrupted by.
+fn World.blame(self, holders: [List<Int?>], engineer: Int) -> List<Blame?> {
+  var blame = List<Blame?>.filled(minute_count, none)
+  for page in @pages {
+    var reached_at = page.start
+    for minute in page.start..max(page.end, page.start + 1) {
+      if holders[page.rotation][minute] != engineer {
+        reached_at = minute + 1
+      } else if not (blame[minute] is some(other) and other.reached_at <= reached_at) {
+        blame[minute] = Blame { system: page.system, reached_at }
+      }
+    }
+  }
+
+  var last_paged: Int? = none
+  for minute in 0..minute_count {
+    if blame[minute] is none { continue }
+    if last_paged is some(last) and minute - last - 1 <= @gap {
+      for between in last + 1..minute { blame[between] = blame[minute] }
+    }
+
+    last_paged = minute
+  }
+
+  blame
+}
+
+fn World.routine(self, engineer: Int, day: Int) -> Routine {
+  theirs = @routines.filter(routine => routine.engineer == engineer)
+  theirs.last_where(routine => routine.from <= day) else theirs[0]
+}
+
+// Each is keyed as "ann.pages" or "db.pages", and left out if it's 0.
+pub type Totals = Map<Text, Int>
+
+fn count(edit totals: Totals, name: Str, field: Str, amount: Int = 1) {
+  if amount > 0 { totals.get_or_insert("{name}.{field}", 0) += amount }
+}
+
+// Returns each day's totals. Day 0 is a Saturday.
+pub fn World.totals_by_day(self) -> List<Totals> {
+  var days = List.filled(day_count, Totals())
+  holders = @holders()
+  for engineer in 0..names.size {
+    blame = @blame(holders, engineer)
+    @count_days(edit days, holders, blame, engineer)
+    @count_nights(edit days, blame, engineer)
+  }
+
+  for page in @pages {
+    if holders[page.rotation][page.start] is none {
+      count(edit days[page.start / 1440], "uncovered", "pages")
+      count(edit days[page.start / 1440], systems[page.system], "pages")
+    }
+  }
+
+  days
+}
+
+fn World.count_days(
+  self,
+  edit days: [Totals],
+  holders: [List<Int?>],
+  blame: [Blame?],
+  engineer: Int,
+) {
+  name = names[engineer]
+  var minute = 1, weekend = 0
+  for day in 0..day_count - 1 {
+    (first, end) = (minute, (day + 1) * 1440 - @routine(engineer, day + 1).offset)
+    var on_call = 0, interrupted = 0
+    while minute < end {
+      if holders.any(rotation => rotation[minute] == engineer) { on_call += 1 }
+      if blame[minute] is not none {
+        interrupted += 1
+        if blame[minute - 1] is none { count(edit days[day], name, "interruptions") }
+      }
+
+      minute += 1
+    }
+
+    count(edit days[day], name, "on_call_minutes", on_call)
+    count(edit days[day], name, "interrupted_minutes", interrupted)
+    for page in @pages {
+      if first <= page.start < end and holders[page.rotation][page.start] == engineer {
+        count(edit days[day], name, "pages")
+        count(edit days[day], systems[page.system], "pages")
+      }
+    }
+
+    if day % 7 == 0 { weekend = interrupted }
+    if day % 7 == 1 {
+      count(edit days[day - 1], name, "weekend_minutes", weekend + interrupted)
+      if weekend + interrupted >= @weekend_limit {
+        count(edit days[day - 1], name, "lost_weekends")
+      }
+    }
+  }
+}
+
+fn World.count_nights(self, edit days: [Totals], blame: [Blame?], engineer: Int) {
+  var minute = 0
+  for day in 0..day_count - 1 {
+    routine = @routine(engineer, day)
+    waking = day * 1440 + routine.wake_time - routine.offset
+    var bedtime = day * 1440 + routine.bedtime - routine.offset
+    if bedtime > waking { bedtime -= 1440 }
+
+    var length = 0, rest = 0, longest = 0, lost = List.filled(systems.size, 0)
+    while minute < waking {
+      if minute >= bedtime {
+        length += 1
+        rest += 1
+        if blame[minute] is some(cause) {
+          lost[cause.system] += 1
+          rest = 0
+        }
+
+        longest = max(longest, rest)
+      }
+
+      minute += 1
+    }
+
+    recovery = min(@threshold, length) - longest
+    count(edit days[day], names[engineer], "recovery_minutes", recovery)
+    count_night(edit days[day], names[engineer], lost.sum(), is_broken: recovery > 0)
+    for system, minutes in lost {
+      count_night(edit days[day], systems[system], minutes, is_broken: recovery > 0)
+    }
+  }
+}
+
+fn count_night(edit totals: Totals, name: Str, lost: Int, is_broken: Bool) {
+  if lost == 0 { return }
+  count(edit totals, name, "sleep_lost_minutes", lost)
+  count(edit totals, name, "disturbed_nights")
+  if is_broken { count(edit totals, name, "broken_nights") }
+}
+
+pub fn sum(days: [Totals]) -> Totals {
+  var total = Totals()
+  for totals in days {
+    for key, amount in totals { total.get_or_insert(key, 0) += amount }
+  }
+
+  total
+}
