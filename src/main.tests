@@ -509,6 +509,23 @@ test "the team's report names what it couldn't judge" {
   })
 }
 
+test "the page that reached someone first keeps the blame, however late the period starts" {
+  with_server(() => {
+    _ = set_up_team()
+    _ = put_shifts([shift("bo", "01T00:00", "03T00:00"), shift("ann", "03T00:00", "20T00:00")])
+    _ = put_shifts(
+      [shift("ann", "01T00:00", "05T00:00"), shift("ann", "05T00:00", "20T00:00")],
+      "backup",
+    )
+    _ = post_pages([page("1", "api", "01T12:00", "15T00:00")])
+    _ = post_pages([page("1", "db", "02T12:00", "15T00:00")], "backup")
+    expect admin()
+        .get("/engineers/ann/report?from=2027-02-14&to=2027-02-14")
+        .json_at("nights.0.sleep_lost_by_system")
+      == `{"db":480}`
+  })
+}
+
 test "a report is the same after a restart, and after every upload is sent again" {
   with_server(() => {
     _ = set_up_team()
