@@ -5,6 +5,7 @@ import keys { FakeKeys }
 import sql
 import tasks
 import time
+import server/access_test { Customer }
 import server/db { Schema }
 import server/scenarios { Reply, TestClient, anonymous, as_user, kill, start }
 import server/test_db
@@ -661,4 +662,27 @@ test "reports on random histories match the model, for any period" {
       if key.starts_with("ann.") { expect by_week.get(key) == amount }
     }
   })
+}
+
+// ## Access
+
+fn set_up_engineer(name: Str) -> Customer {
+  (engineer, lead) = (add_engineer(name), add_engineer("{name}-lead", "lead"))
+  _ = set_offset(engineer, name, "+01:00")
+  _ = put_shifts([shift(name, "01T09:00", "08T09:00")], name)
+  _ = post_swaps([swap("s1", name, "09T00:00", "10T00:00")], name)
+  _ = post_pages([page("p1", "{name} db", "02T03:00", "02T03:10")], name)
+  _ = engineer.get("/engineers/{name}/report{in_february}")
+  Customer {
+    people: [engineer],
+    staff: [lead],
+    staff_only: ["/report", "/engineers", "PUT /engineers/:name", "/engineers/:name/token"],
+    refused: [(engineer, "POST PUT PATCH DELETE /rotations/*"), (engineer, "PATCH /policy")],
+  }
+}
+
+// This finds each route by itself, including any that are added later.
+test "each route keeps engineers apart, and only leads change what the team shares" {
+  set_time_limit(5m)
+  access_test.run(with_server, set_up_engineer, [:shared("/rotations/*"), :shared("/policy")])
 }
