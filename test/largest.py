@@ -1,0 +1,118 @@
+#!/usr/bin/env python3
+"""Sends the built server its largest uploads, and asks for its longest reports."""
+import json, os, subprocess, sys, time, urllib.error, urllib.request
+from datetime import datetime, timedelta, timezone
+
+MAX_BODY = 4 << 20
+MAX_DAYS = 3660
+ENGINEERS = 200
+PAGE_UPLOADS = int(sys.argv[1]) if len(sys.argv) > 1 else 5
+TOKEN = "a token for the largest inputs"
+FIRST_DAY = datetime(2010, 1, 4, tzinfo=timezone.utc)
+
+
+def call(method, path, body=None, status=200):
+    request = urllib.request.Request(os.environ["URL"] + path, body, method=method)
+    request.add_header("authorization", f"Bearer {TOKEN}")
+    request.add_header("content-type", "application/json")
+    began = time.monotonic()
+    try:
+        reply = urllib.request.urlopen(request, timeout=60)
+    except urllib.error.HTTPError as refusal:
+        reply = refusal
+    text = reply.read()
+    assert reply.status == status, (method, path, reply.status, text[:300])
+    if len(body or text) > 10_000:
+        print(f"{method} {path}: {time.monotonic() - began:.2f} s")
+    return json.loads(text) if text else None
+
+
+def encode(value):
+    return json.dumps(value, separators=(",", ":")).encode()
+
+
+def stretch(start, minutes):
+    def at(minute):
+        return (FIRST_DAY + timedelta(minutes=minute)).strftime("%Y-%m-%dT%H:%M:%SZ")
+
+    return {"start": at(start), "end": at(start + minutes)}
+
+
+def fullest(name, make_item):
+    """Returns a body with as many items as fit, and their number."""
+    items, size = [], len(encode({name: []}))
+    while True:
+        item = make_item(len(items))
+        size += len(encode(item)) + 1
+        if size > MAX_BODY:
+            return encode({name: items}), len(items)
+        items.append(item)
+
+
+def engineer(n):
+    return f"e{n % ENGINEERS}"
+
+
+def wait_until_healthy():
+    for _ in range(600):
+        try:
+            return urllib.request.urlopen(os.environ["URL"] + "/healthz", timeout=5).close()
+        except OSError:
+            time.sleep(0.1)
+    sys.exit("the server didn't start")
+
+
+def check():
+    for n in range(ENGINEERS):
+        hours = {"utc_offset": "+00:00", "bedtime": "23:00", "wake_time": "07:00"}
+        call("PUT", f"/engineers/{engineer(n)}", encode({"role": "engineer"}))
+        call("PUT", f"/engineers/{engineer(n)}/routines/2010-01-01", encode(hours))
+
+    shifts, count = fullest("shifts", lambda n: {"engineer": engineer(n), **stretch(n * 120, 120)})
+    call("PUT", "/rotations/primary", shifts, 204)
+    assert len(call("GET", "/rotations/primary")["shifts"]) == count
+
+    # Each of these overrides almost all of the one before, which is the slowest case.
+    swaps, _ = fullest(
+        "swaps", lambda n: {"id": str(n), "engineer": engineer(n), **stretch(n * 60, 2_600_000)}
+    )
+    call("POST", "/rotations/primary/swaps", swaps, 204)
+
+    page_count = 0
+    for upload in range(PAGE_UPLOADS):
+        pages, count = fullest(
+            "pages",
+            lambda n: {
+                "id": f"{upload}-{n}",
+                "system": f"s{n % 500}",
+                **stretch(n * 100 + upload * 23, 5),
+            },
+        )
+        call("POST", "/rotations/primary/pages", pages, 204)
+        page_count += count
+    call("POST", "/rotations/primary/pages", pages, 204)
+
+    period = f"?from={FIRST_DAY:%Y-%m-%d}&to={FIRST_DAY + timedelta(days=MAX_DAYS - 1):%Y-%m-%d}"
+    report = call("GET", "/report" + period)
+
+    def total(field):
+        return sum(each["total"][field] for each in report["engineers"])
+
+    assert total("pages") == page_count
+    assert total("on_call_minutes") == MAX_DAYS * 24 * 60
+    blamed = sum(system["sleep_lost_minutes"] for system in report["systems"])
+    assert blamed == total("sleep_lost_minutes") > 0
+
+    worst = report["engineers"][0]
+    assert call("GET", f"/engineers/{worst['name']}/report{period}")["engineer"] == worst
+    call("DELETE", "/rotations/primary", status=204)
+    print(f"{page_count} pages")
+
+
+server = subprocess.Popen([os.environ["PROGRAM"]], env={**os.environ, "ADMIN_TOKEN": TOKEN})
+try:
+    wait_until_healthy()
+    check()
+finally:
+    server.terminate()
+    server.wait()
