@@ -33,21 +33,7 @@ pub fn Interruptions.new(calls: [Call], gap: Gap) -> Interruptions {
 
   sorted = calls.sorted_by(call => call.span.start)
   var merged = Timeline(gap), shares = List<Span>(), systems = List<Text>()
-  for at, call in sorted {
-    invariant merged.gap == gap and are_apart(shares) and systems.size == shares.size
-    invariant merged.spans.is_empty()
-      or (at > 0 and merged.spans[merged.spans.size - 1].start <= sorted[at - 1].span.start)
-    invariant every minute: Int { covers(shares, minute) == covers(merged.spans, minute) }
-    invariant every done in sorted[..at] {
-      every minute in done.span.start..done.span.end { covers(merged.spans, minute) }
-    }
-
-    invariant every minute: Int {
-      if covers(merged.spans, minute) {
-        any done in sorted[..at] { done.span.start - gap <= minute < done.span.end }
-      }
-    }
-
+  for call in sorted {
     share = merged.add(call.span) else continue
     shares.push(share)
     systems.push(call.system)

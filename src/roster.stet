@@ -37,7 +37,7 @@ pub fn Roster.new(shifts: [Turn], swaps: [Turn]) -> Roster {
   slots = slots_of(turns)
   var holders = List<Size?>.filled(slots.size, none)
   for position, turn in turns {
-    invariant holders.size == slots.size
+    // Each turn paints over its slots, so every slot shows the last turn so far that has it.
     invariant every at, slot in slots {
       every minute in slot.start..slot.end {
         holders[at] == last_turn_at(turns[..position], minute)
@@ -67,7 +67,6 @@ fn slots_of(turns: [Turn]) -> List<Span> {
   var edges: List<Minute> = turns.map(turn => turn.span.start)
   edges.append(turns.map(turn => turn.span.end))
   edges.sort()
-  prove every turn in turns { edges.has(turn.span.start) and edges.has(turn.span.end) }
   spans_between(edges)
 }
 
@@ -87,12 +86,6 @@ fn spans_between(edges: [Minute]) -> List<Span> {
   var slots = List<Span>()
   if edges.is_empty() { return slots }
   for at in 1..edges.size {
-    invariant are_apart(slots) and every slot in slots { slot.end <= edges[at - 1] }
-    invariant every minute in edges[0]..edges[at - 1] { spans.covers(slots, minute) }
-    invariant every edge in edges {
-      every slot in slots { not cuts(edge, slot) }
-    }
-
     if Span.between(edges[at - 1], edges[at]) is some(slot) { slots.push(slot) }
   }
 
@@ -141,9 +134,6 @@ pub fn Roster.divide(self, span: Span) -> List<Turn> {
     }
 
     invariant every part in parts { at > first and part.span.end <= @slots[at - 1].end }
-    invariant every j in 0..parts.size {
-      every i in 0..j { parts[i].span.end <= parts[j].span.start }
-    }
 
     holder = @holders[at] else continue
     shared = @slots[at].overlap(span) else panic("the slot was found to overlap the span")

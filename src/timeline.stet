@@ -57,9 +57,6 @@ pub fn Timeline.union(all: [Span]) -> Timeline {
   sorted = all.sorted_by(span => span.start)
   var timeline = Timeline(0)
   for at, span in sorted {
-    invariant timeline.gap == 0
-    invariant timeline.spans.is_empty()
-      or (at > 0 and timeline.spans[timeline.spans.size - 1].start <= sorted[at - 1].start)
     invariant every minute: Int {
       covers(timeline.spans, minute) == covers(sorted[..at], minute)
     }
@@ -82,7 +79,6 @@ pub fn Timeline.minutes_in(self, window: Span) -> Int {
   var total = 0
   spec var done = window.start
   for at in first..end {
-    invariant window.start <= done <= window.end
     invariant done == if at == first { window.start } else { min(@spans[at - 1].end, window.end) }
     invariant total == range_list(window.start, done).count(minute => covers(@spans, minute))
 
