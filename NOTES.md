@@ -14,6 +14,8 @@ Each has the answer that the service goes by until the owner gives another.
 - **Is "burden per week on call" a rate, or a list of weeks?** Reports give both.
 - **Does a new threshold apply to the past?** Yes. Reports are worked out afresh from what's stored,
   so keep a copy of one by which time off was granted. Each shows the policy that it used.
+- **May engineers change their own past sleeping hours?** Yes, since past pages need past hours.
+  That can change the recovery time that they've earned, and no history of corrections is kept.
 - **Is there more than one team?** No. One database is one team, with any number of rotations.
 
 ## What must always hold
@@ -26,3 +28,28 @@ Each has the answer that the service goes by until the owner gives another.
 5. The sleep that's blamed on systems adds up to the sleep that people lost.
 6. An upload is saved whole or not at all, and sending it again changes nothing.
 7. Only I and the leads see my sleeping hours and my report, and only leads change what's uploaded.
+
+## Other rules
+
+- A name is 1 to 100 of a-z, 0-9 and `.-_@+`, and begins with a letter or a digit. A path with any
+  other name, or with a date that doesn't exist, gets 404.
+- An id or a system's name has 1 to 200 characters, and is compared as it's spelled. An id belongs to
+  its rotation, and may be in an upload only once.
+- Times are RFC 3339 with an offset. Shifts and swaps start and end on whole minutes.
+- A rotation's shifts can't overlap, but may leave gaps. A swap holds even where there's no shift.
+- A corrected swap keeps its place in the order. To make it the latest, delete it and add it again.
+- A page can't end in the future, or last over 31 days, which is taken for a mistyped date.
+- Of pages that reach someone in the same minute, the one that fired first is blamed. A tie goes by
+  rotation and then id.
+- Offsets run from -12:00 to +14:00. Bedtime can't equal wake time. An engineer may have 1,000
+  routines.
+- If a new routine's night would overlap an earlier night, it starts when that one ends.
+- The threshold is 1 to 1,440 minutes, the merge gap 0 to 1,440, and the weekend's limit 1 to 2,880.
+- A report's `from` and `to` are both included, and are each engineer's local dates. Uncovered pages
+  and engineers with no routine go by UTC. The latter get 409 for their own report.
+- An interruption is counted in the period where it starts, and its minutes where they fall.
+- A night that isn't over is judged as if the rest of it will be quiet.
+- Weeks start on Monday. Weeks and engineers with nothing to show are left out of a report. Rates have
+  two places, and are null for someone who wasn't on call in the period.
+- An uncovered page's later minutes still go to whoever comes on call while it's open.
+- Engineers are never deleted. One whose token is revoked stays in the reports.

@@ -2,3 +2,111 @@
 
 An HTTP service on Postgres that turns pages and shift swaps into broken nights, lost weekends and
 recovery time for each engineer, and names the systems that cost the most sleep.
+
+## Running it
+
+Build it with `stet release`, which writes out/main. It needs Postgres 14 or later, and makes its
+own tables.
+
+    export ADMIN_TOKEN=$(openssl rand -hex 16)
+    DATABASE_URL=postgres://user:password@localhost/oncall out/main
+
+To try it on a development database, run `kit/bin/with-database out/main` instead. It listens on
+127.0.0.1:8080 unless you set HOST and PORT. Set HOSTS to the names that it's called by.
+
+In another shell with the same ADMIN_TOKEN:
+
+    api() { curl -s -X "$1" "127.0.0.1:8080$2" -H "Authorization: Bearer $ADMIN_TOKEN" ${3:+--json "$3"}; }
+
+    api PUT /engineers/ann '{"role": "engineer"}'
+    api PUT /engineers/bo '{"role": "engineer"}'
+    api POST /engineers/ann/token
+    api PUT /engineers/ann/routines/2026-01-01 '{"utc_offset": "+00:00", "bedtime": "23:00", "wake_time": "07:00"}'
+    api PUT /engineers/bo/routines/2026-01-01 '{"utc_offset": "-08:00", "bedtime": "23:00", "wake_time": "07:00"}'
+
+    api PUT /rotations/primary '{"shifts": [
+      {"engineer": "ann", "start": "2026-11-02T09:00:00Z", "end": "2026-11-09T09:00:00Z"}]}'
+    api POST /rotations/primary/swaps '{"swaps": [
+      {"id": "s1", "engineer": "bo", "start": "2026-11-04T18:00:00Z", "end": "2026-11-05T09:00:00Z"}]}'
+    api POST /rotations/primary/pages '{"pages": [
+      {"id": "p1", "system": "db", "start": "2026-11-03T03:00:00Z", "end": "2026-11-03T03:20:00Z"},
+      {"id": "p2", "system": "api", "start": "2026-11-05T03:00:00Z", "end": "2026-11-05T03:20:00Z"}]}'
+
+    api GET '/report?from=2026-11-01&to=2026-11-30'
+    api GET '/engineers/ann/report?from=2026-11-01&to=2026-11-30'
+
+The first page left Ann a longest rest of four hours, so she has earned 120 minutes. The second fell
+to Bo, for whom it was seven in the evening, so only `db` cost any sleep.
+
+## Routes
+
+Send a token as `Authorization: Bearer …`. ADMIN_TOKEN acts as a lead. "Team" is anyone with a token.
+
+| Route | Who | What it does |
+|-|-|-|
+| `GET /engineers` | Leads | Lists the engineers |
+| `PUT /engineers/:name` | Leads | Adds one, or sets their `role` to `engineer` or `lead` |
+| `POST`, `DELETE /engineers/:name/token` | Leads | Replaces or revokes their token |
+| `GET /engineers/:name/routines` | Self, leads | Lists their offsets and sleeping hours |
+| `PUT`, `DELETE /engineers/:name/routines/:date` | Self, leads | Sets or removes those that apply from a date |
+| `GET /policy` | Team | Shows `rest_threshold_minutes` (360 at first), `merge_gap_minutes` (15) and `lost_weekend_minutes` (60) |
+| `PATCH /policy` | Leads | Changes any of those |
+| `GET /rotations`, `/rotations/:name` | Team | Lists the rotations, or one's shifts |
+| `PUT /rotations/:name` | Leads | Adds a rotation, or **replaces all of its shifts**, so include the past ones |
+| `DELETE /rotations/:name` | Leads | Deletes it with its shifts, swaps and pages |
+| `GET /rotations/:name/swaps`, `…/pages` | Team | Lists them |
+| `POST /rotations/:name/swaps`, `…/pages` | Leads | Adds them, and corrects those whose `id` is known |
+| `DELETE /rotations/:name/swaps/:id`, `…/pages/:id` | Leads | Deletes one |
+| `GET /report?from=&to=` | Leads | Ranks engineers by recovery time, and systems by lost sleep |
+| `GET /engineers/:name/report?from=&to=` | Self, leads | Their totals, each week, and each night on call |
+| `GET /healthz` | Anyone | Says that it's up |
+
+A list that has `items` comes 1,000 at a time. Send its `next` as `?after=` for more. An error is
+`{"error": …}`, with a `field` such as `pages[3].end` if one is at fault.
+
+An upload may be 4 MiB, and a report may cover 3,660 days. One over 200,000 pages takes about two
+seconds. With twice that many it gets 507, so ask for shorter periods, whose totals add up.
+
+## How it counts
+
+- **Minutes.** A page runs from when it fired until the engineer was done. It has each minute that
+  it touches, and at least one.
+- **Who held the shift.** A swap hands a stretch of a rotation to an engineer, so a trade is two
+  swaps. Where swaps overlap, the one that was added later wins.
+- **Interruptions.** One person's pages, from all rotations, merge if they're at most the merge gap
+  apart. The minutes between them count too.
+- **Local time.** A routine applies from its date until the next, and the first also covers all
+  earlier dates. Record a new one for a move or for daylight saving time.
+- **Nights.** A night is a person's sleeping hours, and has the date on which it ends. It's
+  *disturbed* if any of it was interrupted, and *broken* if its longest rest was also below the
+  threshold. A broken night earns the shortfall as recovery time.
+- **Weekends.** A local Saturday and Sunday are *lost* if their interruptions add up to
+  `lost_weekend_minutes`. Both days go to the period that has the Saturday.
+- **Systems.** Each minute is blamed on the open page that reached the person first, and a merged
+  gap on the page that closed it. A night counts for each system that's blamed for some of it.
+- **Per week on call** is for each 168 hours. Holding two rotations at once counts once, and shifts
+  that are yet to come don't count.
+- **Nothing is guessed.** The team's report lists `uncovered_pages`, which fired with nobody on call,
+  and `engineers_without_routine`, whose nights are left out of it.
+
+## What's proved, and what's tested
+
+Proved, for all inputs:
+
+- Dividing a page among a rotation's holders gives each minute to the last swap that has it, or else
+  to the shift. No held minute is dropped or given out twice.
+- Merging a person's pages misses no paged minute, and adds none unless a page follows within the
+  merge gap. The minutes of a night or a period are then counted once each, and each interrupted
+  minute has exactly one page to blame.
+- A night ends at the wake time of that date's routine, by its offset. It starts at bedtime unless
+  the routine changed in the last three days. No minute is in two nights or two days.
+- A night's longest rest is an uninterrupted stretch of it, and there's none longer. It earns
+  recovery time exactly when it was interrupted and that rest is below the threshold.
+
+Only tested: reading the right rows in the right order, rounding pages to minutes, gathering each
+person's pages, which system is blamed, weekends, and the reports' totals and rates. Apart from the
+rates, reports on random histories are compared through HTTP and Postgres with a model that goes
+through every minute. That also tests that the systems' lost sleep adds up to the engineers'.
+
+Who may see and change what is tested on every route. Uploads are tested with races and repeats,
+those of pages with crashes too, and test/largest.py sends the largest to the built server.
