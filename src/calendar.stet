@@ -88,9 +88,13 @@ pub proof fn nights_are_apart(calendar: Calendar, earlier: Day, later: Day) {
   }
 }
 
-pub proof fn days_are_in_order(calendar: Calendar, earlier: Day, later: Day) {
+pub proof fn days_are_apart(calendar: Calendar, earlier: Day, later: Day, end: Day) {
   require earlier < later
   claim calendar.start_of(earlier) <= calendar.start_of(later)
+  claim if calendar.days(earlier, earlier + 1) is some(first)
+      and calendar.days(later, end) is some(second) {
+    first.end <= second.start
+  }
 }
 
 // Day 0 was a Thursday.
