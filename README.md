@@ -56,7 +56,7 @@ Send a token as `Authorization: Bearer …`. ADMIN_TOKEN acts as a lead. "Team" 
 | `DELETE /rotations/:name` | Leads | Deletes it with its shifts, swaps and pages |
 | `GET /rotations/:name/swaps`, `…/pages` | Team | Lists them |
 | `POST /rotations/:name/swaps`, `…/pages` | Leads | Adds them, and corrects those whose `id` is known |
-| `DELETE /rotations/:name/swaps/:id`, `…/pages/:id` | Leads | Deletes one |
+| `DELETE /rotations/:name/swaps?id=`, `…/pages?id=` | Leads | Deletes one |
 | `GET /report?from=&to=` | Leads | Ranks engineers by recovery time, and systems by lost sleep |
 | `GET /engineers/:name/report?from=&to=` | Self, leads | Their totals, each week, and each night on call |
 | `GET /healthz` | Anyone | Says that it's up |

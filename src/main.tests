@@ -266,8 +266,8 @@ test "a swap that's sent again is corrected, and keeps its place" {
     expect listed.int_at("items.size") == 2
     expect listed.text_at("items.0.id") == "z/1" and listed.text_at("items.0.engineer") == "bo"
 
-    expect ann.delete("/rotations/primary/swaps/z%2F1").status() == 403
-    expect admin().delete("/rotations/primary/swaps/z%2F1").status() == 204
+    expect ann.delete("/rotations/primary/swaps?id=z%2F1").status() == 403
+    expect admin().delete("/rotations/primary/swaps?id=z%2F1").status() == 204
     expect ann.get("/rotations/primary/swaps").text_at("items.0.id") == "a/2"
   })
 }
@@ -324,10 +324,21 @@ test "a page that's sent again is corrected, and not added twice" {
     expect listed.text_at("items.0.id") == "2"
     expect rest.int_at("items.size") == 1 and rest.text_at("items.0.system") == "dns"
 
-    expect ann.delete("/rotations/primary/pages/1").status() == 403
-    expect admin().delete("/rotations/primary/pages/1").status() == 204
+    expect admin().delete("/rotations/primary/pages").status() == 400
+    expect ann.delete("/rotations/primary/pages?id=1").status() == 403
+    expect admin().delete("/rotations/primary/pages?id=1").status() == 204
     expect ann.get("/rotations/primary/pages").int_at("items.size") == 1
     expect ann.get("/rotations/backup/pages").int_at("items.size") == 1
+  })
+}
+
+test "a page with an odd id can be deleted" {
+  with_server(() => {
+    _ = put_shifts([])
+    for id in ["a/../b", "/", "a;b", "50% é?#", `a\b`, " ", "..", "two\nlines", "a+b&c"] {
+      expect post_pages([page(id, "db", "02T03:00", "02T03:10")]).status() == 204
+      expect admin().delete("/rotations/primary/pages?id={id.percent_encode()}").status() == 204
+    }
   })
 }
 
@@ -417,7 +428,7 @@ test "a swap moves a page to its taker, who is judged by their own clock" {
     expect total("ann", "pages") == 0 and total("ann", "recovery_minutes") == 0
     expect total("bo", "pages") == 1 and total("bo", "sleep_lost_minutes") == 0
 
-    _ = admin().delete("/rotations/primary/swaps/1")
+    _ = admin().delete("/rotations/primary/swaps?id=1")
     expect total("ann", "recovery_minutes") == 120 and total("bo", "pages") == 0
   })
 }

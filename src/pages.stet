@@ -11,7 +11,7 @@ import ./uploads { Place }
 
 pub fn add_routes(edit router: http.Router<Text>) {
   router.query("GET /rotations/:rotation/pages", list_pages)
-  router.change("DELETE /rotations/:rotation/pages/:id*", delete_page)
+  router.change("DELETE /rotations/:rotation/pages", delete_page)
   router.with(uploads.options, group => group.change("POST /rotations/:rotation/pages", add_pages))
 }
 
@@ -61,8 +61,8 @@ fn add_pages(lead: Lead, edit tx: Tx, rotation: Name, upload: Upload) {
     """)
 }
 
-fn delete_page(lead: Lead, edit tx: Tx, rotation: Name, id: http.WithSlashes) {
+fn delete_page(lead: Lead, edit tx: Tx, rotation: Name, which: uploads.Which) {
   tx.must_change(
-    "delete from {access.editable_pages(lead)} where rotation = {rotation} and id = {id.text}"
+    "delete from {access.editable_pages(lead)} where rotation = {rotation} and id = {which.id}"
   )
 }

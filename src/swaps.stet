@@ -12,7 +12,7 @@ import ./uploads { Place }
 
 pub fn add_routes(edit router: http.Router<Text>) {
   router.query("GET /rotations/:rotation/swaps", list_swaps)
-  router.change("DELETE /rotations/:rotation/swaps/:id*", delete_swap)
+  router.change("DELETE /rotations/:rotation/swaps", delete_swap)
   router.with(uploads.options, group => group.change("POST /rotations/:rotation/swaps", add_swaps))
 }
 
@@ -69,8 +69,8 @@ fn add_swaps(lead: Lead, edit tx: Tx, rotation: Name, upload: Upload) {
     """)
 }
 
-fn delete_swap(lead: Lead, edit tx: Tx, rotation: Name, id: http.WithSlashes) {
+fn delete_swap(lead: Lead, edit tx: Tx, rotation: Name, which: uploads.Which) {
   tx.must_change(
-    "delete from {access.editable_swaps(lead)} where rotation = {rotation} and id = {id.text}"
+    "delete from {access.editable_swaps(lead)} where rotation = {rotation} and id = {which.id}"
   )
 }

@@ -3,9 +3,13 @@ import error
 import server/db { Tx }
 import server/http
 import ./access
+import ./names { Label }
 
 // This is room for over 30,000 pages at once.
 pub const options = http.Options { max_body: 4 << 20, cpu: 2s }
+
+// Names a swap or a page in the query string, since some ids wouldn't be allowed in a path.
+pub data Which is http.Query { id: Label }
 
 // One item of an upload, by which an error says where it is.
 pub data Place { list: Literal, index: Int }
