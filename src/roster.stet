@@ -143,6 +143,31 @@ pub fn Roster.divide(self, span: Span) -> List<Turn> {
   parts
 }
 
+// Returns the minute from which the engineer held all the rest of the window. That's the window's
+// end if they didn't hold its last minute.
+pub fn Roster.held_since(self, engineer: Str, window: Span) -> Minute {
+  claim window.start <= result <= window.end
+  claim every minute in result..window.end { @is_held_by(engineer, minute) }
+  claim result == window.start or not @is_held_by(engineer, result - 1)
+
+  (first, end) = spans.overlapping(@slots, window)
+  var since = window.end
+  for at in reverse first..end {
+    invariant since == if at == end { window.end } else { max(@slots[at].start, window.start) }
+    invariant every minute in since..window.end { @is_held_by(engineer, minute) }
+
+    prove @slots[at].has(since - 1) or not spans.covers(@slots, since - 1)
+    if @slots[at].end < since { return since }
+    prove @holders[at] == last_turn_at(@turns, since - 1)
+    holder = @holders[at] else return since
+    if @turns[holder].engineer != engineer { return since }
+    since = max(@slots[at].start, window.start)
+  }
+
+  prove since == window.start or not spans.covers(@slots, since - 1)
+  since
+}
+
 // A page that stays with one person has to stay in one part, since blame goes by when a part began.
 fn push_or_join(edit parts: List<Turn>, take next: Turn) {
   if parts.last() is some(last)

@@ -35,3 +35,13 @@ test "turns that follow each other with the same holder are one part" {
   held = Roster([turn("a", 0, 4), turn("a", 4, 8), turn("a", 9, 12)], [turn("a", 2, 6)])
   expect held.divide(Span { start: 0, end: 12 }) == [turn("a", 0, 8), turn("a", 9, 12)]
 }
+
+test "a hold goes back across one's own turns, but not across a swap or a gap" {
+  held = Roster([turn("a", 0, 4), turn("a", 4, 12), turn("a", 13, 20)], [turn("b", 8, 10)])
+  expect held.held_since("a", Span { start: -5, end: 7 }) == 0
+  expect held.held_since("a", Span { start: 2, end: 7 }) == 2
+  expect held.held_since("a", Span { start: 0, end: 12 }) == 10
+  expect held.held_since("a", Span { start: 0, end: 15 }) == 13
+  expect held.held_since("a", Span { start: 0, end: 10 }) == 10
+  expect held.held_since("a", Span { start: 0, end: 30 }) == 30
+}
