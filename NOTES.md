@@ -9,6 +9,9 @@ Each has the answer that the service goes by until the owner gives another.
   against their whole night, so sleeping little earns nothing by itself.
 - **Who gets a page that's still open at a handover?** Each person gets the minutes that they held.
   The page itself is counted for whoever held the shift when it fired.
+- **Do nearby pages merge across a swap?** No. The minutes between two pages are charged to the later
+  one, so they count only if the person held its rotation for all of them. If Bo covers 03:10 to 03:20
+  of Ann's page from 03:00 to 03:30, she has two interruptions of 10 minutes, and he has one.
 - **What is a lost weekend?** A local Saturday and Sunday with at least an hour of interruptions
   between them. A lead can change the hour.
 - **Is "burden per week on call" a rate, or a list of weeks?** Reports give both.

@@ -74,7 +74,7 @@ seconds. With twice that many it gets 507, so ask for shorter periods, whose tot
 - **Who held the shift.** A swap hands a stretch of a rotation to an engineer, so a trade is two
   swaps. Where swaps overlap, the one that was added later wins.
 - **Interruptions.** One person's pages, from all rotations, merge if they're at most the merge gap
-  apart. The minutes between them count too.
+  apart, and the person held the later one's rotation all the time between. Those minutes count too.
 - **Local time.** A routine applies from its date until the next, and the first also covers all
   earlier dates. Record a new one for a move or for daylight saving time.
 - **Nights.** A night is a person's sleeping hours, and has the date on which it ends. It's
@@ -83,7 +83,7 @@ seconds. With twice that many it gets 507, so ask for shorter periods, whose tot
 - **Weekends.** A local Saturday and Sunday are *lost* if their interruptions add up to
   `lost_weekend_minutes`. Both days go to the period that has the Saturday.
 - **Systems.** Each minute is blamed on the open page that reached the person first, and a merged
-  gap on the page that closed it. A night counts for each system that's blamed for some of it.
+  gap on the first page that merges across it. A night counts for each system that's blamed for some of it.
 - **Per week on call** is for each 168 hours. Holding two rotations at once counts once, and shifts
   that are yet to come don't count.
 - **Nothing is guessed.** The team's report lists `uncovered_pages`, which fired with nobody on call,

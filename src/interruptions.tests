@@ -1,4 +1,6 @@
-fn call(system: Str, start: Int, end: Int) -> Call { Call { system, span: Span { start, end } } }
+fn call(system: Str, start: Int, end: Int, held_since: Int = 0) -> Call {
+  Call { system, span: Span { start, end }, held_since }
+}
 
 const all_day = Span { start: 0, end: 1440 }
 
@@ -6,6 +8,28 @@ test "overlapping pages are one interruption, and the first is blamed for the ov
   merged = Interruptions([call("api", 10, 30), call("db", 0, 20), call("dns", 12, 14)], 0)
   expect merged.timeline.spans == [Span { start: 0, end: 30 }]
   expect merged.blame_in(all_day) == Map.of_pairs([("db", 20), ("api", 10)])
+}
+
+fn joined(gap: Gap, calls: [Call]) -> List<(Int, Int)> {
+  Interruptions(calls, gap).timeline.spans.map(span => (span.start, span.end))
+}
+
+test "pages join across a gap of the given size, and no more" {
+  expect joined(15, [call("db", 0, 5), call("db", 20, 25)]) == [(0, 25)]
+  expect joined(15, [call("db", 0, 5), call("db", 21, 25)]) == [(0, 5), (21, 25)]
+  expect joined(0, [call("db", 0, 5), call("db", 5, 9)]) == [(0, 9)]
+}
+
+test "pages join only if the later one's rotation was held all the time between" {
+  expect joined(15, [call("db", 0, 5), call("db", 10, 15, held_since: 5)]) == [(0, 15)]
+  expect joined(15, [call("db", 0, 5), call("db", 10, 15, held_since: 6)]) == [(0, 5), (10, 15)]
+}
+
+test "a page on a rotation that was just taken over doesn't keep two others apart" {
+  calls = [call("db", 0, 5), call("dns", 10, 12, held_since: 10), call("api", 14, 16)]
+  expect joined(15, calls) == [(0, 16)]
+  expect Interruptions(calls, 15).blame_in(all_day)
+    == Map.of_pairs([("db", 5), ("api", 9), ("dns", 2)])
 }
 
 test "a gap is blamed on the page that closed it" {

@@ -433,6 +433,16 @@ test "a swap moves a page to its taker, who is judged by their own clock" {
   })
 }
 
+test "minutes that were swapped away aren't charged, however short the swap" {
+  with_server(() => {
+    _ = (set_up_team(), set_offset(admin(), "bo", "+00:00"))
+    _ = post_swaps([swap("1", "bo", "02T03:10", "02T03:20")])
+    _ = post_pages([page("1", "db", "02T03:00", "02T03:30")])
+    expect total("ann", "sleep_lost_minutes") == 20 and total("bo", "sleep_lost_minutes") == 10
+    expect admin().get("/report{in_february}").int_at("systems.0.sleep_lost_minutes") == 30
+  })
+}
+
 test "a move leaves earlier nights alone, and a new threshold doesn't" {
   with_server(() => {
     (ann, _) = set_up_team()

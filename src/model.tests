@@ -80,6 +80,13 @@ pub fn random_world(seed: Int) -> World {
       end = start + some_minutes(edit rng, if rng.below(30) == 0 { 5 * 1440 } else { 60 })
       world.pages.push(Page { rotation: rng.below(2), system: rng.below(3), start, end })
     }
+
+    // Someone covers for a few minutes, which may be fewer than the merge gap.
+    if rng.below(2) == 0 {
+      start = incident + some_minutes(edit rng, 90)
+      end = start + 1 + some_minutes(edit rng, 20)
+      world.swaps.push(Turn { rotation: rng.below(2), engineer: rng.below(3), start, end })
+    }
   }
 
   world.pages.sort_by(page => (page.start, page.rotation))
@@ -96,30 +103,39 @@ fn World.holders(self) -> List<List<Int?>> {
   holders
 }
 
-data Blame { system: Int, reached_at: Int }
+data Blame { system: Int, rotation: Int, reached_at: Int }
 
 // For each minute, what the engineer was interrupted by.
 fn World.blame(self, holders: [List<Int?>], engineer: Int) -> List<Blame?> {
-  var blame = List<Blame?>.filled(minute_count, none)
+  var blame = List<Blame?>.filled(minute_count, none), arrivals = List<Blame>()
   for page in @pages {
-    var reached_at = page.start
+    var cause = Blame { system: page.system, rotation: page.rotation, reached_at: page.start }
     for minute in page.start..max(page.end, page.start + 1) {
       if holders[page.rotation][minute] != engineer {
-        reached_at = minute + 1
-      } else if not (blame[minute] is some(other) and other.reached_at <= reached_at) {
-        blame[minute] = Blame { system: page.system, reached_at }
+        cause.reached_at = minute + 1
+        continue
+      }
+
+      if minute == cause.reached_at { arrivals.push(cause) }
+      if not (blame[minute] is some(other) and other.reached_at <= cause.reached_at) {
+        blame[minute] = cause
       }
     }
   }
 
-  var last_paged: Int? = none
+  var quiet_since: Int? = none
   for minute in 0..minute_count {
     if blame[minute] is none { continue }
-    if last_paged is some(last) and minute - last - 1 <= @gap {
-      for between in last + 1..minute { blame[between] = blame[minute] }
+    if quiet_since is some(since) and since < minute {
+      closers = arrivals.filter(cause => {
+        since < cause.reached_at <= since + @gap
+          and holders[cause.rotation][since..cause.reached_at].all(holder => holder == engineer)
+      })
+
+      for between in since..minute { blame[between] = closers.min_by(cause => cause.reached_at) }
     }
 
-    last_paged = minute
+    quiet_since = minute + 1
   }
 
   blame

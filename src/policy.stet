@@ -6,9 +6,9 @@ import server/http { SignedIn }
 import server/row
 import server/verbs { Verbs }
 import ./access { Lead }
+import ./interruptions { Gap }
 import ./rest { Threshold }
 import ./spans
-import ./timeline { Gap }
 
 pub fn add_routes(edit router: http.Router<Text>) {
   router.query("GET /policy", show_policy)

@@ -1,22 +1,18 @@
 // A set of minutes, kept as separate spans. One person's interruptions are a Timeline, and so is
 // their time on call, so a minute can't be in either twice.
-import ./spans { Minute, Span, are_apart, covers }
+import ./spans { Span, are_apart, covers }
 
-pub type Gap = Int where 0 <= it <= spans.minutes_per_day
-
-// Spans that are at most `gap` minutes apart are joined, along with the minutes between them.
-pub type Timeline { pub readonly gap: Gap, pub readonly spans: List<Span> = [] }
+// Spans that touch are joined.
+pub type Timeline { pub readonly spans: List<Span> = [] }
   claim every j in 0..@spans.size {
-    every i in 0..j { @spans[i].end + @gap < @spans[j].start }
+    every i in 0..j { @spans[i].end < @spans[j].start }
   }
 
-pub fn Timeline.new(gap: Gap) -> Timeline { Timeline { gap } }
+pub fn Timeline.new() -> Timeline { Timeline {} }
 
-// Adds a span that starts no earlier than any before it. Returns the minutes that are new, which
-// include those of a gap that it closes.
+// Adds a span that starts no earlier than any before it. Returns the minutes that are new.
 pub fn Timeline.add(edit self, span: Span) -> Span? {
   require @spans.is_empty() or @spans[@spans.size - 1].start <= span.start
-  claim @gap == old @gap
   claim every minute: Int {
     if span.has(minute) { covers(@spans, minute) }
   }
@@ -27,12 +23,8 @@ pub fn Timeline.add(edit self, span: Span) -> Span? {
       and not (is_new and covers(old @spans, minute))
   }
 
-  // Only the span's own minutes are added, and those of a short gap back to an earlier span.
-  claim if result is some(added) {
-    added.end == span.end
-      and added.start >= span.start - @gap
-      and (added.start == span.start or covers(old @spans, added.start - 1))
-  }
+  // Only the span's own minutes are added.
+  claim if result is some(added) { span.start <= added.start and added.end == span.end }
 
   claim if result is some(added) {
     every earlier in old @spans { earlier.end <= added.start }
@@ -40,7 +32,7 @@ pub fn Timeline.add(edit self, span: Span) -> Span? {
 
   claim @spans.size > 0 and @spans[@spans.size - 1].start <= span.start
 
-  if @spans.last() is some(last) and span.start <= last.end + @gap {
+  if @spans.last() is some(last) and span.start <= last.end {
     added = try Span.between(last.end, span.end)
     @spans[@spans.size - 1] = Span { start: last.start, end: span.end }
     return added
@@ -55,7 +47,7 @@ pub fn Timeline.union(all: [Span]) -> Timeline {
   claim every minute: Int { covers(result.spans, minute) == covers(all, minute) }
 
   sorted = all.sorted_by(span => span.start)
-  var timeline = Timeline(0)
+  var timeline = Timeline()
   for at, span in sorted {
     invariant every minute: Int {
       covers(timeline.spans, minute) == covers(sorted[..at], minute)

@@ -1,8 +1,8 @@
 // Gives each page to whoever held its rotation, and gathers what fell to each engineer.
-import ./interruptions { Call, Interruptions }
+import ./interruptions { Call, Gap, Interruptions }
 import ./roster { Roster }
 import ./spans { Span }
-import ./timeline { Gap, Timeline }
+import ./timeline { Timeline }
 
 pub data Page { rotation: Text, id: Text, system: Text, span: Span }
 
@@ -55,7 +55,9 @@ pub fn assign(rosters: Map<Text, Roster>, pages: [Page], elapsed: Span?, gap: Ga
 
     for part in parts {
       edit holder = gathered.get_or_insert(part.engineer, Gathered {})
-      call = Call { system: page.system, span: part.span }
+      lead_up = Span { start: part.span.start - gap, end: part.span.start + 1 }
+      held_since = rotation.held_since(part.engineer, lead_up)
+      call = Call { system: page.system, span: part.span, held_since }
       if part.span.start == page.span.start { holder.pages.push(call) }
       holder.calls.push(call)
     }

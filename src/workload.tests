@@ -42,6 +42,16 @@ test "a page that fires with nobody on call is uncovered, even if someone takes 
   expect result.of("ann").interruptions.timeline.spans == [span(10, 15)]
 }
 
+test "holding the backup doesn't make a swapped minute of the primary one's own" {
+  shift = [Turn { engineer: "ann", span: all_day }]
+  var rosters = Map<Text, Roster>()
+  rosters["primary"] = Roster(shift, [Turn { engineer: "bo", span: span(190, 200) }])
+  rosters["backup"] = Roster(shift, [])
+  result = assign(rosters, [page("primary", 180, 210)], all_day, 15)
+  expect result.of("ann").interruptions.timeline.spans == [span(180, 190), span(200, 210)]
+  expect result.of("bo").interruptions.timeline.spans == [span(190, 200)]
+}
+
 test "time on call that's yet to come isn't counted" {
   expect assigned([], span(0, 120)).of("bo").on_call.minutes_in(all_day) == 20
   expect assigned([], none).workloads.is_empty()
