@@ -11,10 +11,22 @@ pub data Call {
   held_since: Minute,  // They had held its rotation from then on. It needn't go back past the gap.
 }
 
-// Whether the call merges with an earlier one that ended at this minute. The minutes between are
-// charged to this call, so all of them have to be the person's own on its rotation.
-fn Call.reaches_back_to(self, end: Minute, gap: Gap) -> Bool {
-  @span.start - gap <= end and @held_since <= end
+// The two calls merge, and this minute is between them. It's charged to the later one, so all the
+// minutes between have to be the person's own on that one's rotation.
+pub spec fn joins(earlier: Call, later: Call, gap: Int, minute: Int) -> Bool {
+  earlier.span.end <= minute < later.span.start
+    and later.span.start - earlier.span.end <= gap
+    and later.held_since <= earlier.span.end
+}
+
+// The call was open at this minute, or merges across it with an earlier one. No call that was open
+// then came sooner.
+pub spec fn is_cause(call: Call, calls: [Call], gap: Int, minute: Int) -> Bool {
+  is_first = every other in calls {
+    if other.span.has(minute) { call.span.start <= other.span.start }
+  }
+
+  is_first and (call.span.has(minute) or any earlier in calls { joins(earlier, call, gap, minute) })
 }
 
 // A call's share is the minutes by which it began or lengthened an interruption. So where calls
@@ -29,26 +41,75 @@ pub type Interruptions {
   claim are_apart(@shares) and @systems.size == @shares.size
   claim every minute: Int { covers(@shares, minute) == covers(@timeline.spans, minute) }
 
+pub spec fn Interruptions.blames(self, system: Str, minute: Int) -> Bool {
+  any at in 0..@shares.size { @shares[at].has(minute) and @systems[at] == system }
+}
+
 // Of calls that start in the same minute, the one that's listed first is blamed.
 pub fn Interruptions.new(calls: [Call], gap: Gap) -> Interruptions {
-  // No paged minute is missed, and no other is counted unless a call follows within the gap.
+  // No paged minute is missed, and nor is one between two calls that merge.
   claim every call in calls {
     every minute in call.span.start..call.span.end { covers(result.timeline.spans, minute) }
   }
 
+  claim every earlier in calls {
+    every later in calls {
+      every minute: Int {
+        if joins(earlier, later, gap, minute) { covers(result.timeline.spans, minute) }
+      }
+    }
+  }
+
+  // No other minute is counted, and each is blamed on the system of the call that caused it.
   claim every minute: Int {
     if covers(result.timeline.spans, minute) {
-      any call in calls { call.span.start - gap <= minute < call.span.end }
+      any call in calls {
+        result.blames(call.system, minute) and is_cause(call, calls, gap, minute)
+      }
     }
   }
 
   sorted = calls.sorted_by(call => call.span.start)
   var merged = Interruptions { timeline: Timeline(), shares: [], systems: [] }
   for at, call in sorted {
+    invariant merged.timeline.spans.is_empty() == (at == 0)
+    invariant if at > 0 {
+      merged.timeline.spans[merged.timeline.spans.size - 1].start <= sorted[at - 1].span.start
+    }
+
+    invariant if at > 0 {
+      any i in 0..at { sorted[i].span.end == merged.end() }
+    }
+
+    invariant every i in 0..at { sorted[i].span.end <= merged.end() }
+    invariant every i in 0..at {
+      every minute in sorted[i].span.start..sorted[i].span.end {
+        covers(merged.timeline.spans, minute)
+      }
+    }
+
+    invariant every earlier in sorted {
+      every later in sorted {
+        every minute: Int {
+          if at > 0 and minute < merged.end() and joins(earlier, later, gap, minute) {
+            covers(merged.timeline.spans, minute)
+          }
+        }
+      }
+    }
+
+    invariant every minute: Int {
+      if covers(merged.timeline.spans, minute) {
+        any cause in sorted {
+          merged.blames(cause.system, minute) and is_cause(cause, sorted, gap, minute)
+        }
+      }
+    }
+
     if merged.timeline.spans.last() is some(last)
         and Span.between(last.end, call.span.start) is some(lull)
-        and first_to_reach(sorted[at..], lull.start, gap) is some(closer) {
-      merged.charge(sorted[at + closer].system, lull)
+        and first_to_reach(sorted, at, lull.start, gap) is some(closer) {
+      merged.charge(sorted[closer].system, lull)
     }
 
     merged.charge(call.system, call.span)
@@ -57,11 +118,36 @@ pub fn Interruptions.new(calls: [Call], gap: Gap) -> Interruptions {
   merged
 }
 
-// Returns the position of the first of the calls that reaches back to this minute.
-fn first_to_reach(sorted: [Call], end: Minute, gap: Gap) -> Size? {
-  for at, call in sorted {
-    if call.span.start - gap > end { break }
-    if call.reaches_back_to(end, gap) { return at }
+pub proof fn a_lone_page_costs_just_its_own_minutes(call: Call, gap: Gap, minute: Int) {
+  claim covers(Interruptions([call], gap).timeline.spans, minute) == call.span.has(minute)
+}
+
+spec fn are_in_order(calls: [Call]) -> Bool {
+  every j in 0..calls.size {
+    every i in 0..j { calls[i].span.start <= calls[j].span.start }
+  }
+}
+
+// When the latest interruption ended.
+spec fn Interruptions.end(self) -> Int { @timeline.spans[@timeline.spans.size - 1].end }
+
+// Returns the position of the first call, from `first` on, that merges with one that ended at
+// `end`.
+fn first_to_reach(calls: [Call], first: Size, end: Minute, gap: Gap) -> Size? {
+  proved require are_in_order(calls)
+  claim if result is some(at) {
+    first <= at < calls.size and calls[at].span.start - gap <= end and calls[at].held_since <= end
+  }
+
+  claim every other in first..calls.size {
+    if calls[other].span.start - gap <= end and calls[other].held_since <= end {
+      result is some(at) and at <= other
+    }
+  }
+
+  for at in first..calls.size {
+    if calls[at].span.start - gap > end { break }
+    if calls[at].held_since <= end { return at }
   }
 
   none
@@ -69,6 +155,27 @@ fn first_to_reach(sorted: [Call], end: Minute, gap: Gap) -> Size? {
 
 // Blames the system for those of the span's minutes that weren't interrupted yet.
 fn Interruptions.charge(edit self, system: Str, span: Span) {
+  proved require @timeline.spans.is_empty()
+    or @timeline.spans[@timeline.spans.size - 1].start <= span.start
+  claim @timeline.spans.size > 0 and @timeline.spans[@timeline.spans.size - 1].start <= span.start
+  claim @end()
+    == if (old @timeline).spans.is_empty() { span.end } else { max((old self).end(), span.end) }
+  claim every minute: Int {
+    covers(@timeline.spans, minute) == (covers((old @timeline).spans, minute) or span.has(minute))
+  }
+
+  claim every minute in span.start..span.end {
+    covers((old @timeline).spans, minute) or @blames(system, minute)
+  }
+
+  claim every other: Text {
+    every minute: Int {
+      if (old self).blames(other, minute) { @blames(other, minute) }
+    }
+  }
+
+  // Each share ends inside the timeline, so the new one comes after them all.
+  prove every earlier in @shares { covers(@timeline.spans, earlier.end - 1) }
   share = @timeline.add(span) else return
   @shares.push(share)
   @systems.push(system)
