@@ -1,6 +1,6 @@
 import ./calendar { Routine }
+import ./charges { Page }
 import ./roster { Roster, Turn }
-import ./workload { Page }
 
 const monday = 4
 const saturday = 9

@@ -3,11 +3,12 @@ import sql { Row }
 import server/db { Tx }
 import ./access
 import ./burden { Period }
+import ./charges { Page }
 import ./pages
 import ./policy { Policy }
 import ./roster { Roster, Turn }
 import ./spans { Minute, Span, minutes_per_day }
-import ./workload { Assigned, Page }
+import ./workload { Assigned }
 
 // What happens this near a period can change its report. A night can begin a day before its date
 // and a weekend ends a day after its Saturday. Add up to 14 hours of offset, and a merge gap.

@@ -96,6 +96,17 @@ pub spec fn Roster.is_held_by(self, engineer: Str, minute: Int) -> Bool {
   last_turn_at(@turns, minute) is some(at) and @turns[at].engineer == engineer
 }
 
+// Returns none if nobody held it.
+pub fn Roster.holder_at(self, minute: Minute) -> Str? {
+  claim every engineer: Text {
+    @is_held_by(engineer, minute) == (result is some(holder) and holder == engineer)
+  }
+
+  at = @slots.partition_point(slot => slot.end <= minute)
+  if not (try @slots.get(at)).has(minute) { return none }
+  @turns[try @holders[at]].engineer
+}
+
 // Divides a span among those who held it, in order. Minutes that nobody held are left out.
 pub fn Roster.divide(self, span: Span) -> List<Turn> {
   // Nobody is given a minute that they didn't hold.

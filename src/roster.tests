@@ -45,3 +45,8 @@ test "a hold goes back across one's own turns, but not across a swap or a gap" {
   expect held.held_since("a", Span { start: 0, end: 10 }) == 10
   expect held.held_since("a", Span { start: 0, end: 30 }) == 30
 }
+
+test "a minute's holder is the same as when a span is divided" {
+  held = Roster([turn("a", 0, 4), turn("b", 4, 8), turn("a", 10, 11)], [turn("c", 3, 5)])
+  expect List.filled_by(13, at => copy held.holder_at(at - 1) else ".").join("") == ".aaaccbbb..a."
+}

@@ -1,70 +1,86 @@
 // Gives each page to whoever held its rotation, and gathers what fell to each engineer.
-import ./interruptions { Call, Gap, Interruptions }
-import ./roster { Roster }
-import ./spans { Span }
+import ./charges { Page, Rosters, are_fair, is_paged }
+import ./interruptions { Gap, Interruptions }
+import ./spans { Minute, Span }
 import ./timeline { Timeline }
 
-pub data Page { rotation: Text, id: Text, system: Text, span: Span }
+// A page, as it's counted for whoever held the shift when it fired.
+pub data Fired { system: Text, at: Minute }
 
 // One engineer's share of all the rotations.
 pub data Workload {
   on_call: Timeline,
   interruptions: Interruptions,
-  pages: List<Call>,  // Those that fired while they held the shift, in order.
+  pages: List<Fired>,  // In order.
 }
 
-pub fn Workload.pages_in(self, window: Span) -> [Call] {
-  first = @pages.partition_point(page => page.span.start < window.start)
-  @pages[first..@pages.partition_point(page => page.span.start < window.end)]
+pub fn Workload.pages_in(self, window: Span) -> [Fired] {
+  first = @pages.partition_point(page => page.at < window.start)
+  @pages[first..@pages.partition_point(page => page.at < window.end)]
 }
 
-pub fn Workload.idle(gap: Gap) -> Workload { Gathered {}.merge(gap) }
+pub fn Workload.idle(gap: Gap) -> Workload {
+  Workload { on_call: Timeline(), interruptions: Interruptions([], gap), pages: [] }
+}
 
 pub data Assigned {
   workloads: Map<Text, Workload>,
   uncovered: List<Page>,  // These fired while nobody held their rotation.
 }
 
-// What has fallen to an engineer so far, with its overlaps.
-data Gathered { on_call: List<Span> = [], calls: List<Call> = [], pages: List<Call> = [] }
-
-fn Gathered.merge(self, gap: Gap) -> Workload {
-  Workload {
-    on_call: Timeline.union(@on_call),
-    interruptions: Interruptions(@calls, gap),
-    pages: @pages,
-  }
-}
-
 // `pages` are in the order that they fired, and `rosters` has each one's rotation. Time on call
 // counts only inside `elapsed`, since shifts that are yet to come would make the rates look low.
-pub fn assign(rosters: Map<Text, Roster>, pages: [Page], elapsed: Span?, gap: Gap) -> Assigned {
-  var gathered = Map<Text, Gathered>(), uncovered = List<Page>()
-  if elapsed is some(window) {
-    for _, rotation in rosters {
-      for turn in rotation.divide(window) {
-        gathered.get_or_insert(turn.engineer, Gathered {}).on_call.push(turn.span)
-      }
+pub fn assign(rosters: Rosters, pages: [Page], elapsed: Span?, gap: Gap) -> Assigned {
+  // Each engineer is charged for just the minutes that fell to them, and nobody is left out.
+  claim every engineer, workload in result.workloads {
+    are_fair(workload.interruptions, rosters, pages, gap, engineer)
+  }
+
+  claim every engineer: Text {
+    every minute: Int {
+      if is_paged(rosters, pages, engineer, minute) { result.workloads.has(engineer) }
     }
   }
 
-  for page in pages {
-    rotation = rosters.get(page.rotation) else panic("every page's rotation has a roster")
-    parts = rotation.divide(page.span)
-    if parts.first()?.span.start != page.span.start { uncovered.push(page) }
-
-    for part in parts {
-      edit holder = gathered.get_or_insert(part.engineer, Gathered {})
-      lead_up = Span { start: part.span.start - gap, end: part.span.start + 1 }
-      held_since = rotation.held_since(part.engineer, lead_up)
-      call = Call { system: page.system, span: part.span, held_since }
-      if part.span.start == page.span.start { holder.pages.push(call) }
-      holder.calls.push(call)
-    }
-  }
+  charged = charges.by_engineer(rosters, pages, gap)
+  on_call = on_call_by_engineer(rosters, elapsed)
+  (fired, uncovered) = fired_by_engineer(rosters, pages)
 
   var workloads = Map<Text, Workload>()
-  for engineer, theirs in gathered { workloads[engineer] = theirs.merge(gap) }
+  for engineer in charged.keys() + on_call.keys() {
+    if workloads.has(engineer) { continue }
+    workloads[engineer] = Workload {
+      on_call: Timeline.union(on_call.get(engineer) else []),
+      interruptions: charged.get(engineer) else Interruptions([], gap),
+      pages: fired.get(engineer) else [],
+    }
+  }
 
   Assigned { workloads, uncovered }
+}
+
+// Someone's spans overlap where they held several rotations.
+fn on_call_by_engineer(rosters: Rosters, elapsed: Span?) -> Map<Text, List<Span>> {
+  var on_call = Map<Text, List<Span>>()
+  window = elapsed else return on_call
+  for _, rotation in rosters {
+    for turn in rotation.divide(window) { on_call.get_or_insert(turn.engineer, []).push(turn.span) }
+  }
+
+  on_call
+}
+
+// Also returns the pages that fired while nobody held their rotation.
+fn fired_by_engineer(rosters: Rosters, pages: [Page]) -> (Map<Text, List<Fired>>, List<Page>) {
+  var fired = Map<Text, List<Fired>>(), uncovered = List<Page>()
+  for page in pages {
+    rotation = rosters.get(page.rotation) else panic("every page's rotation has a roster")
+    match rotation.holder_at(page.span.start) {
+      some(engineer) =>
+        fired.get_or_insert(engineer, []).push(Fired { system: page.system, at: page.span.start })
+      none => uncovered.push(page)
+    }
+  }
+
+  (fired, uncovered)
 }

@@ -1,4 +1,4 @@
-import ./roster { Turn }
+import ./roster { Roster, Turn }
 
 fn span(start: Int, end: Int) -> Span { Span { start, end } }
 
