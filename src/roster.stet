@@ -96,8 +96,11 @@ pub spec fn Roster.is_held_by(self, engineer: Str, minute: Int) -> Bool {
   last_turn_at(@turns, minute) is some(at) and @turns[at].engineer == engineer
 }
 
+pub spec fn Roster.is_held(self, minute: Int) -> Bool { last_turn_at(@turns, minute) is not none }
+
 // Returns none if nobody held it.
 pub fn Roster.holder_at(self, minute: Minute) -> Str? {
+  claim (result is not none) == @is_held(minute)
   claim every engineer: Text {
     @is_held_by(engineer, minute) == (result is some(holder) and holder == engineer)
   }

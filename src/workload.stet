@@ -1,7 +1,8 @@
 // Gives each page to whoever held its rotation, and gathers what fell to each engineer.
-import ./charges { Page, Rosters, are_fair, is_paged }
+import ./charges { Page, Rosters, are_fair, holds, is_paged }
 import ./interruptions { Gap, Interruptions }
-import ./spans { Minute, Span }
+import ./roster { Roster }
+import ./spans { Minute, Span, covers }
 import ./timeline { Timeline }
 
 // A page, as it's counted for whoever held the shift when it fired.
@@ -28,6 +29,23 @@ pub data Assigned {
   uncovered: List<Page>,  // These fired while nobody held their rotation.
 }
 
+// The engineer held some rotation at this minute, which has passed.
+spec fn was_on_call(rosters: Rosters, elapsed: Span?, engineer: Str, minute: Int) -> Bool {
+  elapsed is some(window)
+    and window.has(minute)
+    and any _, roster in rosters { roster.is_held_by(engineer, minute) }
+}
+
+spec fn fired_for(rosters: Rosters, pages: [Page], engineer: Str) -> [Fired] {
+  pages
+    .filter(page => holds(rosters, page, engineer, page.span.start))
+    .map(page => Fired { system: page.system, at: page.span.start })
+}
+
+spec fn is_uncovered(rosters: Rosters, page: Page) -> Bool {
+  rosters.get(page.rotation) is some(roster) and not roster.is_held(page.span.start)
+}
+
 // `pages` are in the order that they fired, and `rosters` has each one's rotation. Time on call
 // counts only inside `elapsed`, since shifts that are yet to come would make the rates look low.
 pub fn assign(rosters: Rosters, pages: [Page], elapsed: Span?, gap: Gap) -> Assigned {
@@ -38,9 +56,25 @@ pub fn assign(rosters: Rosters, pages: [Page], elapsed: Span?, gap: Gap) -> Assi
 
   claim every engineer: Text {
     every minute: Int {
-      if is_paged(rosters, pages, engineer, minute) { result.workloads.has(engineer) }
+      if is_paged(rosters, pages, engineer, minute)
+          or was_on_call(rosters, elapsed, engineer, minute) {
+        result.workloads.has(engineer)
+      }
     }
   }
+
+  claim every engineer, workload in result.workloads {
+    every minute: Int {
+      covers(workload.on_call.spans, minute) == was_on_call(rosters, elapsed, engineer, minute)
+    }
+  }
+
+  // A page is counted once: for whoever held the shift when it fired, or else as uncovered.
+  claim every engineer, workload in result.workloads {
+    workload.pages == fired_for(rosters, pages, engineer)
+  }
+
+  claim result.uncovered == pages.filter(page => is_uncovered(rosters, page))
 
   charged = charges.by_engineer(rosters, pages, gap)
   on_call = on_call_by_engineer(rosters, elapsed)
@@ -61,23 +95,74 @@ pub fn assign(rosters: Rosters, pages: [Page], elapsed: Span?, gap: Gap) -> Assi
 
 // Someone's spans overlap where they held several rotations.
 fn on_call_by_engineer(rosters: Rosters, elapsed: Span?) -> Map<Text, List<Span>> {
+  claim every engineer: Text {
+    every minute: Int {
+      covers(result.get(engineer) else [], minute)
+        == was_on_call(rosters, elapsed, engineer, minute)
+    }
+  }
+
   var on_call = Map<Text, List<Span>>()
   window = elapsed else return on_call
   for _, rotation in rosters {
-    for turn in rotation.divide(window) { on_call.get_or_insert(turn.engineer, []).push(turn.span) }
+    invariant every engineer: Text {
+      every minute: Int {
+        covers(on_call.get(engineer) else [], minute)
+          == (window.has(minute) and any name, roster in rosters {
+            not _rest.has(name) and roster.is_held_by(engineer, minute)
+          })
+      }
+    }
+
+    add_turns(edit on_call, rotation, window)
   }
 
   on_call
 }
 
+fn add_turns(edit on_call: Map<Text, List<Span>>, rotation: Roster, window: Span) {
+  claim every engineer: Text {
+    every minute: Int {
+      covers(on_call.get(engineer) else [], minute)
+        == (covers((old on_call).get(engineer) else [], minute)
+          or (window.has(minute) and rotation.is_held_by(engineer, minute)))
+    }
+  }
+
+  turns = rotation.divide(window)
+  for at, turn in turns {
+    invariant every engineer: Text {
+      every minute: Int {
+        covers(on_call.get(engineer) else [], minute)
+          == (covers((old on_call).get(engineer) else [], minute)
+            or any done in turns[..at] { done.engineer == engineer and done.span.has(minute) })
+      }
+    }
+
+    on_call.get_or_insert(turn.engineer, []).push(turn.span)
+  }
+}
+
 // Also returns the pages that fired while nobody held their rotation.
 fn fired_by_engineer(rosters: Rosters, pages: [Page]) -> (Map<Text, List<Fired>>, List<Page>) {
+  claim every engineer: Text {
+    (result.0.get(engineer) else []) == fired_for(rosters, pages, engineer)
+  }
+
+  claim result.1 == pages.filter(page => is_uncovered(rosters, page))
+
   var fired = Map<Text, List<Fired>>(), uncovered = List<Page>()
-  for page in pages {
+  for at, page in pages {
+    invariant every engineer: Text {
+      (fired.get(engineer) else []) == fired_for(rosters, pages[..at], engineer)
+    }
+
+    invariant uncovered == pages[..at].filter(each => is_uncovered(rosters, each))
+
     rotation = rosters.get(page.rotation) else panic("every page's rotation has a roster")
     match rotation.holder_at(page.span.start) {
-      some(engineer) =>
-        fired.get_or_insert(engineer, []).push(Fired { system: page.system, at: page.span.start })
+      some(holder) =>
+        fired.get_or_insert(holder, []).push(Fired { system: page.system, at: page.span.start })
       none => uncovered.push(page)
     }
   }
