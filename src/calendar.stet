@@ -42,14 +42,49 @@ fn Calendar.routine_on(self, day: Int) -> Routine {
   @routines[if begun == 0 { 0 } else { begun - 1 }]
 }
 
+// The minute at which the person's clock, as it was on this day, shows this time of it.
+spec fn Calendar.local(self, day: Int, time_of_day: Int) -> Int {
+  day * 1440 + time_of_day - @routine_on(day).offset
+}
+
+// They set their clock forward by over a day as this day began, and so missed the one before.
+spec fn Calendar.skips_to(self, day: Int) -> Bool {
+  @routine_on(day).offset - @routine_on(day - 1).offset > 1440
+}
+
+// Bedtime is on the evening before, unless it's between midnight and waking.
+spec fn Calendar.bedtime(self, day: Int) -> Int {
+  routine = @routine_on(day)
+  @local(
+    day,
+    if routine.bedtime < routine.wake_time { routine.bedtime } else { routine.bedtime - 1440 },
+  )
+}
+
+spec fn Calendar.wake_time(self, day: Int) -> Int { @local(day, @routine_on(day).wake_time) }
+
 fn Calendar.midnight(self, day: Int) -> Minute { day * minutes_per_day - @routine_on(day).offset }
 
 // Someone who crosses the date line can have a midnight that comes before the previous day's. That
 // day then has no minutes, and the next begins when it would have.
-pub fn Calendar.start_of(self, day: Day) -> Minute { max(@midnight(day - 1), @midnight(day)) }
+pub fn Calendar.start_of(self, day: Day) -> Minute {
+  claim result == @local(if @skips_to(day) { day - 1 } else { day }, 0)
+
+  max(@midnight(day - 1), @midnight(day))
+}
 
 // The days from `first` up to `end`, which isn't one of them.
 pub fn Calendar.days(self, first: Day, end: Day) -> Span? {
+  claim every minute: Int {
+    (result is some(span) and span.has(minute)) == (@start_of(first) <= minute < @start_of(end))
+  }
+
+  claim if not @skips_to(first) and not @skips_to(end) {
+    every minute: Int {
+      (result is some(span) and span.has(minute)) == (@local(first, 0) <= minute < @local(end, 0))
+    }
+  }
+
   Span.between(@start_of(first), @start_of(end))
 }
 
@@ -58,6 +93,14 @@ fn Calendar.waking(self, day: Int) -> Minute { @midnight(day) + @routine_on(day)
 // The sleeping hours that end on this day. After a change of routine they could reach back into an
 // earlier night, so they're cut short there, and may have no minutes left.
 pub fn Calendar.night(self, day: Day) -> Span? {
+  // It has just the minutes of that day's sleeping hours, by that day's clock, that come after they
+  // got up on the days before.
+  claim every minute: Int {
+    (result is some(night) and night.has(minute))
+      == (@bedtime(day) <= minute < @wake_time(day)
+        and every earlier in day - 3..day { @wake_time(earlier) <= minute })
+  }
+
   // The person's own clock shows their wake time on this day as the night ends. Unless their
   // routine has just changed, it shows their bedtime as the night begins.
   claim if result is some(night) {
@@ -86,6 +129,29 @@ pub proof fn nights_are_apart(calendar: Calendar, earlier: Day, later: Day) {
   claim if calendar.night(earlier) is some(first) and calendar.night(later) is some(second) {
     first.end <= second.start
   }
+}
+
+// A night leaves out a minute of its sleeping hours only if an earlier night ends after that.
+pub proof fn a_night_is_only_cut_by_another(calendar: Calendar, day: Day, minute: Int) {
+  require day - 6 >= -(1 << 24)  // The days before it have to be Days too.
+  require calendar.bedtime(day) <= minute < calendar.wake_time(day)
+  claim (calendar.night(day) is some(night) and night.has(minute)) or any earlier in day - 6..day {
+    calendar.night(earlier) is some(other) and minute < other.end
+  }
+}
+
+// Daylight saving takes nothing from a night. Nor does any change of offset alone, if it's no more
+// than the hours for which they're up.
+pub proof fn a_change_of_clocks_keeps_the_night_whole(calendar: Calendar, day: Day) {
+  require every earlier in day - 3..day {
+    (then, now) = (calendar.routine_on(earlier), calendar.routine_on(day))
+    then.wake_time == now.wake_time
+      and now.offset - then.offset <= (now.bedtime - now.wake_time).floor_mod(1440)
+  }
+
+  claim calendar.night(day) is some(night)
+    and night.start == calendar.bedtime(day)
+    and night.end == calendar.wake_time(day)
 }
 
 pub proof fn days_are_apart(calendar: Calendar, earlier: Day, later: Day, end: Day) {

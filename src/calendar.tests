@@ -27,6 +27,16 @@ test "a new routine leaves earlier days alone, and the first covers the past" {
   expect moved.days(1, 2) == hours(24, 47)
 }
 
+test "the nights around a change to and from daylight saving are whole" {
+  seasons = calendar_of([routine(0, 0, 23, 7), routine(10, 1, 23, 7), routine(20, 0, 23, 7)])
+  expect seasons.night(each(9..24))?.minutes() == 480
+  expect seasons.days(9, 10)?.minutes() == 23 * 60 and seasons.days(19, 20)?.minutes() == 25 * 60
+}
+
+test "new hours that reach back into the last night start when it ends" {
+  expect calendar_of([routine(0, 0, 14, 22), routine(1, 0, 20, 4)]).night(1) == hours(22, 28)
+}
+
 test "crossing the date line skips a day and a night" {
   moved = calendar_of([routine(0, -12, 23, 7), routine(1, 14, 23, 7)])
   expect moved.days(0, 1) is none and moved.days(1, 2) == hours(12, 34)
