@@ -183,12 +183,66 @@ fn Interruptions.charge(edit self, system: Str, span: Span) {
 
 // How many of the window's minutes each system is blamed for, in the order that they paged.
 pub fn Interruptions.blame_in(self, window: Span) -> Map<Text, Int> {
-  (first, end) = spans.overlapping(@shares, window)
-  var blame = Map<Text, Int>()
-  for at in first..end {
-    inside = @shares[at].overlap(window) else panic("the share was found to overlap the window")
-    blame.get_or_insert(@systems[at], 0) += inside.minutes()
+  claim every system: Text {
+    (result.get(system) else 0) == @blamed_minutes(system, window.start, window.end)
   }
 
+  claim every _, minutes in result { minutes > 0 }
+
+  // Together, the systems are blamed for each interrupted minute once.
+  claim result.values().sum() == @timeline.minutes_between(window.start, window.end)
+
+  (first, end) = spans.overlapping(@shares, window)
+  var blame = Map<Text, Int>()
+  spec var done = window.start
+  for at in first..end {
+    invariant done == if at == first { window.start } else { min(@shares[at - 1].end, window.end) }
+    invariant every system: Text {
+      (blame.get(system) else 0) == @blamed_minutes(system, window.start, done)
+    }
+
+    invariant every _, minutes in blame { minutes > 0 }
+    invariant blame.values().sum() == @timeline.minutes_between(window.start, done)
+
+    inside = @shares[at].overlap(window) else panic("the share was found to overlap the window")
+    proof quiet_minutes_add_nothing(self, window.start, done, inside.start)
+    proof a_share_adds_to_its_system(self, at, window.start, inside.start, inside.end)
+    blame.get_or_insert(@systems[at], 0) += inside.minutes()
+    spec done = inside.end
+  }
+
+  proof quiet_minutes_add_nothing(self, window.start, done, window.end)
   blame
+}
+
+pub spec fn Interruptions.blamed_minutes(self, system: Str, start: Int, end: Int) -> Int {
+  range_list(start, end).count(minute => @blames(system, minute))
+}
+
+proof fn quiet_minutes_add_nothing(all: Interruptions, start: Int, from: Int, to: Int) {
+  require start <= from <= to, every minute in from..to { not covers(all.shares, minute) }
+  claim all.timeline.minutes_between(start, to) == all.timeline.minutes_between(start, from)
+  claim every system: Text {
+    all.blamed_minutes(system, start, to) == all.blamed_minutes(system, start, from)
+  }
+
+  decreases to - from
+
+  if from < to { quiet_minutes_add_nothing(all, start, from, to - 1) }
+}
+
+proof fn a_share_adds_to_its_system(all: Interruptions, at: Int, start: Int, from: Int, to: Int) {
+  require 0 <= at < all.shares.size, start <= from <= to
+  require all.shares[at].start <= from, to <= all.shares[at].end
+  claim all.timeline.minutes_between(start, to)
+    == all.timeline.minutes_between(start, from) + to - from
+  claim every system: Text {
+    all.blamed_minutes(system, start, to)
+      == all.blamed_minutes(system, start, from)
+        + if system == all.systems[at] { to - from } else { 0 }
+  }
+
+  decreases to - from
+
+  if from < to { a_share_adds_to_its_system(all, at, start, from, to - 1) }
 }

@@ -60,8 +60,14 @@ pub fn Timeline.union(all: [Span]) -> Timeline {
 }
 
 pub fn Timeline.starts_in(self, window: Span) -> Int {
+  claim result == @spans.count(span => window.has(span.start))
+
   (first, end) = spans.overlapping(@spans, window)
   @spans[first..end].count(span => window.has(span.start))
+}
+
+pub spec fn Timeline.minutes_between(self, start: Int, end: Int) -> Int {
+  range_list(start, end).count(minute => covers(@spans, minute))
 }
 
 pub fn Timeline.minutes_in(self, window: Span) -> Int {
