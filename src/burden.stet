@@ -39,8 +39,34 @@ pub data Night { day: Day, span: Span, rest: Rest }
 
 pub data Engineer { calendar: Calendar, workload: Workload, policy: Policy }
 
+spec fn Period.days(self) -> [Int] { range_list(@first, @end) }
+
+// The night that ends on this day. If there's none, it costs nothing.
+spec fn Engineer.rest_on(self, day: Int) -> Rest {
+  no_night = Rest { longest_minutes: 0, lost_minutes: 0, recovery_minutes: 0 }
+  date = Day.of(day) else return no_night
+  span = @calendar.night(date) else return no_night
+  rest.of_night(span, @workload.interruptions.timeline, @policy.rest_threshold_minutes)
+}
+
 // The nights for any part of which they were on call or awake.
 pub fn Engineer.nights(self, period: Period) -> List<Night> {
+  claim every night in result {
+    period.first <= night.day < period.end
+      and @calendar.night(night.day) == night.span
+      and night.rest == @rest_on(night.day)
+  }
+
+  // Those that are left out cost nothing, and none is listed twice.
+  claim result.sum(night => night.rest.recovery_minutes)
+    == period.days().sum(day => @rest_on(day).recovery_minutes)
+  claim result.sum(night => night.rest.lost_minutes)
+    == period.days().sum(day => @rest_on(day).lost_minutes)
+  claim result.count(night => night.rest.recovery_minutes > 0)
+    == period.days().count(day => @rest_on(day).recovery_minutes > 0)
+  claim result.count(night => night.rest.lost_minutes > 0)
+    == period.days().count(day => @rest_on(day).lost_minutes > 0)
+
   var nights = List<Night>()
   for day in period.first..period.end {
     span = @calendar.night(day) else continue
@@ -54,6 +80,11 @@ pub fn Engineer.nights(self, period: Period) -> List<Night> {
 }
 
 pub fn Engineer.burden(self, period: Period) -> Burden {
+  claim result.recovery_minutes == period.days().sum(day => @rest_on(day).recovery_minutes)
+  claim result.sleep_lost_minutes == period.days().sum(day => @rest_on(day).lost_minutes)
+  claim result.broken_nights == period.days().count(day => @rest_on(day).recovery_minutes > 0)
+  claim result.disturbed_nights == period.days().count(day => @rest_on(day).lost_minutes > 0)
+
   interrupted = @workload.interruptions.timeline
   var burden = Burden {}
   if @calendar.days(period.first, period.end) is some(days) {

@@ -29,6 +29,7 @@ pub fn of_night(night: Span, interruptions: Timeline, threshold: Threshold) -> R
   claim (result.recovery_minutes > 0)
     == (result.longest_minutes < threshold and not interruptions.has_room_for(night, night))
   claim result.recovery_minutes <= night.minutes()
+  claim if result.lost_minutes == 0 { result.recovery_minutes == 0 }
 
   longest = interruptions.longest_free(night)?.minutes() else 0
   needed = min(threshold, night.minutes())
