@@ -12,8 +12,22 @@ pub data Period { first: Day, end: Day } where first < end
 
 // Cuts the period at each Monday.
 pub fn Period.weeks(self) -> List<Period> {
+  claim result.size > 0 and result[0].first == @first and result[result.size - 1].end == @end
+  claim every at in 1..result.size {
+    result[at].first == result[at - 1].end and calendar.is_monday(result[at].first)
+  }
+
+  claim every week in result {
+    every day in week.first + 1..week.end { not calendar.is_monday(day) }
+  }
+
   var weeks = List<Period>(), first = @first
   for end in @first + 1..=@end {
+    invariant every day in first + 1..end { not calendar.is_monday(day) }
+    invariant every week in weeks {
+      every day in week.first + 1..week.end { not calendar.is_monday(day) }
+    }
+
     if end < @end and not calendar.is_monday(end) { continue }
     weeks.push(Period { first, end })
     first = end
@@ -47,6 +61,17 @@ spec fn Engineer.rest_on(self, day: Int) -> Rest {
   date = Day.of(day) else return no_night
   span = @calendar.night(date) else return no_night
   rest.of_night(span, @workload.interruptions.timeline, @policy.rest_threshold_minutes)
+}
+
+// The interrupted minutes of this day and the next, if it's a Saturday.
+spec fn Engineer.weekend_from(self, day: Int) -> Int {
+  saturday = Day.of(day) else return 0
+  monday = Day.of(day + 2) else return 0
+  if not calendar.is_saturday(saturday) { return 0 }
+  @workload.interruptions.timeline.minutes_between(
+    @calendar.start_of(saturday),
+    @calendar.start_of(monday),
+  )
 }
 
 // The nights for any part of which they were on call or awake.
@@ -85,6 +110,18 @@ pub fn Engineer.burden(self, period: Period) -> Burden {
   claim result.broken_nights == period.days().count(day => @rest_on(day).recovery_minutes > 0)
   claim result.disturbed_nights == period.days().count(day => @rest_on(day).lost_minutes > 0)
 
+  claim result.weekend_minutes == period.days().sum(day => @weekend_from(day))
+  claim result.lost_weekends
+    == period.days().count(day => @weekend_from(day) >= @policy.lost_weekend_minutes)
+
+  spec start = @calendar.start_of(period.first)
+  spec stop = @calendar.start_of(period.end)
+  claim result.on_call_minutes == @workload.on_call.minutes_between(start, stop)
+  claim result.interrupted_minutes == @workload.interruptions.timeline.minutes_between(start, stop)
+  claim result.interruptions
+    == @workload.interruptions.timeline.spans.count(span => start <= span.start < stop)
+  claim result.pages == @workload.pages.count(page => start <= page.at < stop)
+
   interrupted = @workload.interruptions.timeline
   var burden = Burden {}
   if @calendar.days(period.first, period.end) is some(days) {
@@ -100,14 +137,30 @@ pub fn Engineer.burden(self, period: Period) -> Burden {
   burden.sleep_lost_minutes = nights.sum(night => night.rest.lost_minutes)
   burden.recovery_minutes = nights.sum(night => night.rest.recovery_minutes)
 
+  (burden.weekend_minutes, burden.lost_weekends) = @weekends(period)
+  burden
+}
+
+// Returns the weekends' interrupted minutes, and how many weekends were lost.
+fn Engineer.weekends(self, period: Period) -> (Int, Int) {
+  spec limit = @policy.lost_weekend_minutes
+  claim result.0 == period.days().sum(day => @weekend_from(day))
+  claim result.1 == period.days().count(day => @weekend_from(day) >= limit)
+
+  var total = 0, lost = 0
   for day in period.first..period.end {
+    invariant total == range_list(period.first, day).sum(each => @weekend_from(each))
+    invariant lost == range_list(period.first, day).count(each => @weekend_from(each) >= limit)
+
     if not calendar.is_saturday(day) { continue }
-    minutes = interrupted.minutes_in(@calendar.days(day, day + 2) else continue)
-    burden.weekend_minutes += minutes
-    if minutes >= @policy.lost_weekend_minutes { burden.lost_weekends += 1 }
+    minutes =
+      @workload.interruptions.timeline.minutes_in(@calendar.days(day, day + 2) else continue)
+    prove minutes == @weekend_from(day)
+    total += minutes
+    if minutes >= @policy.lost_weekend_minutes { lost += 1 }
   }
 
-  burden
+  (total, lost)
 }
 
 pub type Rate = Decimal(2)

@@ -9,13 +9,23 @@ import ./timeline { Timeline }
 pub data Fired { system: Text, at: Minute }
 
 // One engineer's share of all the rotations.
-pub data Workload {
-  on_call: Timeline,
-  interruptions: Interruptions,
-  pages: List<Fired>,  // In order.
+pub type Workload {
+  pub readonly on_call: Timeline,
+  pub readonly interruptions: Interruptions,
+  pub readonly pages: List<Fired>,
+}
+  claim are_in_order(@pages)
+
+spec fn are_in_order(fired: [Fired]) -> Bool {
+  every j in 0..fired.size {
+    every i in 0..j { fired[i].at <= fired[j].at }
+  }
 }
 
 pub fn Workload.pages_in(self, window: Span) -> [Fired] {
+  claim result.size == @pages.count(page => window.has(page.at))
+  claim every page in result { window.has(page.at) }
+
   first = @pages.partition_point(page => page.at < window.start)
   @pages[first..@pages.partition_point(page => page.at < window.end)]
 }
@@ -46,9 +56,11 @@ spec fn is_uncovered(rosters: Rosters, page: Page) -> Bool {
   rosters.get(page.rotation) is some(roster) and not roster.is_held(page.span.start)
 }
 
-// `pages` are in the order that they fired, and `rosters` has each one's rotation. Time on call
-// counts only inside `elapsed`, since shifts that are yet to come would make the rates look low.
+// `rosters` has each page's rotation. Time on call counts only inside `elapsed`, since shifts that
+// are yet to come would make the rates look low.
 pub fn assign(rosters: Rosters, pages: [Page], elapsed: Span?, gap: Gap) -> Assigned {
+  require every at in 1..pages.size { pages[at - 1].span.start <= pages[at].span.start }
+
   // Each engineer is charged for just the minutes that fell to them, and nobody is left out.
   claim every engineer, workload in result.workloads {
     are_fair(workload.interruptions, rosters, pages, gap, engineer)
@@ -145,6 +157,8 @@ fn add_turns(edit on_call: Map<Text, List<Span>>, rotation: Roster, window: Span
 
 // Also returns the pages that fired while nobody held their rotation.
 fn fired_by_engineer(rosters: Rosters, pages: [Page]) -> (Map<Text, List<Fired>>, List<Page>) {
+  proved require every at in 1..pages.size { pages[at - 1].span.start <= pages[at].span.start }
+  claim every _, theirs in result.0 { are_in_order(theirs) }
   claim every engineer: Text {
     (result.0.get(engineer) else []) == fired_for(rosters, pages, engineer)
   }
@@ -155,6 +169,11 @@ fn fired_by_engineer(rosters: Rosters, pages: [Page]) -> (Map<Text, List<Fired>>
   for at, page in pages {
     invariant every engineer: Text {
       (fired.get(engineer) else []) == fired_for(rosters, pages[..at], engineer)
+    }
+
+    invariant every _, theirs in fired { are_in_order(theirs) }
+    invariant every _, theirs in fired {
+      at > 0 and every each in theirs { each.at <= pages[at - 1].span.start }
     }
 
     invariant uncovered == pages[..at].filter(each => is_uncovered(rosters, each))
