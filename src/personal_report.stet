@@ -39,6 +39,19 @@ pub data Report is Json {
 }
 
 pub fn make(name: Str, calendar: Calendar, past: History, period: Period) -> Report {
+  // The totals are those of this engineer's own workload, by their own calendar.
+  spec own = past.assign().workloads.get(name) else Workload.idle(past.policy.merge_gap_minutes)
+  claim result.engineer.total
+    == Engineer { calendar, workload: own, policy: past.policy }.burden(period)
+
+  // The nights that are shown add up to them, and each night's systems to its lost sleep.
+  claim result.engineer.total.recovery_minutes == result.nights.sum(night => night.recovery_minutes)
+  claim result.engineer.total.sleep_lost_minutes
+    == result.nights.sum(night => night.sleep_lost_minutes)
+  claim every night in result.nights {
+    night.sleep_lost_by_system.values().sum() == night.sleep_lost_minutes
+  }
+
   workload = past.assign().workloads.get(name) else Workload.idle(past.policy.merge_gap_minutes)
   engineer = Engineer { calendar, workload, policy: past.policy }
   weeks = period.weeks().map(week => Week {
@@ -51,20 +64,42 @@ pub fn make(name: Str, calendar: Calendar, past: History, period: Period) -> Rep
     policy: past.policy,
     engineer: Summary(name, engineer.burden(period)),
     weeks: weeks.filter(week => week.total != Burden {}),
-    nights: engineer.nights(period).map(night => show(night, engineer.workload)),
+    nights: show_nights(engineer, period),
   }
 }
 
-fn show(night: Night, workload: Workload) -> ShownNight {
-  ShownNight {
-    date: date_of(night.day),
-    start: history.moment_of(night.span.start),
-    end: history.moment_of(night.span.end),
-    longest_rest_minutes: night.rest.longest_minutes,
-    sleep_lost_minutes: night.rest.lost_minutes,
-    recovery_minutes: night.rest.recovery_minutes,
-    sleep_lost_by_system: workload.interruptions.blame_in(night.span),
+fn show_nights(engineer: Engineer, period: Period) -> List<ShownNight> {
+  claim result.sum(night => night.recovery_minutes)
+    == engineer.nights(period).sum(night => night.rest.recovery_minutes)
+  claim result.sum(night => night.sleep_lost_minutes)
+    == engineer.nights(period).sum(night => night.rest.lost_minutes)
+  claim every night in result {
+    night.sleep_lost_by_system.values().sum() == night.sleep_lost_minutes
   }
+
+  var shown = List<ShownNight>()
+  nights = engineer.nights(period)
+  for at, night in nights {
+    invariant shown.sum(each => each.recovery_minutes)
+      == nights[..at].sum(each => each.rest.recovery_minutes)
+    invariant shown.sum(each => each.sleep_lost_minutes)
+      == nights[..at].sum(each => each.rest.lost_minutes)
+    invariant every each in shown {
+      each.sleep_lost_by_system.values().sum() == each.sleep_lost_minutes
+    }
+
+    shown.push(ShownNight {
+      date: date_of(night.day),
+      start: history.moment_of(night.span.start),
+      end: history.moment_of(night.span.end),
+      longest_rest_minutes: night.rest.longest_minutes,
+      sleep_lost_minutes: night.rest.lost_minutes,
+      recovery_minutes: night.rest.recovery_minutes,
+      sleep_lost_by_system: engineer.workload.interruptions.blame_in(night.span),
+    })
+  }
+
+  shown
 }
 
 fn date_of(day: Day) -> Date { Date.from_day_number(day) }

@@ -6,6 +6,7 @@ import ./history { History }
 import ./personal_report { Summary }
 import ./policy { Policy }
 import ./spans { Span, minutes_per_day }
+import ./workload { Workload }
 
 // A night counts for each system that's blamed for a minute of it.
 pub data System is Json {
@@ -33,7 +34,37 @@ pub data Report is Json {
   uncovered_pages: Uncovered,
 }
 
+// It's none for someone who has no routine, or was never on call.
+spec fn burden_of(
+  name: Str,
+  calendars: Map<Text, Calendar>,
+  workloads: Map<Text, Workload>,
+  policy: Policy,
+  period: Period,
+) -> Burden? {
+  calendar = calendars.get(name) else return none
+  workload = workloads.get(name) else return none
+  Engineer { calendar, workload, policy }.burden(period)
+}
+
 pub fn make(calendars: Map<Text, Calendar>, past: History, period: Period) -> Report {
+  // The sleep that's blamed on systems adds up to the sleep that people lost.
+  claim result.systems.sum(system => system.sleep_lost_minutes)
+    == result.engineers.sum(each => each.total.sleep_lost_minutes)
+
+  // Each row is that engineer's own workload, by their own calendar, and no burden is left out.
+  spec workloads = past.assign().workloads
+  claim every each in result.engineers {
+    each.total == burden_of(each.name, calendars, workloads, past.policy, period)
+  }
+
+  claim every name, _ in workloads {
+    if burden_of(name, calendars, workloads, past.policy, period) is some(total)
+        and total != Burden {} {
+      any each in result.engineers { each.name == name }
+    }
+  }
+
   assigned = past.assign()
 
   // This stands in for the period where there's no one's calendar to go by.
@@ -41,6 +72,19 @@ pub fn make(calendars: Map<Text, Calendar>, past: History, period: Period) -> Re
 
   var engineers = List<Summary>(), unjudged = List<Unjudged>(), systems = Systems {}
   for name, workload in assigned.workloads {
+    invariant systems.sleep_lost() == engineers.sum(each => each.total.sleep_lost_minutes)
+    invariant every each in engineers {
+      each.total == burden_of(each.name, calendars, workloads, past.policy, period)
+    }
+
+    invariant every done, _ in workloads {
+      if not _rest.has(done)
+          and burden_of(done, calendars, workloads, past.policy, period) is some(total)
+          and total != Burden {} {
+        any each in engineers { each.name == done }
+      }
+    }
+
     calendar = calendars.get(name) else {
       fired = workload.pages_in(utc_days)
       for page in fired { systems.count_page(page.system) }
@@ -80,22 +124,41 @@ pub fn make(calendars: Map<Text, Calendar>, past: History, period: Period) -> Re
 
 type Systems { by_name: Map<Text, System> = Map() }
 
+spec fn Systems.sleep_lost(self) -> Int {
+  @by_name.values().sum(system => system.sleep_lost_minutes)
+}
+
 fn Systems.count_page(edit self, name: Str) {
+  claim @sleep_lost() == (old self).sleep_lost()
+
   @by_name.get_or_insert(name, System { name }).pages += 1
 }
 
 fn Systems.count_burden(edit self, engineer: Engineer, period: Period) {
+  claim @sleep_lost()
+    == (old self).sleep_lost() + engineer.nights(period).sum(night => night.rest.lost_minutes)
+
   if engineer.calendar.days(period.first, period.end) is some(days) {
     for page in engineer.workload.pages_in(days) { @count_page(page.system) }
   }
 
-  for night in engineer.nights(period) {
-    for name, minutes in engineer.workload.interruptions.blame_in(night.span) {
-      edit system = @by_name.get_or_insert(name, System { name })
-      system.sleep_lost_minutes += minutes
-      system.disturbed_nights += 1
-      if night.rest.is_broken() { system.broken_nights += 1 }
-    }
+  nights = engineer.nights(period)
+  for at, night in nights {
+    invariant @sleep_lost()
+      == (old self).sleep_lost() + nights[..at].sum(each => each.rest.lost_minutes)
+
+    @count_night(engineer.workload.interruptions.blame_in(night.span), night.rest.is_broken())
+  }
+}
+
+fn Systems.count_night(edit self, blame: Map<Text, Int>, is_broken: Bool) {
+  claim @sleep_lost() == (old self).sleep_lost() + blame.values().sum()
+
+  for name, minutes in blame {
+    edit system = @by_name.get_or_insert(name, System { name })
+    system.sleep_lost_minutes += minutes
+    system.disturbed_nights += 1
+    if is_broken { system.broken_nights += 1 }
   }
 }
 

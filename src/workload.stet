@@ -31,6 +31,9 @@ pub fn Workload.pages_in(self, window: Span) -> [Fired] {
 }
 
 pub fn Workload.idle(gap: Gap) -> Workload {
+  claim every minute: Int { not covers(result.interruptions.timeline.spans, minute) }
+  claim result.on_call.spans.is_empty() and result.pages.is_empty()
+
   Workload { on_call: Timeline(), interruptions: Interruptions([], gap), pages: [] }
 }
 
