@@ -3,7 +3,9 @@ import sql { Row }
 import server/db { Tx }
 import ./access
 import ./burden { Period }
+import ./calendar { Calendar, Day }
 import ./charges { Page }
+import ./interruptions { Gap }
 import ./pages
 import ./policy { Policy }
 import ./roster { Roster, Turn }
@@ -13,6 +15,24 @@ import ./workload { Assigned }
 // What happens this near a period can change its report. A night can begin a day before its date
 // and a weekend ends a day after its Saturday. Add up to 14 hours of offset, and a merge gap.
 const margin_days = 3
+
+fn with_margins(period: Period) -> Span {
+  Span {
+    start: (period.first - margin_days) * minutes_per_day,
+    end: (period.end + margin_days) * minutes_per_day,
+  }
+}
+
+// Whatever someone's calendar, the margins have room for a day's night, for the day and the next,
+// and for the pages that could merge across those.
+pub proof fn the_margins_are_enough(period: Period, calendar: Calendar, day: Day, gap: Gap) {
+  require period.first <= day < period.end, day + 2 <= 1 << 24
+
+  spec first = with_margins(period).start + gap + 1
+  spec end = with_margins(period).end - gap - 1
+  claim if calendar.night(day) is some(night) { first < night.start and night.end < end }
+  claim first < calendar.start_of(day) and calendar.start_of(day + 2) < end
+}
 
 data StoredTurn is Row { rotation: Text, engineer: Text, starts_at: Moment, ends_at: Moment }
 
@@ -34,8 +54,8 @@ pub type History {
 }
 
 pub fn load(edit tx: Tx, period: Period) -> History {
-  from = moment_of((period.first - margin_days) * minutes_per_day)
-  to = moment_of((period.end + margin_days) * minutes_per_day)
+  window = with_margins(period)
+  (from, to) = (moment_of(window.start), moment_of(window.end))
   fired = tx.all<StoredPage>("""
     select * from {access.pages()}
     where starts_at >= {from - pages.longest_page} and starts_at < {to} and ends_at >= {from}
@@ -54,7 +74,7 @@ pub fn load(edit tx: Tx, period: Period) -> History {
       select * from {access.swaps()} where starts_at < {to} and ends_at > {since} order by position
       """),
     pages: fired,
-    elapsed: Span.between(minute_of(from), min(minute_of(to), minute_of(Clock.now()) + 1)),
+    elapsed: Span.between(window.start, min(window.end, minute_of(Clock.now()) + 1)),
   }
 }
 
@@ -88,6 +108,13 @@ fn by_rotation(stored: [StoredTurn]) -> Map<Text, List<Turn>> {
 // A minute that's begun counts in full. A page that ends as it fires still woke someone, so it has
 // the minute that it's in.
 fn minutes_touched(start: Moment, end: Moment) -> Span {
+  claim every minute: Minute {
+    begins = minute * 60_000_000
+    result.has(minute)
+      == (start.micros() < begins + 60_000_000
+        and (begins < end.micros() or begins <= start.micros()))
+  }
+
   first = minute_of(start)
   Span { start: first, end: max(first + 1, end.micros().ceil_div(micros_per_minute)) }
 }
