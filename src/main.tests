@@ -623,8 +623,8 @@ fn upload_world(world: World) {
         page_at(
           i.zero_pad(4),
           model.systems[each.system],
-          "{model_time(each.start)}",
-          "{model_time(each.end)}",
+          "{model_time(0) + 1s * each.start_second}",
+          "{model_time(0) + 1s * each.end_second}",
         )
       )
     }
@@ -648,8 +648,8 @@ fn reported_totals(first: Int, last: Int) -> Totals {
     add_numbers(edit totals, each.at("name").text(), each.at("total"))
   }
 
-  for each in report.at("systems").items() {
-    add_numbers(edit totals, each.at("name").text(), each)
+  for list in ["systems", "engineers_without_routine"] {
+    for each in report.at(list).items() { add_numbers(edit totals, each.at("name").text(), each) }
   }
 
   uncovered = report.at("uncovered_pages").at("count").int()

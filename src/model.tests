@@ -5,13 +5,13 @@ import random
 pub const day_count = 32
 const minute_count = day_count * 1440
 
-pub const names: List<Text> = ["ann", "bo", "cy"]
+pub const names: List<Text> = ["ann", "bo", "cy", "di"]  // Di records no routine.
 pub const rotations: List<Text> = ["backup", "primary"]
 pub const systems: List<Text> = ["api", "db", "dns"]
 
 // Engineers, rotations and systems are positions in the lists above.
 pub data Turn { rotation: Int, engineer: Int, start: Int, end: Int }
-pub data Page { rotation: Int, system: Int, start: Int, end: Int }
+pub data Page { rotation: Int, system: Int, start_second: Int, end_second: Int }
 pub data Routine { engineer: Int, from: Int, offset: Int, bedtime: Int, wake_time: Int }
 
 pub data World {
@@ -24,9 +24,22 @@ pub data World {
   pages: List<Page> = [],  // In the order that they fired, and then of rotation.
 }
 
+fn Page.start(self) -> Int { @start_second / 60 }
+
+// It has the minute in which it fired, and each later one that began before it ended.
+fn Page.end(self) -> Int {
+  var end = @start() + 1
+  while end * 60 < @end_second { end += 1 }
+  end
+}
+
 // Times are multiples of ten minutes or one more, so ties and near misses are common.
 fn some_minutes(edit rng: random.Rng, below: Int) -> Int {
   rng.below(below / 10) * 10 + rng.below(2)
+}
+
+fn some_second_of(edit rng: random.Rng, minute: Int) -> Int {
+  minute * 60 + [0, 0, 1, 59][rng.below(4)]
 }
 
 // Everything happens from day 2 to day 28, so that no night or weekend of it is cut off.
@@ -38,7 +51,7 @@ pub fn random_world(seed: Int) -> World {
     weekend_limit: 1 + rng.below(900),
   }
 
-  for engineer in 0..names.size {
+  for engineer in 0..names.size - 1 {
     var from = rng.below(8)
     while from < day_count {
       bedtime = rng.below(48) * 30
@@ -60,7 +73,7 @@ pub fn random_world(seed: Int) -> World {
     while start < 24 * 1440 {
       end = start + 10 + some_minutes(edit rng, 3 * 1440)
       if rng.below(8) > 0 {
-        world.shifts.push(Turn { rotation, engineer: rng.below(3), start, end })
+        world.shifts.push(Turn { rotation, engineer: rng.below(4), start, end })
       }
 
       start = end
@@ -70,7 +83,7 @@ pub fn random_world(seed: Int) -> World {
   for _ in 0..14 {
     start = 2 * 1440 + some_minutes(edit rng, 22 * 1440)
     end = start + 10 + some_minutes(edit rng, 2 * 1440)
-    world.swaps.push(Turn { rotation: rng.below(2), engineer: rng.below(3), start, end })
+    world.swaps.push(Turn { rotation: rng.below(2), engineer: rng.below(4), start, end })
   }
 
   for _ in 0..40 {
@@ -78,18 +91,25 @@ pub fn random_world(seed: Int) -> World {
     for _ in 0..1 + rng.below(4) {
       start = incident + some_minutes(edit rng, 90)
       end = start + some_minutes(edit rng, if rng.below(30) == 0 { 5 * 1440 } else { 60 })
-      world.pages.push(Page { rotation: rng.below(2), system: rng.below(3), start, end })
+      start_second = some_second_of(edit rng, start)
+      end_second = max(start_second, some_second_of(edit rng, end))
+      world.pages.push(Page {
+        rotation: rng.below(2),
+        system: rng.below(3),
+        start_second,
+        end_second,
+      })
     }
 
     // Someone covers for a few minutes, which may be fewer than the merge gap.
     if rng.below(2) == 0 {
       start = incident + some_minutes(edit rng, 90)
       end = start + 1 + some_minutes(edit rng, 20)
-      world.swaps.push(Turn { rotation: rng.below(2), engineer: rng.below(3), start, end })
+      world.swaps.push(Turn { rotation: rng.below(2), engineer: rng.below(4), start, end })
     }
   }
 
-  world.pages.sort_by(page => (page.start, page.rotation))
+  world.pages.sort_by(page => (page.start_second, page.rotation))
   world
 }
 
@@ -109,8 +129,8 @@ data Blame { system: Int, rotation: Int, reached_at: Int }
 fn World.blame(self, holders: [List<Int?>], engineer: Int) -> List<Blame?> {
   var blame = List<Blame?>.filled(minute_count, none), arrivals = List<Blame>()
   for page in @pages {
-    var cause = Blame { system: page.system, rotation: page.rotation, reached_at: page.start }
-    for minute in page.start..max(page.end, page.start + 1) {
+    var cause = Blame { system: page.system, rotation: page.rotation, reached_at: page.start() }
+    for minute in page.start()..page.end() {
       if holders[page.rotation][minute] != engineer {
         cause.reached_at = minute + 1
         continue
@@ -141,6 +161,10 @@ fn World.blame(self, holders: [List<Int?>], engineer: Int) -> List<Blame?> {
   blame
 }
 
+fn World.has_routine(self, engineer: Int) -> Bool {
+  @routines.any(routine => routine.engineer == engineer)
+}
+
 fn World.routine(self, engineer: Int, day: Int) -> Routine {
   theirs = @routines.filter(routine => routine.engineer == engineer)
   theirs.last_where(routine => routine.from <= day) else theirs[0]
@@ -160,13 +184,13 @@ pub fn World.totals_by_day(self) -> List<Totals> {
   for engineer in 0..names.size {
     blame = @blame(holders, engineer)
     @count_days(edit days, holders, blame, engineer)
-    @count_nights(edit days, blame, engineer)
+    if @has_routine(engineer) { @count_nights(edit days, blame, engineer) }
   }
 
   for page in @pages {
-    if holders[page.rotation][page.start] is none {
-      count(edit days[page.start / 1440], "uncovered", "pages")
-      count(edit days[page.start / 1440], systems[page.system], "pages")
+    if holders[page.rotation][page.start()] is none {
+      count(edit days[page.start() / 1440], "uncovered", "pages")
+      count(edit days[page.start() / 1440], systems[page.system], "pages")
     }
   }
 
@@ -183,27 +207,30 @@ fn World.count_days(
   name = names[engineer]
   var minute = 1, weekend = 0
   for day in 0..day_count - 1 {
-    (first, end) = (minute, (day + 1) * 1440 - @routine(engineer, day + 1).offset)
-    var on_call = 0, interrupted = 0
+    offset = if @has_routine(engineer) { @routine(engineer, day + 1).offset } else { 0 }
+    (first, end) = (minute, (day + 1) * 1440 - offset)
+    var on_call = 0, interrupted = 0, interruptions = 0
     while minute < end {
       if holders.any(rotation => rotation[minute] == engineer) { on_call += 1 }
       if blame[minute] is not none {
         interrupted += 1
-        if blame[minute - 1] is none { count(edit days[day], name, "interruptions") }
+        if blame[minute - 1] is none { interruptions += 1 }
       }
 
       minute += 1
     }
 
     count(edit days[day], name, "on_call_minutes", on_call)
-    count(edit days[day], name, "interrupted_minutes", interrupted)
     for page in @pages {
-      if first <= page.start < end and holders[page.rotation][page.start] == engineer {
+      if first <= page.start() < end and holders[page.rotation][page.start()] == engineer {
         count(edit days[day], name, "pages")
         count(edit days[day], systems[page.system], "pages")
       }
     }
 
+    if not @has_routine(engineer) { continue }
+    count(edit days[day], name, "interruptions", interruptions)
+    count(edit days[day], name, "interrupted_minutes", interrupted)
     if day % 7 == 0 { weekend = interrupted }
     if day % 7 == 1 {
       count(edit days[day - 1], name, "weekend_minutes", weekend + interrupted)
