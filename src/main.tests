@@ -4,12 +4,12 @@ import json
 import keys { FakeKeys }
 import sql
 import tasks
-import time
 import server/access_test { Customer }
 import server/db { Schema }
 import server/scenarios { Reply, TestClient, anonymous, as_user, kill, start }
 import server/test_db
-import ./model { Totals, Turn, World }
+import ./model { Turn, World }
+import ./model_reports { model_date, model_time }
 
 with scenarios
 
@@ -570,13 +570,6 @@ test "a report is the same after a restart, and after every upload is sent again
 
 // ## Against the model
 
-// The model's day 0 is Saturday 2027-01-02.
-fn model_time(minute: Int) -> Moment {
-  (time.parse("2027-01-02T00:00:00Z") else panic("that's a time")) + 1m * minute
-}
-
-fn model_date(day: Int) -> Text { "{time.date(model_time(day * 1440))}" }
-
 fn on_clock(minutes: Int) -> Text { "{(minutes / 60).zero_pad(2)}:{(minutes % 60).zero_pad(2)}" }
 
 fn turn_json(turn: Turn, id: Str?) -> Text {
@@ -590,11 +583,7 @@ fn turn_json(turn: Turn, id: Str?) -> Text {
 }
 
 fn upload_world(world: World) {
-  policy = json.object()
-    .put("rest_threshold_minutes", world.threshold)
-    .put("merge_gap_minutes", world.gap)
-    .put("lost_weekend_minutes", world.weekend_limit)
-  expect admin().patch("/policy", policy.finish()).status() == 200
+  expect admin().patch("/policy", model_reports.policy_json(world)).status() == 200
 
   for name in model.names { _ = add_engineer(name) }
   for routine in world.routines {
@@ -621,7 +610,7 @@ fn upload_world(world: World) {
       if each.rotation != rotation { continue }
       pages.push(
         page_at(
-          i.zero_pad(4),
+          model_reports.page_id(i),
           model.systems[each.system],
           "{model_time(0) + 1s * each.start_second}",
           "{model_time(0) + 1s * each.end_second}",
@@ -633,56 +622,35 @@ fn upload_world(world: World) {
   }
 }
 
-fn add_numbers(edit totals: Totals, name: Str, object: json.Node) {
-  for member in object.entries() {
-    if member.value.as_int() is some(amount) and amount != 0 {
-      totals.get_or_insert("{name}.{member.name}", 0) += amount
-    }
-  }
-}
-
-fn reported_totals(first: Int, last: Int) -> Totals {
-  report = json.parse(admin().get("/report?from={model_date(first)}&to={model_date(last)}").body)
-  var totals = Totals()
-  for each in report.at("engineers").items() {
-    add_numbers(edit totals, each.at("name").text(), each.at("total"))
-  }
-
-  for list in ["systems", "engineers_without_routine"] {
-    for each in report.at(list).items() { add_numbers(edit totals, each.at("name").text(), each) }
-  }
-
-  uncovered = report.at("uncovered_pages").at("count").int()
-  if uncovered > 0 { totals["uncovered.pages"] = uncovered }
-  totals
-}
+fn dates(first: Int, last: Int) -> Text { "?from={model_date(first)}&to={model_date(last)}" }
 
 test "reports on random histories match the model, for any period" {
   set_time_limit(5m)
-  world = model.random_world(each(0..12))
-  expected = world.totals_by_day()
+  seed = each(0..12)
+  world = model.random_world(seed)
+  outcome = world.outcome()
   with_server(() => {
     upload_world(world)
-    whole = reported_totals(0, model.day_count - 1)
-    expect whole == model.sum(expected)
-    for day in 0..model.day_count { expect reported_totals(day, day) == expected[day] }
+    longer: List<(Int, Int)> = [(0, model.day_count - 1), (3 + seed, 13 + seed)]
+    for (first, last) in longer + List.filled_by(model.day_count, day => (day, day)) {
+      expect admin().get("/report{dates(first, last)}").body
+        == model_reports.for_team(world, outcome, first, last)
+    }
 
-    // The systems' lost sleep adds up to the engineers'.
-    lost = model.names.sum(name => whole.get("{name}.sleep_lost_minutes") else 0)
-    expect lost > 0
-      and lost == model.systems.sum(name => whole.get("{name}.sleep_lost_minutes") else 0)
-
-    // An engineer's own weeks add up to what the leads see.
-    own = json.parse(
-      admin()
-        .get("/engineers/ann/report?from={model_date(0)}&to={model_date(model.day_count)}").body
-    )
-    var by_week = Totals()
-    for week in own.at("weeks").items() { add_numbers(edit by_week, "ann", week.at("total")) }
-    for key, amount in whole {
-      if key.starts_with("ann.") { expect by_week.get(key) == amount }
+    for (first, last) in longer + [(9 + seed, 9 + seed)] {
+      for engineer, name in model.names {
+        if not world.has_routine(engineer) { continue }
+        expect admin().get("/engineers/{name}/report{dates(first, last)}").body
+          == model_reports.for_engineer(world, outcome, engineer, first, last)
+      }
     }
   })
+
+  // Some sleep was lost, and the systems' adds up to the engineers'.
+  whole = model.sum(outcome.days)
+  lost = model.names.sum(name => whole.get("{name}.sleep_lost_minutes") else 0)
+  expect lost > 0
+    and lost == model.systems.sum(name => whole.get("{name}.sleep_lost_minutes") else 0)
 }
 
 // ## Access

@@ -24,7 +24,7 @@ pub data World {
   pages: List<Page> = [],  // In the order that they fired, and then of rotation.
 }
 
-fn Page.start(self) -> Int { @start_second / 60 }
+pub fn Page.start(self) -> Int { @start_second / 60 }
 
 // It has the minute in which it fired, and each later one that began before it ended.
 fn Page.end(self) -> Int {
@@ -161,7 +161,7 @@ fn World.blame(self, holders: [List<Int?>], engineer: Int) -> List<Blame?> {
   blame
 }
 
-fn World.has_routine(self, engineer: Int) -> Bool {
+pub fn World.has_routine(self, engineer: Int) -> Bool {
   @routines.any(routine => routine.engineer == engineer)
 }
 
@@ -177,24 +177,39 @@ fn count(edit totals: Totals, name: Str, field: Str, amount: Int = 1) {
   if amount > 0 { totals.get_or_insert("{name}.{field}", 0) += amount }
 }
 
-// Returns each day's totals. Day 0 is a Saturday.
-pub fn World.totals_by_day(self) -> List<Totals> {
-  var days = List.filled(day_count, Totals())
+pub data Night {
+  engineer: Int,
+  day: Int,
+  start: Int,
+  end: Int,
+  longest_rest: Int = 0,
+  recovery: Int = 0,
+  lost_by_system: Map<Text, Int> = Map(),  // In the order that they were first blamed.
+}
+
+pub data Outcome {
+  days: List<Totals>,         // Day 0 is a Saturday.
+  nights: List<Night> = [],   // Those for any part of which their engineer was on call.
+  uncovered: List<Int> = [],  // These are positions in the world's pages.
+}
+
+pub fn World.outcome(self) -> Outcome {
+  var outcome = Outcome { days: List.filled(day_count, Totals()) }
   holders = @holders()
   for engineer in 0..names.size {
     blame = @blame(holders, engineer)
-    @count_days(edit days, holders, blame, engineer)
-    if @has_routine(engineer) { @count_nights(edit days, blame, engineer) }
+    @count_days(edit outcome.days, holders, blame, engineer)
+    if @has_routine(engineer) { @count_nights(edit outcome, holders, blame, engineer) }
   }
 
-  for page in @pages {
+  for position, page in @pages {
     if holders[page.rotation][page.start()] is none {
-      count(edit days[page.start() / 1440], "uncovered", "pages")
-      count(edit days[page.start() / 1440], systems[page.system], "pages")
+      outcome.uncovered.push(position)
+      count(edit outcome.days[page.start() / 1440], systems[page.system], "pages")
     }
   }
 
-  days
+  outcome
 }
 
 fn World.count_days(
@@ -241,7 +256,13 @@ fn World.count_days(
   }
 }
 
-fn World.count_nights(self, edit days: [Totals], blame: [Blame?], engineer: Int) {
+fn World.count_nights(
+  self,
+  edit outcome: Outcome,
+  holders: [List<Int?>],
+  blame: [Blame?],
+  engineer: Int,
+) {
   var minute = 0
   for day in 0..day_count - 1 {
     routine = @routine(engineer, day)
@@ -249,28 +270,34 @@ fn World.count_nights(self, edit days: [Totals], blame: [Blame?], engineer: Int)
     var bedtime = day * 1440 + routine.bedtime - routine.offset
     if bedtime > waking { bedtime -= 1440 }
 
-    var length = 0, rest = 0, longest = 0, lost = List.filled(systems.size, 0)
+    var night = Night { engineer, day, start: max(minute, bedtime), end: waking }
+    var length = 0, rest = 0, was_on_call = false
     while minute < waking {
       if minute >= bedtime {
         length += 1
         rest += 1
+        if holders.any(rotation => rotation[minute] == engineer) { was_on_call = true }
         if blame[minute] is some(cause) {
-          lost[cause.system] += 1
+          night.lost_by_system.increment(systems[cause.system])
           rest = 0
         }
 
-        longest = max(longest, rest)
+        night.longest_rest = max(night.longest_rest, rest)
       }
 
       minute += 1
     }
 
-    recovery = min(@threshold, length) - longest
-    count(edit days[day], names[engineer], "recovery_minutes", recovery)
-    count_night(edit days[day], names[engineer], lost.sum(), is_broken: recovery > 0)
-    for system, minutes in lost {
-      count_night(edit days[day], systems[system], minutes, is_broken: recovery > 0)
+    night.recovery = max(min(@threshold, length) - night.longest_rest, 0)
+    is_broken = night.recovery > 0
+    edit totals = outcome.days[day]
+    count(edit totals, names[engineer], "recovery_minutes", night.recovery)
+    count_night(edit totals, names[engineer], night.lost_by_system.values().sum(), is_broken)
+    for system, minutes in night.lost_by_system {
+      count_night(edit totals, system, minutes, is_broken)
     }
+
+    if was_on_call { outcome.nights.push(night) }
   }
 }
 
