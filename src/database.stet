@@ -1,5 +1,6 @@
 // The tables. They hold what people recorded and uploaded, and nothing that's worked out from it.
 import server/db
+import server/db_rules
 
 pub type Migrations {}
 
@@ -78,6 +79,40 @@ pub Migrations is db.Schema {
           ends_at timestamptz not null check (ends_at >= starts_at),
           primary key (rotation, id));
         create index page_by_start on page (starts_at)
+        """,
+    ),
+    // An upload replaces all of a rotation's shifts, so one pass over them is the cheapest check.
+    db_rules.always(
+      "shifts_never_overlap",
+      "rotation",
+      """
+        not exists (
+          select from (
+            select starts_at, lag(ends_at) over (order by starts_at) as last_end
+            from shift where shift.rotation = rotation.name) as turn
+          where turn.starts_at < turn.last_end)
+        """,
+    ),
+    // Reports take these for granted, and would go wrong without a sign if a row broke one.
+    db.step(
+      "check_shift_minutes",
+      """
+        alter table shift add constraint shift_has_whole_minutes
+          check (extract(epoch from starts_at) % 60 = 0 and extract(epoch from ends_at) % 60 = 0)
+        """,
+    ),
+    db.step(
+      "check_swap_minutes",
+      """
+        alter table swap add constraint swap_has_whole_minutes
+          check (extract(epoch from starts_at) % 60 = 0 and extract(epoch from ends_at) % 60 = 0)
+        """,
+    ),
+    db.step(
+      "check_page_length",
+      """
+        alter table page add constraint page_is_at_most_31_days
+          check (ends_at - starts_at <= interval '31 days')
         """,
     ),
   ]

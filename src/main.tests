@@ -379,6 +379,70 @@ test "whatever fails, an upload is saved whole or not at all, and a retry adds n
   })
 }
 
+// ## The database's own rules
+
+// Sends a statement as another program, or a route with no checks, would.
+fn is_accepted(statement: sql.Statement) -> Bool {
+  with db.Pool = db.new_pool(), db.Db = test_db.of_scene() {
+    db.transaction(tx => tx.execute(statement)) catch _ { return false }
+  }
+
+  true
+}
+
+test "the database refuses shifts that overlap, whatever writes them" {
+  with_server(() => {
+    _ = (set_up_team(), put_shifts([], "backup"))
+    expect not is_accepted(
+      "insert into shift values ('primary', 'bo', '2027-02-02 00:00Z', '2027-02-03 00:00Z')"
+    )
+    expect not is_accepted(
+      "insert into shift values ('primary', 'bo', '2027-01-01 00:00Z', '2027-03-01 00:00Z')"
+    )
+    expect not is_accepted("update shift set ends_at = '2027-02-08 09:01Z' where engineer = 'ann'")
+
+    expect is_accepted(
+      "insert into shift values ('primary', 'bo', '2027-02-15 09:00Z', '2027-02-16 00:00Z')"
+    )
+    expect is_accepted(
+      "insert into shift values ('backup', 'bo', '2027-02-02 00:00Z', '2027-02-03 00:00Z')"
+    )
+    expect not is_accepted("update shift set rotation = 'primary'")
+  })
+}
+
+test "the database refuses part of a minute in a turn, and a page of over 31 days" {
+  with_server(() => {
+    _ = (set_up_team(), post_swaps([swap("1", "bo", "02T00:00", "03T00:00")]))
+    expect not is_accepted("update shift set starts_at = starts_at + interval '1 ms'")
+    expect not is_accepted("update shift set ends_at = ends_at - interval '1 s'")
+    expect not is_accepted("update swap set starts_at = starts_at + interval '1 s'")
+    expect not is_accepted("update swap set ends_at = ends_at + interval '1 ms'")
+    expect is_accepted("update swap set ends_at = ends_at + interval '1 minute'")
+
+    expect post_pages([page_at("1", "db", "2027-01-02T03:00:00Z", february("02T03:00"))]).status()
+      == 204
+    expect not is_accepted("update page set ends_at = ends_at + interval '1 ms'")
+    expect is_accepted("update page set ends_at = ends_at - interval '1 ms'")
+  })
+}
+
+test "the rules are added to a database that's in use" {
+  inserts: Sql = """
+    insert into engineer (name, role) values ('ann', 'engineer');
+    insert into rotation values ('primary');
+    insert into shift values
+      ('primary', 'ann', '1969-12-31 23:59Z', '2027-02-01 09:00Z'),
+      ('primary', 'ann', '2027-02-01 09:00Z', '2027-02-08 09:00Z');
+    insert into swap values ('primary', '1', 0, 'ann', '2027-02-01 09:00Z', '2027-02-02 09:00Z');
+    insert into page values ('primary', '1', 'db', '2027-01-02 03:00Z', '2027-02-02 03:00Z')
+    """
+  test_db.run(main, database.Migrations.steps[..7], inserts: [inserts], () => {
+    expect admin().get("/rotations/primary").int_at("shifts.size") == 2
+    expect not is_accepted("update shift set ends_at = '2027-02-09 09:00Z'")
+  })
+}
+
 // ## Reports
 
 const in_february: Str = "?from=2027-02-01&to=2027-02-28"

@@ -15,7 +15,8 @@ pub fn add_routes(edit router: http.Router<Text>) {
   router.with(uploads.options, group => group.change("POST /rotations/:rotation/pages", add_pages))
 }
 
-// A longer page is taken for a mistyped date, which would break every night that it spans.
+// A longer page is taken for a mistyped date, which would break every night that it spans. The
+// table has this limit too.
 pub const longest_page = 24h * 31
 
 // It starts when it fired, and ends when the engineer was done with it.

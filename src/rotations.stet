@@ -68,6 +68,20 @@ fn put_rotation(lead: Lead, edit tx: Tx, rotation: Name, schedule: Schedule) {
 
 // Returns the position of a shift that starts during another.
 fn find_overlap(shifts: [Shift]) -> Int? {
+  claim if result is some(at) {
+    any other in 0..shifts.size {
+      other != at and shifts[other].start <= shifts[at].start < shifts[other].end
+    }
+  }
+
+  claim if result is none {
+    every j in 0..shifts.size {
+      every i in 0..j {
+        shifts[i].end <= shifts[j].start or shifts[j].end <= shifts[i].start
+      }
+    }
+  }
+
   order = List.filled_by(shifts.size, index => index).sorted_by(index => shifts[index].start)
   for at in 1..order.size {
     if shifts[order[at]].start < shifts[order[at - 1]].end { return order[at] }
