@@ -212,25 +212,6 @@ test "one bad shift refuses the whole upload, and the error says which" {
   })
 }
 
-test "when two uploads of a rotation race, one of them is kept whole" {
-  with_server(() => {
-    names: List<Text> = ["ann", "bo"]
-    for name in names { _ = add_engineer(name) }
-    statuses = simulate(only: [], () => tasks.map_index(2, i => {
-      put_shifts([
-        shift(names[i], "01T0{i}:00", "08T09:00"),
-        shift(names[i], "09T0{i}:00", "15T09:00"),
-      ]).status()
-    }))
-
-    expect statuses == [204, 204]
-
-    shown = admin().get("/rotations/primary")
-    expect shown.int_at("shifts.size") == 2
-    expect shown.text_at("shifts.0.engineer") == shown.text_at("shifts.1.engineer")
-  })
-}
-
 test "a shift may have an offset, and any date" {
   with_server(() => {
     _ = add_engineer("ann")
@@ -282,18 +263,6 @@ test "one bad swap refuses the whole upload" {
     expect post_swaps([good], "unknown").status() == 404
     expect ann.post("/rotations/primary/swaps", upload("swaps", [good])).status() == 403
     expect ann.get("/rotations/primary/swaps").int_at("items.size") == 0
-  })
-}
-
-test "swaps that are uploaded at the same time are all kept" {
-  with_server(() => {
-    (ann, _) = (add_engineer("ann"), put_shifts([]))
-    statuses = simulate(only: [], () => tasks.map_index(3, i => {
-      post_swaps([swap("{i}", "ann", "02T00:00", "03T00:00")]).status()
-    }))
-
-    expect statuses == [204, 204, 204]
-    expect ann.get("/rotations/primary/swaps").int_at("items.size") == 3
   })
 }
 
@@ -376,6 +345,140 @@ test "whatever fails, an upload is saved whole or not at all, and a retry adds n
 
     expect post_pages(pages).status() == 204
     expect admin().get("/rotations/primary/pages").int_at("items.size") == 2
+  })
+}
+
+// ## Uploads that fail or race
+
+// Starts with a shift, a swap and a page that are already stored, so that each run is short.
+fn with_history(scene: fn()) {
+  inserts: Sql = """
+    insert into engineer (name, role) values ('ann', 'engineer'), ('bo', 'engineer');
+    insert into rotation values ('primary');
+    insert into shift values ('primary', 'ann', '2027-02-01 00:00Z', '2027-02-08 00:00Z');
+    insert into swap values ('primary', 'old', 0, 'ann', '2027-02-02 00:00Z', '2027-02-03 00:00Z');
+    insert into page values ('primary', 'old', 'db', '2027-02-02 03:00Z', '2027-02-02 03:10Z')
+    """
+  test_db.run(main, database.Migrations.steps, inserts: [inserts], scene)
+}
+
+fn stored(query: Sql) -> List<Text> { test_db.rows(query).map(row => row[0] else "null") }
+
+fn stored_shifts() -> List<Text> {
+  stored("select rotation || ' ' || engineer from shift order by rotation, starts_at")
+}
+
+fn stored_swaps() -> List<Text> {
+  stored("select id || ' ' || engineer from swap order by position")
+}
+
+fn two_shifts(engineer: Str, hour: Int = 0) -> List<Text> {
+  [shift(engineer, "01T0{hour}:00", "08T00:00"), shift(engineer, "09T0{hour}:00", "15T00:00")]
+}
+
+test "whatever fails, a rotation keeps all of its old shifts or gets all of the new" {
+  set_time_limit(5m)
+  with_history(() => {
+    reply = simulate(() => put_shifts(two_shifts("bo")))
+    saved = stored_shifts()
+    expect saved == ["primary bo", "primary bo"]
+      or (saved == ["primary ann"] and reply.end is not :status(204))
+
+    expect put_shifts(two_shifts("bo")).status() == 204
+    expect stored_shifts() == ["primary bo", "primary bo"]
+  })
+}
+
+test "whatever fails, a new rotation is never left without its shifts" {
+  set_time_limit(5m)
+  with_history(() => {
+    reply = simulate(() => put_shifts(two_shifts("bo"), "backup"))
+    saved = stored(
+      "select count(starts_at) from rotation left join shift on rotation = name where name = 'backup' group by name"
+    )
+    expect saved == ["2"] or (saved.is_empty() and reply.end is not :status(204))
+  })
+}
+
+test "whatever fails, swaps are added and corrected together, and a retry keeps their order" {
+  set_time_limit(5m)
+  with_history(() => {
+    swaps = [swap("new", "ann", "02T00:00", "03T00:00"), swap("old", "bo", "02T00:00", "03T00:00")]
+    reply = simulate(() => post_swaps(swaps))
+    saved = stored_swaps()
+    expect saved == ["old bo", "new ann"]
+      or (saved == ["old ann"] and reply.end is not :status(204))
+
+    expect post_swaps(swaps).status() == 204
+    expect stored_swaps() == ["old bo", "new ann"]
+  })
+}
+
+// Each caller starts this long after the one before. A request takes some tens of simulated
+// milliseconds, so these go from starting together to barely overlapping.
+fn each_lag() -> Duration { 4ms * each(0..16) }
+
+fn race(callers: Int, lag: Duration, send: concurrent fn(Int) -> Reply) -> List<Reply> {
+  simulate(only: [], () => tasks.map_index(callers, i => {
+    _ = tasks.sleep(lag * i)
+    send(i)
+  }))
+}
+
+const racers: List<Text> = ["ann", "bo"]
+
+test "when two uploads of a rotation race, one of them is kept whole" {
+  set_time_limit(5m)
+  (rotation, lag) = (each("primary", "backup"), each_lag())  // Only the first is there already.
+  with_history(() => {
+    replies = race(2, lag, i => put_shifts(two_shifts(racers[i], i), rotation))
+    expect replies.all(reply => reply.status() == 204)
+    saved = stored_shifts().filter(row => row.starts_with(rotation))
+    expect saved.size == 2 and saved[0] == saved[1]
+  })
+}
+
+test "swaps that are uploaded at the same time are all kept" {
+  set_time_limit(5m)
+  lag = each_lag()
+  with_history(() => {
+    replies = race(3, lag, i => post_swaps([swap("{i}", "ann", "02T00:00", "03T00:00")]))
+    expect replies.all(reply => reply.status() == 204)
+    expect stored_swaps().sorted() == ["0 ann", "1 ann", "2 ann", "old ann"]
+  })
+}
+
+test "uploads that race to set the same swap are kept in one order or the other" {
+  set_time_limit(5m)
+  lag = each_lag()
+  with_history(() => {
+    replies = race(2, lag, i => post_swaps([
+      swap("{i}", racers[i], "02T00:00", "03T00:00"),
+      swap("both", racers[i], "02T00:00", "03T00:00"),
+    ]))
+
+    expect replies.all(reply => reply.status() == 204)
+    saved = stored_swaps()
+    expect saved == ["old ann", "0 ann", "both bo", "1 bo"]
+      or saved == ["old ann", "1 bo", "both ann", "0 ann"]
+  })
+}
+
+test "a report that races with a rotation's deletion sees all of it or none" {
+  set_time_limit(5m)
+  lag = each_lag()
+  with_history(() => {
+    replies = race(2, lag, i => {
+      if i == 0 {
+        admin().get("/report{in_february}")
+      } else {
+        admin().delete("/rotations/primary")
+      }
+    })
+
+    expect replies[1].status() == 204 and replies[0].int_at("uncovered_pages.count") == 0
+    seen = replies[0].json_at("engineers_without_routine")
+    expect seen == `[{"name":"ann","on_call_minutes":10080,"pages":1}]` or seen == "[]"
   })
 }
 
