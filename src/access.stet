@@ -52,6 +52,12 @@ pub SelfOrLead is verbs.Caller<Text> {
   checks = ["self or lead"]
 
   fn admit(take by: MaybeStaff<Text>, given: NamedInPath, edit tx: Tx) -> SelfOrLead {
+    claim if succeeds {
+      result.engineer == given.name and (by.staff is not none or by.caller.id == given.name)
+    }
+
+    claim if by.staff is none and by.caller.id == given.name { succeeds }
+
     if by.staff is none and by.caller.id != given.name { fail error.forbidden() }
     if by.staff is some(lead) {
       _ = error.found(tx.one<Text>("select name from {engineers(lead)} where name = {given.name}"))

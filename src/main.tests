@@ -8,6 +8,7 @@ import server/access_test { Customer }
 import server/db { Schema }
 import server/scenarios { Reply, TestClient, anonymous, as_user, kill, start }
 import server/test_db
+import server/two_worlds
 import ./model { Turn, World }
 import ./model_reports { model_date, model_time }
 
@@ -841,4 +842,39 @@ fn set_up_engineer(name: Str) -> Customer {
 test "each route keeps engineers apart, and only leads change what the team shares" {
   set_time_limit(5m)
   access_test.run(with_server, set_up_engineer, [:shared("/rotations/*"), :shared("/policy")])
+}
+
+// Bo covers part of Ann's page, so her report is worked out from rows that name him. They're stored
+// beforehand, since two_worlds tries each word that the scene sends in each input of each route.
+fn with_handover(scene: fn()) {
+  inserts: Sql = """
+    insert into engineer (name, role) values ('ann', 'engineer'), ('bo', 'engineer');
+    insert into routine values ('ann', '2027-01-01', '+00:00', '23:00', '07:00');
+    insert into rotation values ('primary');
+    insert into shift values ('primary', 'ann', '2027-02-01 00:00Z', '2027-02-03 00:00Z');
+    insert into swap values ('primary', 's', 0, 'bo', '2027-02-02 03:10Z', '2027-02-02 03:20Z');
+    insert into page values ('primary', 'p', 'db', '2027-02-02 03:00Z', '2027-02-02 03:30Z')
+    """
+  test_db.run(main, database.Migrations.steps, inserts: [inserts], scene)
+}
+
+fn sign_in_as(name: Str) -> TestClient {
+  with_token(name, admin().post("/engineers/{name}/token", "").text_at("token"))
+}
+
+// In one world Bo is asleep for his part of the page, and in the other he has recorded no hours.
+test "no reply to Ann depends on Bo's sleeping hours, or on whether he has any" {
+  set_time_limit(5m)
+  two_worlds.run(with_handover, worlds => {
+    (ann, bo) = (sign_in_as("ann"), sign_in_as("bo"))
+    _ = worlds.secretly(owner: bo, outsiders: [ann], () => set_offset(bo, "bo", "+00:00"))
+
+    // This is the night of the page. Each further date would multiply the requests that are tried.
+    night = "?from=2027-02-02&to=2027-02-02"
+    worlds.also_get([
+      "/engineers/ann/report{night}",
+      "/engineers/bo/report{night}",
+      "/report{night}",
+    ])
+  })
 }
