@@ -716,6 +716,29 @@ test "the page that reached someone first keeps the blame, however late the peri
   })
 }
 
+test "the longest page still counts in a report on its last night alone" {
+  with_server(() => {
+    _ = set_up_team()
+    _ = put_shifts([
+      `{"engineer":"ann","start":"2027-01-01T00:00:00Z","end":"2027-03-01T00:00:00Z"}`,
+    ])
+    _ = post_pages([page_at("1", "db", "2027-01-02T03:00:00Z", february("02T03:00"))])
+    report = admin().get("/engineers/ann/report?from=2027-02-02&to=2027-02-02")
+    expect report.int_at("engineer.total.sleep_lost_minutes") == 240
+  })
+}
+
+test "all uncovered pages are counted, and the first hundred are named" {
+  with_server(() => {
+    _ = put_shifts([])
+    _ = post_pages(List.filled_by(101, i => page(i.zero_pad(3), "db", "02T03:00", "02T03:10")))
+    report = admin().get("/report{in_february}")
+    expect report.int_at("uncovered_pages.count") == 101
+    expect report.int_at("uncovered_pages.first.size") == 100
+      and report.text_at("uncovered_pages.first.99.id") == "099"
+  })
+}
+
 test "a report is the same after a restart, and after every upload is sent again" {
   with_server(() => {
     _ = set_up_team()
