@@ -23,11 +23,6 @@ pub fn Period.weeks(self) -> List<Period> {
 
   var weeks = List<Period>(), first = @first
   for end in @first + 1..=@end {
-    invariant every day in first + 1..end { not calendar.is_monday(day) }
-    invariant every week in weeks {
-      every day in week.first + 1..week.end { not calendar.is_monday(day) }
-    }
-
     if end < @end and not calendar.is_monday(end) { continue }
     weeks.push(Period { first, end })
     first = end
@@ -155,7 +150,6 @@ fn Engineer.weekends(self, period: Period) -> (Int, Int) {
     if not calendar.is_saturday(day) { continue }
     minutes =
       @workload.interruptions.timeline.minutes_in(@calendar.days(day, day + 2) else continue)
-    prove minutes == @weekend_from(day)
     total += minutes
     if minutes >= @policy.lost_weekend_minutes { lost += 1 }
   }

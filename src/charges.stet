@@ -145,6 +145,7 @@ fn gather(rosters: Rosters, pages: [Page], gap: Gap) -> Calls {
 
   var calls = Calls()
   for at, page in pages {
+    // No call is made up, and no page so far has lost a part.
     invariant every engineer: Text {
       are_parts(calls_of(calls, engineer), pages, rosters, engineer, gap)
     }

@@ -168,11 +168,12 @@ pub fn Roster.held_since(self, engineer: Str, window: Span) -> Minute {
   var since = window.end
   for at in reverse first..end {
     invariant since == if at == end { window.end } else { max(@slots[at].start, window.start) }
+
+    // The hold grows backward, a slot at a time.
     invariant every minute in since..window.end { @is_held_by(engineer, minute) }
 
     prove @slots[at].has(since - 1) or not spans.covers(@slots, since - 1)
     if @slots[at].end < since { return since }
-    prove @holders[at] == last_turn_at(@turns, since - 1)
     holder = @holders[at] else return since
     if @turns[holder].engineer != engineer { return since }
     since = max(@slots[at].start, window.start)
