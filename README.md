@@ -91,22 +91,48 @@ seconds. With twice that many it gets 507, so ask for shorter periods, whose tot
 
 ## What's proved, and what's tested
 
-Proved, for all inputs:
+The numbers are those of the rules in NOTES.md. The proofs hold for all inputs. They begin once the
+stored rows have been read into rosters, pages and routines, and end at a report's values, before
+those are written as JSON. They don't say that a request can't fail, as a huge report does.
 
-- Dividing a page among a rotation's holders gives each minute to the last swap that has it, or else
-  to the shift. No held minute is dropped or given out twice.
-- Merging a person's pages misses no paged minute, and adds none unless a page follows within the
-  merge gap. The minutes of a night or a period are then counted once each, and each interrupted
-  minute has exactly one page to blame.
-- A night ends at the wake time of that date's routine, by its offset. It starts at bedtime unless
-  the routine changed in the last three days. No minute is in two nights or two days.
-- A night's longest rest is an uninterrupted stretch of it, and there's none longer. It earns
-  recovery time exactly when it was interrupted and that rest is below the threshold.
+**Proved**
 
-Only tested: reading the right rows in the right order, rounding pages to minutes, gathering each
-person's pages, which system is blamed, weekends, and the reports' totals and rates. Apart from the
-rates, reports on random histories are compared through HTTP and Postgres with a model that goes
-through every minute. That also tests that the systems' lost sleep adds up to the engineers'.
+- **Who is charged (1).** A minute of a rotation is held by the last swap that has it, or else by the
+  shift. An engineer's interruptions have exactly the minutes of pages whose rotation they held then,
+  and those between two of their pages that merge. Each is blamed on the system of a page whose
+  rotation they held in that minute. A page is counted once, for whoever held the shift when it fired
+  or else as uncovered.
+- **No minute twice (2).** Interrupted minutes and minutes on call are each counted once in a night, a
+  weekend or a period. No minute is in two of someone's nights, or two of their days.
+- **Local time (3).** A day starts at midnight by that date's offset, unless the offset has just gone
+  forward by over 24 hours. A night is that date's sleeping hours, less any that come before an earlier
+  night's end, so an hour of daylight saving leaves any night of up to 23 hours whole.
+- **Recovery time (4).** A night's longest rest is an uninterrupted stretch of it, and there's none
+  longer. It earns the shortfall exactly when it was interrupted and that rest is below the threshold.
+  A report's recovery time, lost sleep, and broken and disturbed nights are the totals over all of the
+  period's nights, by that engineer's own pages and routines. The team's report leaves out nobody who
+  has a routine and a burden. Lost weekends, and the other totals, are proved too.
+- **Blame adds up (5).** Each interrupted minute is blamed on one system. If pages were open then, it's
+  that of one which reached the person first. The systems' lost sleep adds up to the engineers' in the
+  team's report, and to each night's in an engineer's.
+- A page has the minutes that it touches, and the days that are read around a period are enough for
+  any routine and merge gap.
+- The check on an engineer's routes admits them, and nobody else but a lead (7).
 
-Who may see and change what is tested on every route. Uploads are tested with races and repeats,
-those of pages with crashes too, and test/largest.py sends the largest to the built server.
+**Checked by the database** at each commit, whatever wrote the rows: a rotation's shifts don't overlap,
+shifts and swaps have whole minutes, and no page lasts over 31 days. That pages are read in the order
+that they fired is checked on every report.
+
+**Only tested**
+
+- Reading the right rows into rosters and routines, which days are Saturdays and Mondays, and which
+  system is blamed for a tie or when several pages merge across one gap. In the reports: each system's
+  own figures, the list of weeks, a night's date, times and longest rest as they're shown, rates,
+  ranks, and the lists of what couldn't be judged. Whole reports on random histories are compared,
+  through HTTP and Postgres, with a model that goes through every minute.
+- **Uploads (6).** Those of shifts, swaps and pages are each tried with crashes, lost replies and
+  repeats. Those of shifts and swaps race each other in hundreds of orders, and a report races a
+  deletion. test/largest.py sends the largest to the built server.
+- **Privacy (7).** Who may see and change what is tested on every route. Another test runs the server
+  with and without one engineer's sleeping hours, and finds that a teammate gets the same replies from
+  every route. It doesn't compare how long they take.
