@@ -112,9 +112,8 @@ those are written as JSON. They don't say that a request can't fail, as a huge r
   A report's recovery time, lost sleep, and broken and disturbed nights are the totals over all of the
   period's nights, by that engineer's own pages and routines. The team's report leaves out nobody who
   has a routine and a burden. Lost weekends, and the other totals, are proved too.
-- **Blame adds up (5).** Each interrupted minute is blamed on one system. If pages were open then, it's
-  that of one which reached the person first. The systems' lost sleep adds up to the engineers' in the
-  team's report, and to each night's in an engineer's.
+- **Blame adds up (5).** Each interrupted minute is blamed on one system. The systems' lost sleep adds
+  up to the engineers' in the team's report, and to each night's in an engineer's.
 - A page has the minutes that it touches, and the days that are read around a period are enough for
   any routine and merge gap.
 - The check on an engineer's routes admits them, and nobody else but a lead (7).
@@ -125,11 +124,11 @@ that they fired is checked on every report.
 
 **Only tested**
 
-- Reading the right rows into rosters and routines, which days are Saturdays and Mondays, and which
-  system is blamed for a tie or when several pages merge across one gap. In the reports: each system's
-  own figures, the list of weeks, a night's date, times and longest rest as they're shown, rates,
-  ranks, and the lists of what couldn't be judged. Whole reports on random histories are compared,
-  through HTTP and Postgres, with a model that goes through every minute.
+- Reading the right rows into rosters and routines, which days are Saturdays and Mondays, and that of
+  several pages the one that reached the person first is blamed. In the reports: each system's own
+  figures, the list of weeks, a night's date, times and longest rest as they're shown, rates, ranks,
+  and the lists of what couldn't be judged. Whole reports on random histories are compared, through
+  HTTP and Postgres, with a model that goes through every minute.
 - **Uploads (6).** Those of shifts, swaps and pages are each tried with crashes, lost replies and
   repeats. Those of shifts and swaps race each other in hundreds of orders, and a report races a
   deletion. test/largest.py sends the largest to the built server.
