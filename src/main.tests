@@ -6,7 +6,7 @@ import sql
 import tasks
 import server/access_test { Customer }
 import server/db { Schema }
-import server/scenarios { Reply, TestClient, anonymous, as_user, kill, start }
+import server/scenarios { Call, Reply, TestClient, anonymous, as_user, kill, start }
 import server/test_db
 import server/two_worlds
 import ./model { Turn, World }
@@ -65,6 +65,30 @@ test "a token stops working once it's replaced or revoked" {
 
     expect admin().delete("/engineers/lee/token").status() == 204
     expect second.get("/engineers").status() == 401
+  })
+}
+
+// The call has begun, but is still sending its body when `meanwhile` is answered.
+fn send_across(call: Call, meanwhile: Call) -> Reply {
+  slow = Call { ..call, send_duration: 1s }
+  (reply, _) = tasks.all(
+    () => slow.send(),
+    () => {
+      _ = tasks.sleep(300ms)
+      expect meanwhile.send().status() < 300
+    },
+  )
+
+  reply
+}
+
+test "a lead can't undo their demotion by a request that they had begun" {
+  with_server(() => {
+    lee = add_engineer("lee", "lead")
+    promote = lee.new_request("PUT", "/engineers/lee", `{"role":"lead"}`)
+    demote = admin().new_request("PUT", "/engineers/lee", `{"role":"engineer"}`)
+    expect send_across(promote, demote).status() == 403
+    expect lee.get("/engineers").status() == 403
   })
 }
 
