@@ -8,3 +8,7 @@ limits src/main.stet
   // One file says which rows a statement can reach.
   only src/access may use server/tables
   nobody may use db.unchecked
+
+  // The library's callers go by the token and role that a request had as it began. Those in
+  // src/access look again, in the request's own transaction.
+  only src/access may use http.SignedIn.admit, http.Staff.admit, http.MaybeStaff.admit

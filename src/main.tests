@@ -891,6 +891,67 @@ test "each route keeps engineers apart, and only leads change what the team shar
   access_test.run(with_server, set_up_engineer, [:shared("/rotations/*"), :shared("/policy")])
 }
 
+// Each route that's only for leads, when Lee calls it, with a body that works on `with_history`.
+fn requests_of_a_lead(lee: TestClient) -> List<Call> {
+  hours = `{"utc_offset":"+09:00","bedtime":"23:00","wake_time":"07:00"}`
+  [
+    lee.new_request("GET", "/engineers", "\{}"),
+    lee.new_request("PUT", "/engineers/lee", `{"role":"lead"}`),
+    lee.new_request("POST", "/engineers/lee/token", "\{}"),
+    lee.new_request("DELETE", "/engineers/ann/token", "\{}"),
+    lee.new_request("PUT", "/engineers/ann/routines/2027-01-01", hours),
+    lee.new_request("GET", "/engineers/ann/routines", "\{}"),
+    lee.new_request("GET", "/engineers/ann/report{in_february}", "\{}"),
+    lee.new_request("DELETE", "/engineers/ann/routines/2027-01-01", "\{}"),
+    lee.new_request("GET", "/report{in_february}", "\{}"),
+    lee.new_request("PATCH", "/policy", `{"merge_gap_minutes":0}`),
+    lee.new_request("PUT", "/rotations/primary", upload("shifts", [])),
+    lee.new_request("POST", "/rotations/primary/swaps", upload("swaps", [])),
+    lee.new_request("POST", "/rotations/primary/pages", upload("pages", [])),
+    lee.new_request("DELETE", "/rotations/primary/swaps?id=old", "\{}"),
+    lee.new_request("DELETE", "/rotations/primary/pages?id=old", "\{}"),
+    lee.new_request("DELETE", "/rotations/primary", "\{}"),
+  ]
+}
+
+// Each route that Lee may call in any role.
+fn requests_of_a_teammate(lee: TestClient) -> List<Call> {
+  paths: List<Text> = [
+    "/policy", "/rotations", "/rotations/primary", "/rotations/primary/swaps",
+    "/rotations/primary/pages", "/engineers/lee/routines",
+  ]
+  paths.map(path => lee.new_request("GET", path, "\{}"))
+}
+
+type Meanwhile = nothing | demoted | token_revoked | token_replaced
+
+fn Meanwhile.call(self) -> Call {
+  match self {
+    :nothing => admin().new_request("GET", "/policy", "")
+    :demoted => admin().new_request("PUT", "/engineers/lee", `{"role":"engineer"}`)
+    :token_revoked => admin().new_request("DELETE", "/engineers/lee/token", "")
+    :token_replaced => admin().new_request("POST", "/engineers/lee/token", "")
+  }
+}
+
+test "a request goes by the token and role that its caller has once all of it has arrived" {
+  set_time_limit(5m)
+  meanwhile = each(Meanwhile.all)
+  with_history(() => {
+    (shared, for_leads) = (requests_of_a_teammate(admin()).size, requests_of_a_lead(admin()).size)
+    for at in 0..shared + for_leads {
+      lee = add_engineer("lee", "lead")
+      call = (requests_of_a_teammate(lee) + requests_of_a_lead(lee))[at]
+      status = send_across(call, meanwhile.call()).status()
+      match meanwhile {
+        :demoted if at >= shared => expect status == 403
+        :nothing | :demoted => expect 200 <= status < 300
+        :token_revoked | :token_replaced => expect status == 401
+      }
+    }
+  })
+}
+
 // Bo covers part of Ann's page, so her report is worked out from rows that name him. They're stored
 // beforehand, since two_worlds tries each word that the scene sends in each input of each route.
 fn with_handover(scene: fn()) {
