@@ -31,6 +31,7 @@ Each has the answer that the service goes by until the owner gives another.
 5. The sleep that's blamed on systems adds up to the sleep that people lost.
 6. An upload is saved whole or not at all, and sending it again changes nothing.
 7. Only I and the leads see my sleeping hours and my report, and only leads change what's uploaded.
+8. A demotion, or a token's revocation, also stops the requests that its holder is still sending.
 
 ## Other rules
 

@@ -116,7 +116,9 @@ those are written as JSON. They don't say that a request can't fail, as a huge r
   up to the engineers' in the team's report, and to each night's in an engineer's.
 - A page has the minutes that it touches, and the days that are read around a period are enough for
   any routine and merge gap.
-- The check on an engineer's routes admits them, and nobody else but a lead (7).
+- **Access (7, 8).** The check on an engineer's routes admits them, and nobody else but a lead, and
+  the check on a lead's routes admits only a lead. Every check first asks for the token's present role,
+  and admits nobody if that fails. The query that finds the role is only tested.
 
 **Checked by the database** at each commit, whatever wrote the rows: a rotation's shifts don't overlap,
 shifts and swaps have whole minutes, and no page lasts over 31 days. That pages are read in the order
@@ -132,6 +134,7 @@ that they fired is checked on every report.
 - **Uploads (6).** Those of shifts, swaps and pages are each tried with crashes, lost replies and
   repeats. Those of shifts and swaps race each other in hundreds of orders, and a report races a
   deletion. test/largest.py sends the largest to the built server.
-- **Privacy (7).** Who may see and change what is tested on every route. Another test runs the server
-  with and without one engineer's sleeping hours, and finds that a teammate gets the same replies from
-  every route. It doesn't compare how long they take.
+- **Access (7, 8).** Who may see and change what is tested on every route, and so is losing a role or
+  a token partway through a request. Another test runs the server with and without one engineer's
+  sleeping hours, and finds that a teammate gets the same replies from every route. It doesn't compare
+  how long they take.

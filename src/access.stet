@@ -7,7 +7,7 @@ import keys
 import sql { Row }
 import server/auth
 import server/db { Tx }
-import server/http { MaybeStaff, Staff }
+import server/http { MaybeStaff, SignedIn, Staff }
 import server/tables
 import server/verbs
 import ./names { Name }
@@ -19,28 +19,77 @@ pub type Role = engineer | lead
 pub Role is Json
 pub Role is Row
 
-pub type Lead = Staff<Text>
+// Whose token a request came with. The admin is a lead who isn't an engineer.
+pub type Identity = admin | engineer(Token)
 
-// A caller's id is their name. The admin is a lead who isn't an engineer, and this is no one's
-// name.
-const admin_id: Str = ":admin"
+pub data Token { owner: Text, hash: [u8; 32] }
+
+pub type Router = http.Router<Identity>
+
+// The library knows a caller by this. The admin's is no one's name.
+fn account_of(identity: Identity) -> Text {
+  if identity is :engineer(token) { copy token.owner } else { ":admin" }
+}
 
 data TokenOwner is Row { name: Text, role: Role }
 
 // The admin's token is a setting. Every other is stored, as its hash.
-pub fn sign_in(request: http.SignInRequest, admin_token: keys.Key) -> auth.SignIn<Text> {
+pub fn sign_in(request: http.SignInRequest, admin_token: keys.Key) -> auth.SignIn<Identity> {
   proof = auth.verify_key("ADMIN_TOKEN", request.bearer(), admin_token) catch e {
     return auth.key_unavailable(e)
   }
 
   if proof is not none {
-    return auth.by_proof_lookup(proof, _ => :found(copy admin_id, Int(Role.lead)))
+    return auth.by_proof_lookup_with_id(
+      proof,
+      _ => :found(Identity.admin, Int(Role.lead)),
+      account_of,
+    )
   }
 
-  auth.by_hash(request.bearer(), hash => {
-    owner = Engineers.whole().find_by_token<TokenOwner>("token_hash", hash) else return :unknown
-    :found(owner.name, Int(owner.role))
-  })
+  auth.by_hash_with_id(request.bearer(), find_owner, account_of)
+}
+
+fn find_owner(take hash: [u8; 32]) -> auth.LookupResult<Identity> {
+  owner = Engineers.whole().find_by_token<TokenOwner>("token_hash", hash) else return :unknown
+  :found(:engineer(Token { owner: owner.name, hash }), Int(owner.role))
+}
+
+// Fails with 401 if their token has been revoked or replaced. `sign_in` ran before the body
+// arrived, and a caller can take their time over that, so each `admit` asks again in the
+// transaction.
+fn current_role(edit tx: Tx, caller: SignedIn<Identity>) -> Role {
+  :engineer(token) = caller.id else return :lead
+  own_row = Engineers.readable(caller.owner())
+  tx.one<Role>("select role from {own_row} where token_hash = {token.hash}")
+    else fail error.new(401, "sign in to do this")
+}
+
+// Anyone whose token works.
+pub check Teammate {}
+
+pub Teammate is verbs.Caller<Identity> {
+  checks = ["teammate"]
+
+  fn admit(take by: SignedIn<Identity>, _given: (), edit tx: Tx) -> Teammate {
+    claim succeeds == (current_role(caller: by) returned _)
+
+    _ = current_role(edit tx, by)
+    Teammate {}
+  }
+}
+
+pub check Lead { staff: Staff<Identity> }
+
+pub Lead is verbs.Caller<Identity> {
+  checks = ["lead"]
+
+  fn admit(take by: Staff<Identity>, _given: (), edit tx: Tx) -> Lead {
+    claim succeeds == (current_role returned :lead)
+
+    if current_role(edit tx, http.caller_of_staff(by)) != :lead { fail error.forbidden() }
+    Lead { staff: by }
+  }
 }
 
 // The engineer whom the path names, or a lead who's acting on them.
@@ -48,19 +97,24 @@ pub check SelfOrLead { pub readonly engineer: Name }
 
 data NamedInPath { name: Name }
 
-pub SelfOrLead is verbs.Caller<Text> {
+pub SelfOrLead is verbs.Caller<Identity> {
   checks = ["self or lead"]
 
-  fn admit(take by: MaybeStaff<Text>, given: NamedInPath, edit tx: Tx) -> SelfOrLead {
-    claim if succeeds {
-      result.engineer == given.name and (by.staff is not none or by.caller.id == given.name)
+  fn admit(take by: MaybeStaff<Identity>, given: NamedInPath, edit tx: Tx) -> SelfOrLead {
+    spec is_self = (old by).caller.id is :engineer(token) and token.owner == given.name
+    claim if succeeds { result.engineer == given.name }
+    claim if is_self {
+      succeeds == (current_role(caller: (old by).caller) returned _)
     }
 
-    claim if by.staff is none and by.caller.id == given.name { succeeds }
+    claim if succeeds and not is_self { current_role(caller: (old by).caller) returned :lead }
 
-    if by.staff is none and by.caller.id != given.name { fail error.forbidden() }
-    if by.staff is some(lead) {
-      _ = error.found(tx.one<Text>("select name from {engineers(lead)} where name = {given.name}"))
+    role = current_role(edit tx, by.caller)
+    if account_of(by.caller.id) != given.name {
+      staff = by.staff else fail error.forbidden()
+      if role != :lead { fail error.forbidden() }
+      everyone = engineers(Lead { staff })
+      _ = error.found(tx.one<Text>("select name from {everyone} where name = {given.name}"))
     }
 
     SelfOrLead { engineer: given.name }
@@ -77,7 +131,7 @@ Engineers is tables.OfMember {
 }
 
 pub fn engineers(lead: Lead) -> sql.Writable<Engineers, sql.Everyone> {
-  Engineers.whole().for_staff(lead)
+  Engineers.whole().for_staff(lead.staff)
 }
 
 pub type Routines {}

@@ -9,7 +9,7 @@ import server/verbs { Verbs }
 import ./access { Lead, Role }
 import ./names { Name }
 
-pub fn add_routes(edit router: http.Router<Text>) {
+pub fn add_routes(edit router: access.Router) {
   router.read("GET /engineers", list_engineers)
   router.change("PUT /engineers/:name", put_engineer)
   router.change("POST /engineers/:name/token", replace_token)

@@ -18,7 +18,7 @@ import ./rotations
 import ./routines
 import ./swaps
 
-fn add_routes(edit router: http.Router<Text>) {
+fn add_routes(edit router: access.Router) {
   // Every write names what it sets, so it's safe to send again without a key.
   router.ignore_idempotency_keys()
 

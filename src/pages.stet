@@ -2,14 +2,13 @@
 import json { Json }
 import sql { Row }
 import server/db { Tx }
-import server/http { SignedIn }
 import server/owned
 import server/verbs { Verbs }
-import ./access { Lead }
+import ./access { Lead, Teammate }
 import ./names { Label, Name }
 import ./uploads { Place }
 
-pub fn add_routes(edit router: http.Router<Text>) {
+pub fn add_routes(edit router: access.Router) {
   router.query("GET /rotations/:rotation/pages", list_pages)
   router.change("DELETE /rotations/:rotation/pages", delete_page)
   router.with(uploads.options, group => group.change("POST /rotations/:rotation/pages", add_pages))
@@ -31,7 +30,7 @@ data Upload is Json { pages: List<Page> }
 data PageRow is Row { rotation: Text, page: Page }
 
 fn list_pages(
-  _: SignedIn<Text>,
+  _: Teammate,
   edit tx: Tx,
   rotation: Name,
   paging: owned.Wanted<1000>,

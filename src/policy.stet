@@ -2,15 +2,15 @@
 import json { Json }
 import sql { Row }
 import server/db { Tx }
-import server/http { SignedIn }
+import server/http
 import server/row
 import server/verbs { Verbs }
-import ./access { Lead }
+import ./access { Lead, Teammate }
 import ./interruptions { Gap }
 import ./rest { Threshold }
 import ./spans
 
-pub fn add_routes(edit router: http.Router<Text>) {
+pub fn add_routes(edit router: access.Router) {
   router.query("GET /policy", show_policy)
   router.change("PATCH /policy", change_policy)
 }
@@ -27,7 +27,7 @@ pub fn load(edit tx: Tx) -> Policy {
   row.required(tx.one<Policy>("select * from {access.policy()}"))
 }
 
-fn show_policy(_: SignedIn<Text>, edit tx: Tx) -> Policy { load(edit tx) }
+fn show_policy(_: Teammate, edit tx: Tx) -> Policy { load(edit tx) }
 
 fn change_policy(lead: Lead, edit tx: Tx, changes: http.Patch<Policy>) -> Policy {
   new = changes.applied_to(load(edit tx))

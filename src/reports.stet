@@ -12,7 +12,7 @@ import ./personal_report
 import ./routines
 import ./team_report
 
-pub fn add_routes(edit router: http.Router<Text>) {
+pub fn add_routes(edit router: access.Router) {
   router.with(http.Options { cpu: 2s }, group => {
     group.read("GET /report", report_on_team)
     group.read("GET /engineers/:name/report", report_on_engineer)

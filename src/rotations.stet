@@ -2,14 +2,13 @@
 import json { Json }
 import sql { Row }
 import server/db { Page, Tx }
-import server/http { SignedIn }
 import server/owned
 import server/verbs { Verbs }
-import ./access { Lead }
+import ./access { Lead, Teammate }
 import ./names { Name }
 import ./uploads { Place }
 
-pub fn add_routes(edit router: http.Router<Text>) {
+pub fn add_routes(edit router: access.Router) {
   router.read("GET /rotations", list_rotations)
   router.change("DELETE /rotations/:rotation", delete_rotation)
   router.with(uploads.options, group => {
@@ -30,11 +29,11 @@ Shift is Row {
 data Schedule is Json { shifts: List<Shift> }
 data ShiftRow is Row { rotation: Text, shift: Shift }
 
-fn list_rotations(_: SignedIn<Text>, paging: owned.Wanted<1000>) -> Page<Rotation> {
+fn list_rotations(_: Teammate, paging: owned.Wanted<1000>) -> Page<Rotation> {
   db.page<Rotation>(access.rotations(), "name", paging.page())
 }
 
-fn show_rotation(_: SignedIn<Text>, edit tx: Tx, rotation: Name) -> Schedule {
+fn show_rotation(_: Teammate, edit tx: Tx, rotation: Name) -> Schedule {
   uploads.check_rotation(edit tx, rotation)
   shifts =
     tx.all<Shift>("select * from {access.shifts()} where rotation = {rotation} order by starts_at")

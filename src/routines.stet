@@ -5,13 +5,12 @@ import json { Json }
 import sql { Row }
 import time { Date }
 import server/db { Tx }
-import server/http
 import server/row
 import server/verbs { Verbs }
 import ./access { Lead, SelfOrLead }
 import ./calendar { Calendar, MinuteOfDay, Offset, Routine }
 
-pub fn add_routes(edit router: http.Router<Text>) {
+pub fn add_routes(edit router: access.Router) {
   router.query("GET /engineers/:name/routines", list_routines)
   router.change("PUT /engineers/:name/routines/:from", put_routine)
   router.change("DELETE /engineers/:name/routines/:from", delete_routine)

@@ -2,15 +2,14 @@
 import json { Json }
 import sql { Row }
 import server/db { Page, Tx }
-import server/http { SignedIn }
 import server/owned
 import server/row
 import server/verbs { Verbs }
-import ./access { Lead }
+import ./access { Lead, Teammate }
 import ./names { Label, Name }
 import ./uploads { Place }
 
-pub fn add_routes(edit router: http.Router<Text>) {
+pub fn add_routes(edit router: access.Router) {
   router.query("GET /rotations/:rotation/swaps", list_swaps)
   router.change("DELETE /rotations/:rotation/swaps", delete_swap)
   router.with(uploads.options, group => group.change("POST /rotations/:rotation/swaps", add_swaps))
@@ -36,7 +35,7 @@ Listed is Row {
 }
 
 fn list_swaps(
-  _: SignedIn<Text>,
+  _: Teammate,
   edit tx: Tx,
   rotation: Name,
   paging: owned.Wanted<1000>,
