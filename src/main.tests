@@ -651,6 +651,22 @@ test "a move leaves earlier nights alone, and a new threshold doesn't" {
   })
 }
 
+test "a night is an hour shorter when the clocks go forward, and longer when they go back" {
+  with_server(() => {
+    (ann, _) = set_up_team()
+    _ = set_offset(ann, "ann", "+01:00", "2027-02-03")
+    _ = set_offset(ann, "ann", "+00:00", "2027-02-07")
+
+    // She went to bed at 23:00, lost an hour, and was woken at 05:00.
+    _ = post_pages([page_at("1", "db", "2027-02-03T05:00:00+01:00", "2027-02-03T05:10:00+01:00")])
+    expect total("ann", "recovery_minutes") == 60
+
+    // This is after her bedtime, and before the clocks went back.
+    _ = post_pages([page_at("2", "db", "2027-02-06T23:10:00+01:00", "2027-02-06T23:50:00+01:00")])
+    expect total("ann", "sleep_lost_minutes") == 10 + 40
+  })
+}
+
 test "a shift counts only as far as now" {
   with_server(() => {
     (ann, _) = set_up_team()
