@@ -154,6 +154,29 @@ pub proof fn a_change_of_clocks_keeps_the_night_whole(calendar: Calendar, day: D
     and night.end == calendar.wake_time(day)
 }
 
+// When daylight saving begins or ends, people still go by the clock on the wall, which is changed
+// as it shows 02:00. Times from 01:00 to 03:00 are left out, since it skips or repeats some of
+// those.
+pub proof fn daylight_saving_goes_by_the_wall_clock(calendar: Calendar, day: Day, minute: Int) {
+  spec before = calendar.routine_on(day - 1)
+  spec after = calendar.routine_on(day)
+
+  require every earlier in day - 4..day { calendar.routine_on(earlier) == before }
+  require before.bedtime == after.bedtime, before.wake_time == after.wake_time
+  require -60 <= after.offset - before.offset <= 60
+
+  // These are in minutes from the day's midnight, so the evening before is negative.
+  spec unchanged = minute + before.offset - day * 1440
+  spec shown = if unchanged < 120 { unchanged } else { minute + after.offset - day * 1440 }
+  spec bedtime = if after.bedtime < after.wake_time { after.bedtime } else { after.bedtime - 1440 }
+
+  claim (calendar.start_of(day) <= minute) == (0 <= shown)
+  claim if not 60 < bedtime < 180 and not 60 < after.wake_time < 180 {
+    (calendar.night(day) is some(night) and night.has(minute))
+      == (bedtime <= shown < after.wake_time)
+  }
+}
+
 pub proof fn days_are_apart(calendar: Calendar, earlier: Day, later: Day, end: Day) {
   require earlier < later
   claim calendar.start_of(earlier) <= calendar.start_of(later)

@@ -857,7 +857,7 @@ fn dates(first: Int, last: Int) -> Text { "?from={model_date(first)}&to={model_d
 
 test "reports on random histories match the model, for any period" {
   set_time_limit(5m)
-  seed = each(0..12)
+  seed = each(0..18)
   world = model.random_world(seed)
   outcome = world.outcome()
   with_server(() => {

@@ -42,6 +42,9 @@ fn some_second_of(edit rng: random.Rng, minute: Int) -> Int {
   minute * 60 + [0, 0, 1, 59][rng.below(4)]
 }
 
+// From this seed on, offsets differ by 75 minutes at most, so most changes are daylight saving.
+const first_seed_at_home = 12
+
 // Everything happens from day 2 to day 28, so that no night or weekend of it is cut off.
 pub fn random_world(seed: Int) -> World {
   var rng = random.new(u64(seed))
@@ -56,10 +59,11 @@ pub fn random_world(seed: Int) -> World {
     while from < day_count {
       bedtime = rng.below(48) * 30
       wake_time = (bedtime + 240 + rng.below(if seed % 3 == 0 { 40 } else { 12 }) * 30) % 1440
+      anywhere = rng.below(105) * 15 - 720
       world.routines.push(Routine {
         engineer,
         from,
-        offset: rng.below(105) * 15 - 720,
+        offset: if seed < first_seed_at_home { anywhere } else { anywhere.floor_mod(90) },
         bedtime,
         wake_time,
       })
@@ -170,6 +174,14 @@ fn World.routine(self, engineer: Int, day: Int) -> Routine {
   theirs.last_where(routine => routine.from <= day) else theirs[0]
 }
 
+// When their clock shows this time, in minutes after the day's midnight.
+fn World.when(self, engineer: Int, day: Int, time: Int) -> Int {
+  offset = @routine(engineer, day).offset
+  change = offset - @routine(engineer, day - 1).offset
+  is_yet_to_change = change.abs() <= 60 and time < 2 * 60
+  day * 1440 + time - offset + if is_yet_to_change { change } else { 0 }
+}
+
 // Each is keyed as "ann.pages" or "db.pages", and left out if it's 0.
 pub type Totals = Map<Text, Int>
 
@@ -222,8 +234,8 @@ fn World.count_days(
   name = names[engineer]
   var minute = 1, weekend = 0
   for day in 0..day_count - 1 {
-    offset = if @has_routine(engineer) { @routine(engineer, day + 1).offset } else { 0 }
-    (first, end) = (minute, (day + 1) * 1440 - offset)
+    first = minute
+    end = if @has_routine(engineer) { @when(engineer, day + 1, 0) } else { (day + 1) * 1440 }
     var on_call = 0, interrupted = 0, interruptions = 0
     while minute < end {
       if holders.any(rotation => rotation[minute] == engineer) { on_call += 1 }
@@ -266,9 +278,9 @@ fn World.count_nights(
   var minute = 0
   for day in 0..day_count - 1 {
     routine = @routine(engineer, day)
-    waking = day * 1440 + routine.wake_time - routine.offset
-    var bedtime = day * 1440 + routine.bedtime - routine.offset
-    if bedtime > waking { bedtime -= 1440 }
+    waking = @when(engineer, day, routine.wake_time)
+    is_overnight = routine.bedtime > routine.wake_time
+    bedtime = @when(engineer, day, routine.bedtime - if is_overnight { 1440 } else { 0 })
 
     var night = Night { engineer, day, start: max(minute, bedtime), end: waking }
     var length = 0, rest = 0, was_on_call = false
