@@ -4,6 +4,9 @@
 
 Each has the answer that the service goes by until the owner gives another.
 
+- **When does a new offset take effect?** A routine has a date but no time. A change of up to an hour
+  is taken for daylight saving, at 02:00, and a larger one for a move that was made before bedtime. So
+  a move of one hour has one night that's an hour out. A routine could instead say when it begins.
 - **How much recovery time does a broken night earn?** The minutes by which its longest rest fell
   short of the threshold. Someone whose whole night is shorter than the threshold is measured
   against their whole night, so sleeping little earns nothing by itself.
@@ -25,7 +28,7 @@ Each has the answer that the service goes by until the owner gives another.
 
 1. I'm charged for a page only while I held the shift, after swaps, and then nobody else is.
 2. No minute of mine is counted twice, however many pages, rotations or systems overlap in it.
-3. My nights and weekends are judged by my own clock, as it was on that date.
+3. My nights and weekends are judged by my own clock, as it was at the time.
 4. I earn recovery time only for a night whose longest unbroken rest fell below the team's
    threshold, and never for a night that nothing disturbed.
 5. The sleep that's blamed on systems adds up to the sleep that people lost.

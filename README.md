@@ -76,7 +76,9 @@ seconds. With twice that many it gets 507, so ask for shorter periods, whose tot
 - **Interruptions.** One person's pages, from all rotations, merge if they're at most the merge gap
   apart, and the person held the later one's rotation all the time between. Those minutes count too.
 - **Local time.** A routine applies from its date until the next, and the first also covers all
-  earlier dates. Record a new one for a move or for daylight saving time.
+  earlier dates. Record a new one for a move or for daylight saving time. If the offset changes by an
+  hour or less, it does so at 02:00 on that date, so the night is that much shorter or longer. A larger
+  change is a move, and covers the whole night, so date it by the first morning in the new place.
 - **Nights.** A night is a person's sleeping hours, and has the date on which it ends. It's
   *disturbed* if any of it was interrupted, and *broken* if its longest rest was also below the
   threshold. A broken night earns the shortfall as recovery time.
@@ -104,9 +106,10 @@ those are written as JSON. They don't say that a request can't fail, as a huge r
   or else as uncovered.
 - **No minute twice (2).** Interrupted minutes and minutes on call are each counted once in a night, a
   weekend or a period. No minute is in two of someone's nights, or two of their days.
-- **Local time (3).** A day starts at midnight by that date's offset, unless the offset has just gone
+- **Local time (3).** A day starts at midnight by the engineer's clock, unless the offset has just gone
   forward by over 24 hours. A night is that date's sleeping hours, less any that come before an earlier
-  night's end, so an hour of daylight saving leaves any night of up to 23 hours whole.
+  night's end. When only the offset changes, by up to an hour, the night has just the minutes in which
+  the clock on the wall shows those hours, unless they begin or end between 01:00 and 03:00.
 - **Recovery time (4).** A night's longest rest is an uninterrupted stretch of it, and there's none
   longer. It earns the shortfall exactly when it was interrupted and that rest is below the threshold.
   A report's recovery time, lost sleep, and broken and disturbed nights are the totals over all of the

@@ -89,6 +89,15 @@ pub fn Engineer.nights(self, period: Period) -> List<Night> {
 
   var nights = List<Night>()
   for day in period.first..period.end {
+    invariant nights.sum(night => night.rest.recovery_minutes)
+      == range_list(period.first, day).sum(each => @rest_on(each).recovery_minutes)
+    invariant nights.sum(night => night.rest.lost_minutes)
+      == range_list(period.first, day).sum(each => @rest_on(each).lost_minutes)
+    invariant nights.count(night => night.rest.recovery_minutes > 0)
+      == range_list(period.first, day).count(each => @rest_on(each).recovery_minutes > 0)
+    invariant nights.count(night => night.rest.lost_minutes > 0)
+      == range_list(period.first, day).count(each => @rest_on(each).lost_minutes > 0)
+
     span = @calendar.night(day) else continue
     slept = rest.of_night(span, @workload.interruptions.timeline, @policy.rest_threshold_minutes)
     if slept.lost_minutes > 0 or @workload.on_call.minutes_in(span) > 0 {

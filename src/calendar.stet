@@ -42,14 +42,22 @@ fn Calendar.routine_on(self, day: Int) -> Routine {
   @routines[if begun == 0 { 0 } else { begun - 1 }]
 }
 
-// The minute at which the person's clock, as it was on this day, shows this time of it.
+// The offset at this many minutes from the day's midnight, which is negative on the evening before.
+// A change of up to an hour is taken for daylight saving, which comes at 02:00. A larger one is a
+// move, and they're taken to have spent the whole night in the new place.
+fn Calendar.offset_at(self, day: Int, time_of_day: Int) -> Offset {
+  (before, after) = (@routine_on(day - 1).offset, @routine_on(day).offset)
+  if (after - before).abs() <= 60 and time_of_day < 2 * 60 { before } else { after }
+}
+
+// The minute at which the person's clock shows this time of this day.
 spec fn Calendar.local(self, day: Int, time_of_day: Int) -> Int {
-  day * 1440 + time_of_day - @routine_on(day).offset
+  day * 1440 + time_of_day - @offset_at(day, time_of_day)
 }
 
 // They set their clock forward by over a day as this day began, and so missed the one before.
 spec fn Calendar.skips_to(self, day: Int) -> Bool {
-  @routine_on(day).offset - @routine_on(day - 1).offset > 1440
+  @offset_at(day, 0) - @offset_at(day - 1, 0) > 1440
 }
 
 // Bedtime is on the evening before, unless it's between midnight and waking.
@@ -63,14 +71,16 @@ spec fn Calendar.bedtime(self, day: Int) -> Int {
 
 spec fn Calendar.wake_time(self, day: Int) -> Int { @local(day, @routine_on(day).wake_time) }
 
-fn Calendar.midnight(self, day: Int) -> Minute { day * minutes_per_day - @routine_on(day).offset }
+fn Calendar.minute_at(self, day: Int, time_of_day: Int) -> Minute {
+  day * minutes_per_day + time_of_day - @offset_at(day, time_of_day)
+}
 
 // Someone who crosses the date line can have a midnight that comes before the previous day's. That
 // day then has no minutes, and the next begins when it would have.
 pub fn Calendar.start_of(self, day: Day) -> Minute {
   claim result == @local(if @skips_to(day) { day - 1 } else { day }, 0)
 
-  max(@midnight(day - 1), @midnight(day))
+  max(@minute_at(day - 1, 0), @minute_at(day, 0))
 }
 
 // The days from `first` up to `end`, which isn't one of them.
@@ -88,25 +98,35 @@ pub fn Calendar.days(self, first: Day, end: Day) -> Span? {
   Span.between(@start_of(first), @start_of(end))
 }
 
-fn Calendar.waking(self, day: Int) -> Minute { @midnight(day) + @routine_on(day).wake_time }
+// Returns none if they're so short that daylight saving skips them.
+fn Calendar.sleeping_hours(self, day: Int) -> Span? {
+  routine = @routine_on(day)
+  length = (routine.wake_time - routine.bedtime).floor_mod(minutes_per_day)
+  Span.between(@minute_at(day, routine.wake_time - length), @minute_at(day, routine.wake_time))
+}
+
+// The first minute, from this one on, that comes after the day's sleeping hours.
+fn Calendar.when_up(self, day: Int, minute: Minute) -> Minute {
+  max(minute, @sleeping_hours(day)?.end else minute)
+}
 
 // The sleeping hours that end on this day. After a change of routine they could reach back into an
 // earlier night, so they're cut short there, and may have no minutes left.
 pub fn Calendar.night(self, day: Day) -> Span? {
-  // It has just the minutes of that day's sleeping hours, by that day's clock, that come after they
-  // got up on the days before.
+  // It has just the minutes of that day's sleeping hours, by their clock, that come after they got
+  // up on the days before, if they slept then.
   claim every minute: Int {
     (result is some(night) and night.has(minute))
       == (@bedtime(day) <= minute < @wake_time(day)
-        and every earlier in day - 3..day { @wake_time(earlier) <= minute })
+        and every earlier in day - 3..day { @wake_time(earlier) <= max(minute, @bedtime(earlier)) })
   }
 
   // The person's own clock shows their wake time on this day as the night ends. Unless their
   // routine has just changed, it shows their bedtime as the night begins.
   claim if result is some(night) {
     routine = @routine_on(day)
-    night.end + routine.offset == day * minutes_per_day + routine.wake_time
-      and night.minutes() < minutes_per_day
+    night.end + @offset_at(day, routine.wake_time) == day * minutes_per_day + routine.wake_time
+      and night.minutes() < minutes_per_day + 60
   }
 
   claim if every earlier in day - 3..day { @routine_on(earlier) == @routine_on(day) } {
@@ -115,12 +135,11 @@ pub fn Calendar.night(self, day: Day) -> Span? {
       and (night.start + routine.offset).floor_mod(minutes_per_day) == routine.bedtime
   }
 
-  routine = @routine_on(day)
-  length = (routine.wake_time - routine.bedtime).floor_mod(minutes_per_day)
+  hours = try @sleeping_hours(day)
 
   // Offsets differ by 26 hours at most, so no night before these three can end late enough.
-  last_waking = max(@waking(day - 1), max(@waking(day - 2), @waking(day - 3)))
-  Span.between(max(@waking(day) - length, last_waking), @waking(day))
+  start = @when_up(day - 1, @when_up(day - 2, @when_up(day - 3, hours.start)))
+  Span.between(start, hours.end)
 }
 
 // However often someone moves or changes their hours, no minute is in two nights or two days.
@@ -140,18 +159,23 @@ pub proof fn a_night_is_only_cut_by_another(calendar: Calendar, day: Day, minute
   }
 }
 
-// Daylight saving takes nothing from a night. Nor does any change of offset alone, if it's no more
+// After a move, the day and the whole of its night go by the new clock, unless that's ahead by more
 // than the hours for which they're up.
-pub proof fn a_change_of_clocks_keeps_the_night_whole(calendar: Calendar, day: Day) {
-  require every earlier in day - 3..day {
-    (then, now) = (calendar.routine_on(earlier), calendar.routine_on(day))
-    then.wake_time == now.wake_time
-      and now.offset - then.offset <= (now.bedtime - now.wake_time).floor_mod(1440)
+pub proof fn a_move_goes_by_the_new_clock(calendar: Calendar, day: Day, minute: Int) {
+  spec after = calendar.routine_on(day)
+
+  require (after.offset - calendar.routine_on(day - 1).offset).abs() > 60
+  require every earlier in day - 4..day {
+    before = calendar.routine_on(earlier)
+    before.wake_time == after.wake_time
+      and after.offset - before.offset <= (after.bedtime - after.wake_time).floor_mod(1440)
   }
 
-  claim calendar.night(day) is some(night)
-    and night.start == calendar.bedtime(day)
-    and night.end == calendar.wake_time(day)
+  spec shown = minute + after.offset - day * 1440
+  spec length = (after.wake_time - after.bedtime).floor_mod(1440)
+  claim (calendar.start_of(day) <= minute) == (0 <= shown)
+  claim (calendar.night(day) is some(night) and night.has(minute))
+    == (after.wake_time - length <= shown < after.wake_time)
 }
 
 // When daylight saving begins or ends, people still go by the clock on the wall, which is changed

@@ -20,17 +20,28 @@ test "a night is dated by the day on which it ends" {
 }
 
 test "a new routine leaves earlier days alone, and the first covers the past" {
-  moved = calendar_of([routine(2, 1, 23, 7), routine(1, 0, 23, 7)])
+  moved = calendar_of([routine(2, 2, 23, 7), routine(1, 0, 23, 7)])
   expect moved.night(-1) == hours(-25, -17)
   expect moved.night(1) == hours(23, 31)
-  expect moved.night(2) == hours(46, 54)
-  expect moved.days(1, 2) == hours(24, 47)
+  expect moved.night(2) == hours(45, 53)
+  expect moved.days(1, 2) == hours(24, 46)
 }
 
-test "the nights around a change to and from daylight saving are whole" {
-  seasons = calendar_of([routine(0, 0, 23, 7), routine(10, 1, 23, 7), routine(20, 0, 23, 7)])
-  expect seasons.night(each(9..24))?.minutes() == 480
-  expect seasons.days(9, 10)?.minutes() == 23 * 60 and seasons.days(19, 20)?.minutes() == 25 * 60
+test "daylight saving takes an hour from one night and day, and gives it back to another" {
+  (bed_hour, day) = (each(23, 0, 1), each(9..24))
+  seasons = calendar_of([
+    routine(0, 0, bed_hour, 7),
+    routine(10, 1, bed_hour, 7),
+    routine(20, 0, bed_hour, 7),
+  ])
+  gained = if day == 10 { -1 } else if day == 20 { 1 } else { 0 }
+  expect seasons.night(day)?.minutes() == ((7 - bed_hour).floor_mod(24) + gained) * 60
+  expect seasons.days(day, day + 1)?.minutes() == (24 + gained) * 60
+}
+
+test "sleeping hours that daylight saving skips are no night, and cut no other short" {
+  skipped = calendar_of([routine(0, 0, 1, 2), routine(1, 1, 1, 2), routine(2, 1, 1, 0)])
+  expect skipped.night(1) is none and skipped.night(2) == hours(24, 47)
 }
 
 test "new hours that reach back into the last night start when it ends" {
