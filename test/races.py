@@ -1,7 +1,7 @@
 #!/usr/bin/env python3
 """Races large uploads through the built server. A scene can't show what happens between them,
 since its statements take no time."""
-import json, os, subprocess, sys, time, urllib.error, urllib.request
+import itertools, json, os, random, subprocess, sys, time, urllib.error, urllib.request
 from concurrent.futures import ThreadPoolExecutor
 from datetime import datetime, timedelta, timezone
 
@@ -34,6 +34,15 @@ def pages(order):
     return "POST", "/rotations/primary/pages", {"pages": items}
 
 
+def swaps(order):
+    items = [{"id": str(n), "engineer": "ann", **hour(n)} for n in order]
+    return "POST", "/rotations/primary/swaps", {"swaps": items}
+
+
+def shifts(order):
+    return "PUT", "/rotations/primary", {"shifts": [{"engineer": "ann", **hour(n)} for n in order]}
+
+
 def race(requests):
     """Sends them all at once to an empty rotation, and returns their statuses."""
     assert call("DELETE", "/rotations/primary") in (204, 404)
@@ -60,6 +69,19 @@ def wait_until_healthy():
 def check():
     oldest_first, newest_first = pages(range(ITEMS)), pages(reversed(range(ITEMS)))
     assert race([oldest_first, newest_first] * 4) == [204] * 8
+
+    # Each upload has some of the same items, in an order of its own.
+    rng = random.Random(1)
+    assert call("PUT", "/engineers/ann", {"role": "engineer"}) == 200
+    for kinds in itertools.combinations_with_replacement([shifts, swaps, pages], 2):
+        uploads = [kind(rng.sample(range(2 * ITEMS), ITEMS)) for kind in kinds * 3]
+        assert race(uploads) == [204] * len(uploads)
+
+        # Shifts make the rotation again, but swaps and pages can come too late for it.
+        *statuses, deleted = race(uploads + [("DELETE", "/rotations/primary")])
+        assert deleted == 204
+        for (method, _, _), status in zip(uploads, statuses):
+            assert status == 204 or (status == 404 and method == "POST")
 
 
 with open("server.log", "w") as log:
