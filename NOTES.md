@@ -44,6 +44,7 @@ Each has the answer that the service goes by until the owner gives another.
   its rotation, and may be in an upload only once.
 - Times are RFC 3339 with an offset. Shifts and swaps start and end on whole minutes.
 - A rotation's shifts can't overlap, but may leave gaps. A swap holds even where there's no shift.
+- Writes to one rotation take turns. One that isn't done within 30 seconds gets 503.
 - A corrected swap keeps its place in the order. To make it the latest, delete it and add it again.
 - A page can't end in the future, or last over 31 days, which is taken for a mistyped date.
 - Of pages that reach someone in the same minute, the one that fired first is blamed. A tie goes by

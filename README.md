@@ -136,7 +136,8 @@ that they fired is checked on every report.
   HTTP and Postgres, with a model that goes through every minute.
 - **Uploads (6).** Those of shifts, swaps and pages are each tried with crashes, lost replies and
   repeats. Those of shifts and swaps race each other in hundreds of orders, and a report races a
-  deletion. test/largest.py sends the largest to the built server.
+  deletion. test/largest.py sends the largest to the built server, and test/races.py finds no deadlock
+  when large ones of every kind race there.
 - **Access (7, 8).** Who may see and change what is tested on every route, and so is losing a role or
   a token partway through a request. Another test runs the server with and without one engineer's
   sleeping hours, and finds that a teammate gets the same replies from every route. It doesn't compare

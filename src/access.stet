@@ -161,20 +161,43 @@ Rotations is tables.Shared { name = "rotation" }
 pub fn rotations() -> sql.Rows<Rotations> { Rotations.rows().read_only() }
 pub fn editable_rotations(_: Lead) -> sql.Writable<Rotations, sql.Everyone> { Rotations.rows() }
 
+// Writes to a rotation's shifts, swaps and pages take turns. Otherwise two uploads that list the
+// same rows in different orders would deadlock.
+pub check LockedRotation { name: Name }
+
+// Fails with 404 if there's no such rotation.
+pub fn lock_rotation(edit tx: Tx, lead: Lead, name: Name) -> LockedRotation {
+  _ = error.found(
+    tx.one<Text>(
+      "select name from {editable_rotations(lead)} where name = {name} for no key update"
+    )
+  )
+  LockedRotation { name }
+}
+
 pub type Shifts {}
 Shifts is tables.Shared { name = "shift" }
 
 pub fn shifts() -> sql.Rows<Shifts> { Shifts.rows().read_only() }
-pub fn editable_shifts(_: Lead) -> sql.Writable<Shifts, sql.Everyone> { Shifts.rows() }
+
+pub fn editable_shifts(locked: LockedRotation) -> sql.Writable<Shifts, sql.Everyone> {
+  Shifts.rows().restrict_to("rotation = {locked.name}")
+}
 
 pub type Swaps {}
 Swaps is tables.Shared { name = "swap" }
 
 pub fn swaps() -> sql.Rows<Swaps> { Swaps.rows().read_only() }
-pub fn editable_swaps(_: Lead) -> sql.Writable<Swaps, sql.Everyone> { Swaps.rows() }
+
+pub fn editable_swaps(locked: LockedRotation) -> sql.Writable<Swaps, sql.Everyone> {
+  Swaps.rows().restrict_to("rotation = {locked.name}")
+}
 
 pub type Pages {}
 Pages is tables.Shared { name = "page" }
 
 pub fn pages() -> sql.Rows<Pages> { Pages.rows().read_only() }
-pub fn editable_pages(_: Lead) -> sql.Writable<Pages, sql.Everyone> { Pages.rows() }
+
+pub fn editable_pages(locked: LockedRotation) -> sql.Writable<Pages, sql.Everyone> {
+  Pages.rows().restrict_to("rotation = {locked.name}")
+}

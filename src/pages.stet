@@ -41,7 +41,7 @@ fn list_pages(
 
 // A page whose id is known is corrected, so exports that overlap add nothing twice.
 fn add_pages(lead: Lead, edit tx: Tx, rotation: Name, upload: Upload) {
-  uploads.check_rotation(edit tx, rotation)
+  locked = access.lock_rotation(edit tx, lead, rotation)
   now = Clock.now()
   var ids = Set<Text>()
   for index, page in upload.pages {
@@ -55,14 +55,13 @@ fn add_pages(lead: Lead, edit tx: Tx, rotation: Name, upload: Upload) {
   }
 
   rows = upload.pages.map(page => PageRow { rotation, page })
-  _ = tx.insert_all(access.editable_pages(lead), rows, on_conflict: """
+  _ = tx.insert_all(access.editable_pages(locked), rows, on_conflict: """
     (rotation, id) do update
     set system = excluded.system, starts_at = excluded.starts_at, ends_at = excluded.ends_at
     """)
 }
 
 fn delete_page(lead: Lead, edit tx: Tx, rotation: Name, which: uploads.Which) {
-  tx.must_change(
-    "delete from {access.editable_pages(lead)} where rotation = {rotation} and id = {which.id}"
-  )
+  locked = access.lock_rotation(edit tx, lead, rotation)
+  tx.must_change("delete from {access.editable_pages(locked)} where id = {which.id}")
 }

@@ -60,8 +60,8 @@ fn put_rotation(lead: Lead, edit tx: Tx, rotation: Name, schedule: Schedule) {
   tx.execute(
     "insert into {access.editable_rotations(lead)} (name) values ({rotation}) on conflict do nothing"
   )
-  shifts = access.editable_shifts(lead)
-  tx.execute("delete from {shifts} where rotation = {rotation}")
+  shifts = access.editable_shifts(access.lock_rotation(edit tx, lead, rotation))
+  tx.execute("delete from {shifts}")
   _ = tx.insert_all(shifts, schedule.shifts.map(shift => ShiftRow { rotation, shift }))
 }
 

@@ -47,12 +47,9 @@ fn list_swaps(
 // A swap whose id is known is corrected, and keeps its position. So sending an old file again can't
 // undo a newer swap.
 fn add_swaps(lead: Lead, edit tx: Tx, rotation: Name, upload: Upload) {
-  uploads.check_rotation(edit tx, rotation)
+  swaps = access.editable_swaps(access.lock_rotation(edit tx, lead, rotation))
   engineers = uploads.known_engineers(edit tx, lead)
-  swaps = access.editable_swaps(lead)
-  next = row.required(
-    tx.one<Int>("select coalesce(max(position) + 1, 0) from {swaps} where rotation = {rotation}")
-  )
+  next = row.required(tx.one<Int>("select coalesce(max(position) + 1, 0) from {swaps}"))
 
   var ids = Set<Text>(), rows = List<SwapRow>()
   for index, swap in upload.swaps {
@@ -69,7 +66,6 @@ fn add_swaps(lead: Lead, edit tx: Tx, rotation: Name, upload: Upload) {
 }
 
 fn delete_swap(lead: Lead, edit tx: Tx, rotation: Name, which: uploads.Which) {
-  tx.must_change(
-    "delete from {access.editable_swaps(lead)} where rotation = {rotation} and id = {which.id}"
-  )
+  locked = access.lock_rotation(edit tx, lead, rotation)
+  tx.must_change("delete from {access.editable_swaps(locked)} where id = {which.id}")
 }
