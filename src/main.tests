@@ -343,6 +343,7 @@ test "one bad page refuses the whole upload" {
     bad_pages: List<(Text, Text)> = [
       (good, "pages[1].id"),
       (page("2", "", "02T03:00", "02T03:10"), "pages[1].system"),
+      (page("2", "db\u{0}", "02T03:00", "02T03:10"), "pages[1].system"),
       (page("2", "db", "02T03:00", "02T02:59"), "pages[1].end"),
       (page_at("2", "db", "2027-03-01T08:00:00Z", "2027-03-01T10:00:00Z"), "pages[1].end"),
       (page_at("2", "db", "2026-02-02T03:00:00Z", "2027-02-02T03:10:00Z"), "pages[1].end"),
