@@ -11,6 +11,7 @@ import server/test_db
 import server/two_worlds
 import ./model { Turn, World }
 import ./model_reports { model_date, model_time }
+import ./names { Label }
 
 with scenarios
 
@@ -333,6 +334,22 @@ test "a page with an odd id can be deleted" {
       expect post_pages([page(id, "db", "02T03:00", "02T03:10")]).status() == 204
       expect admin().delete("/rotations/primary/pages?id={id.percent_encode()}").status() == 204
     }
+  })
+}
+
+test "any text that a Label allows is stored as it's spelled" {
+  set_time_limit(5m)
+  with_server(() => {
+    _ = (add_engineer("ann"), put_shifts([]))
+    codes = List.filled_by(256, code => code) + [0x2028, 0xfeff, 0xfffd, 0xffff, 0x10_ffff]
+    longest = codes.map(code => "{Char.of(u32(code)) else panic("it's a character")}".repeat(200))
+    labels = longest.filter(text => Label.of(text) is not none)
+    expect labels.size >= codes.size - 1
+
+    expect post_swaps(labels.map(id => swap(id, "ann", "02T00:00", "03T00:00"))).status() == 204
+    expect post_pages(labels.map(id => page(id, id, "02T03:00", "02T03:10"))).status() == 204
+    expect stored("select id from swap order by position") == labels
+    expect stored("select id from page where system = id").sorted() == labels
   })
 }
 
