@@ -40,8 +40,8 @@ Each has the answer that the service goes by until the owner gives another.
 
 - A name is 1 to 100 of a-z, 0-9 and `.-_@+`, and begins with a letter or a digit. A path with any
   other name, or with a date that doesn't exist, gets 404.
-- An id or a system's name has 1 to 200 characters, and is compared as it's spelled. An id belongs to
-  its rotation, and may be in an upload only once.
+- An id or a system's name has 1 to 200 characters, with no NUL, and is compared as it's spelled. An
+  id belongs to its rotation, and may be in an upload only once.
 - Times are RFC 3339 with an offset. Shifts and swaps start and end on whole minutes.
 - A rotation's shifts can't overlap, but may leave gaps. A swap holds even where there's no shift.
 - Writes to one rotation take turns. One that isn't done within 30 seconds gets 503.

@@ -5,7 +5,9 @@ pub type Name = Text
   where is_name(it), "must be 1 to 100 of a-z, 0-9 and .-_@+, and begin with a letter or a digit"
 
 // The uploader's own id for a swap or a page, or a system's name. It's compared as it's spelled.
-pub type Label = Text where 1 <= it.char_count() <= 200, "must be 1 to 200 characters"
+// Postgres can't store a NUL.
+pub type Label = Text
+  where 1 <= it.char_count() <= 200 and not it.has(0), "must be 1 to 200 characters, with no NUL"
 
 fn is_name(text: Str) -> Bool {
   first = text.get(0) else return false
