@@ -113,8 +113,8 @@ those are written as JSON. They don't say that a request can't fail, as a huge r
 - **Recovery time (4).** A night's longest rest is an uninterrupted stretch of it, and there's none
   longer. It earns the shortfall exactly when it was interrupted and that rest is below the threshold.
   A report's recovery time, lost sleep, and broken and disturbed nights are the totals over all of the
-  period's nights, by that engineer's own pages and routines. The team's report leaves out nobody who
-  has a routine and a burden. Lost weekends, and the other totals, are proved too.
+  period's nights, by that engineer's own pages and routines. The team's report lists, just once,
+  everyone who has a routine and a burden. Lost weekends, and the other totals, are proved too.
 - **Blame adds up (5).** Each interrupted minute is blamed on one system. The systems' lost sleep adds
   up to the engineers' in the team's report, and to each night's in an engineer's.
 - A page has the minutes that it touches, and the days that are read around a period are enough for

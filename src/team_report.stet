@@ -65,6 +65,9 @@ pub fn make(calendars: Map<Text, Calendar>, past: History, period: Period) -> Re
     }
   }
 
+  // Nobody is listed twice, which would also double what their pages cost each system.
+  claim every name: Text { result.engineers.count(each => each.name == name) <= 1 }
+
   assigned = past.assign()
 
   // This stands in for the period where there's no one's calendar to go by.
@@ -75,6 +78,10 @@ pub fn make(calendars: Map<Text, Calendar>, past: History, period: Period) -> Re
     invariant systems.sleep_lost() == engineers.sum(each => each.total.sleep_lost_minutes)
     invariant every each in engineers {
       each.total == burden_of(each.name, calendars, workloads, past.policy, period)
+    }
+
+    invariant every other: Text {
+      engineers.count(each => each.name == other) <= if _rest.has(other) { 0 } else { 1 }
     }
 
     invariant every done, _ in workloads {
