@@ -17,11 +17,20 @@ Each has the answer that the service goes by until the owner gives another.
   of Ann's page from 03:00 to 03:30, she has two interruptions of 10 minutes, and he has one.
 - **What is a lost weekend?** A local Saturday and Sunday with at least an hour of interruptions
   between them. A lead can change the hour.
-- **Is "burden per week on call" a rate, or a list of weeks?** Reports give both.
+- **Is "burden per week on call" a rate, or a list of weeks?** Reports give both. A rate has no
+  least time on call, so a period that has only the last nine hours of a shift, with one broken night,
+  shows 18.67 broken nights a week. It could instead be null below some number of hours.
 - **Does a new threshold apply to the past?** Yes. Reports are worked out afresh from what's stored,
   so keep a copy of one by which time off was granted. Each shows the policy that it used.
 - **May engineers change their own past sleeping hours?** Yes, since past pages need past hours.
-  That can change the recovery time that they've earned, and no history of corrections is kept.
+  That can change the recovery time that they've earned, and no history of corrections is kept. By
+  saying afterward that they slept from 09:00 to 15:00, someone earns three hours for a page at noon.
+  Past dates could instead be left to leads.
+- **Should a lead's removal end the tokens that they handed out?** It doesn't. A lead sees each token
+  that they make, for anyone, and can go on using it. So when one leaves, replace everyone's tokens.
+  Recording who made each token would let those end with the lead, but would lock out their holders.
+- **Should one person's reports be rationed?** They aren't. On 440,000 pages, an engineer who asks for
+  hundreds of ten-year reports at once keeps others waiting for up to three seconds.
 - **Is there more than one team?** No. One database is one team, with any number of rotations.
 
 ## What must always hold

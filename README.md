@@ -59,13 +59,16 @@ Send a token as `Authorization: Bearer …`. ADMIN_TOKEN acts as a lead. "Team" 
 | `DELETE /rotations/:name/swaps?id=`, `…/pages?id=` | Leads | Deletes one |
 | `GET /report?from=&to=` | Leads | Ranks engineers by recovery time, and systems by lost sleep |
 | `GET /engineers/:name/report?from=&to=` | Self, leads | Their totals, each week, and each night on call |
-| `GET /healthz` | Anyone | Says that it's up |
+| `GET /healthz` | Anyone | Says that it's up, even if its database isn't |
 
 A list that has `items` comes 1,000 at a time. Send its `next` as `?after=` for more. An error is
 `{"error": …}`, with a `field` such as `pages[3].end` if one is at fault.
 
 An upload may be 4 MiB, and a report may cover 3,660 days. One over 200,000 pages takes about two
-seconds. With twice that many it gets 507, so ask for shorter periods, whose totals add up.
+seconds. With twice that many it gets 507, so ask for shorter periods, whose totals add up. An
+engineer's report reads the whole team's pages, so it has the same limit. A shorter period doesn't
+help if millions of handovers fall inside pages, as when 100 month-long pages cross one-minute shifts.
+Tens of thousands of swaps that all overlap make a report slow, too: 168,000 take 20 seconds.
 
 ## How it counts
 
@@ -108,8 +111,9 @@ those are written as JSON. They don't say that a request can't fail, as a huge r
   weekend or a period. No minute is in two of someone's nights, or two of their days.
 - **Local time (3).** A day starts at midnight by the engineer's clock, unless the offset has just gone
   forward by over 24 hours. A night is that date's sleeping hours, less any that come before an earlier
-  night's end. When only the offset changes, by up to an hour, the night has just the minutes in which
-  the clock on the wall shows those hours, unless they begin or end between 01:00 and 03:00.
+  night's end. When only the offset changes, by up to an hour and after four steady days, the night has
+  just the minutes in which the clock on the wall shows those hours, unless they begin or end between
+  01:00 and 03:00.
 - **Recovery time (4).** A night's longest rest is an uninterrupted stretch of it, and there's none
   longer. It earns the shortfall exactly when it was interrupted and that rest is below the threshold.
   A report's recovery time, lost sleep, and broken and disturbed nights are the totals over all of the
@@ -120,7 +124,7 @@ those are written as JSON. They don't say that a request can't fail, as a huge r
 - A page has the minutes that it touches, and the days that are read around a period are enough for
   any routine and merge gap.
 - **Access (7, 8).** The check on an engineer's routes admits them, and nobody else but a lead, and
-  the check on a lead's routes admits only a lead. Every check first asks for the token's present role,
+  the check on a lead's routes admits only a lead. Every check asks for the token's present role,
   and admits nobody if that fails. The query that finds the role is only tested.
 
 **Checked by the database** at each commit, whatever wrote the rows: a rotation's shifts don't overlap,
@@ -129,11 +133,12 @@ that they fired is checked on every report.
 
 **Only tested**
 
-- Reading the right rows into rosters and routines, which days are Saturdays and Mondays, and that of
-  several pages the one that reached the person first is blamed. In the reports: each system's own
-  figures, the list of weeks, a night's date, times and longest rest as they're shown, rates, ranks,
-  and the lists of what couldn't be judged. Whole reports on random histories are compared, through
-  HTTP and Postgres, with a model that goes through every minute.
+- Reading the right rows into rosters and routines, which days a request's dates stand for, which are
+  Saturdays and Mondays, and that of several pages the one that reached the person first is blamed. In
+  the reports: each system's own figures, the list of weeks, which quiet nights are listed, a night's
+  date, times and longest rest as they're shown, rates, ranks, and the lists of what couldn't be judged.
+  Whole reports on random histories are compared, through HTTP and Postgres, with a model that goes
+  through every minute.
 - **Uploads (6).** Those of shifts, swaps and pages are each tried with crashes, lost replies and
   repeats. Those of shifts and swaps race each other in hundreds of orders, and a report races a
   deletion. test/largest.py sends the largest to the built server, and test/races.py finds no deadlock
