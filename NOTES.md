@@ -4,34 +4,12 @@
 
 Each has the answer that the service goes by until the owner gives another.
 
-- **When does a new offset take effect?** A routine has a date but no time. A change of up to an hour
-  is taken for daylight saving, at 02:00, and a larger one for a move that was made before bedtime. So
-  a move of one hour has one night that's an hour out. A routine could instead say when it begins.
-- **How much recovery time does a broken night earn?** The minutes by which its longest rest fell
-  short of the threshold. Someone whose whole night is shorter than the threshold is measured
-  against their whole night, so sleeping little earns nothing by itself.
-- **Who gets a page that's still open at a handover?** Each person gets the minutes that they held.
-  The page itself is counted for whoever held the shift when it fired.
-- **Do nearby pages merge across a swap?** No. The minutes between two pages are charged to the later
-  one, so they count only if the person held its rotation for all of them. If Bo covers 03:10 to 03:20
-  of Ann's page from 03:00 to 03:30, she has two interruptions of 10 minutes, and he has one.
-- **What is a lost weekend?** A local Saturday and Sunday with at least an hour of interruptions
-  between them. A lead can change the hour.
-- **Is "burden per week on call" a rate, or a list of weeks?** Reports give both. A rate has no
-  least time on call, so a period that has only the last nine hours of a shift, with one broken night,
-  shows 18.67 broken nights a week. It could instead be null below some number of hours.
-- **Does a new threshold apply to the past?** Yes. Reports are worked out afresh from what's stored,
-  so keep a copy of one by which time off was granted. Each shows the policy that it used.
-- **May engineers change their own past sleeping hours?** Yes, since past pages need past hours.
-  That can change the recovery time that they've earned, and no history of corrections is kept. By
-  saying afterward that they slept from 09:00 to 15:00, someone earns three hours for a page at noon.
-  Past dates could instead be left to leads.
-- **Should a lead's removal end the tokens that they handed out?** It doesn't. A lead sees each token
-  that they make, for anyone, and can go on using it. So when one leaves, replace everyone's tokens.
-  Recording who made each token would let those end with the lead, but would lock out their holders.
-- **Should one person's reports be rationed?** They aren't. On 440,000 pages, an engineer who asks for
-  hundreds of ten-year reports at once keeps others waiting for up to three seconds.
-- **Is there more than one team?** No. One database is one team, with any number of rotations.
+- **What if a rewritten routine moves a granted night into the next closing?** A night has the date on
+  which it ends, so a new offset or wake time can move it from 30 November to 1 December. December's
+  closing then grants it too, and November's shows less earned than granted until a lead corrects it.
+  A closing could instead be refused while the one next to it needs correcting.
+- **May a lead act on their own balance?** Yes. They can close dates that they worked, correct their
+  own grant, and lower or remove their own time off. Nothing records which lead did what.
 
 ## What must always hold
 
@@ -44,9 +22,15 @@ Each has the answer that the service goes by until the owner gives another.
 6. An upload is saved whole or not at all, and sending it again changes nothing.
 7. Only I and the leads see my sleeping hours and my report, and only leads change what's uploaded.
 8. A demotion, or a token's revocation, also stops the requests that its holder is still sending.
+9. My balance is exactly what I was granted less what I took. Only a closing, a correction or time off
+   changes it: no upload, deleted rotation, routine or policy does.
+10. No date is granted to me twice, and taking time off never overdraws me, even when requests are
+    repeated or arrive together.
+11. Only I and the leads see my balance, and only leads grant time.
 
 ## Other rules
 
+- One database is one team, with any number of rotations.
 - A name is 1 to 100 of a-z, 0-9 and `.-_@+`, and begins with a letter or a digit. A path with any
   other name, or with a date that doesn't exist, gets 404.
 - An id or a system's name has 1 to 200 characters, with no NUL, and is compared as it's spelled. An
@@ -69,4 +53,20 @@ Each has the answer that the service goes by until the owner gives another.
 - Weeks start on Monday. Weeks and engineers with nothing to show are left out of a report. Rates have
   two places, and are null for someone who wasn't on call in the period.
 - An uncovered page's later minutes still go to whoever comes on call while it's open.
-- Engineers are never deleted. One whose token is revoked stays in the reports.
+- A night that's shorter than the threshold is measured against its own length, so sleeping little
+  earns nothing by itself.
+- At a handover, each person gets the minutes of an open page that they held. If Bo covers 03:10 to
+  03:20 of Ann's page from 03:00 to 03:30, she has two interruptions of 10 minutes, and he has one.
+- A rate has no least time on call, so nine hours with one broken night show as 18.67 a week.
+- A move of one hour is taken for daylight saving, so it has one night that's an hour out.
+- Reports are worked out afresh under the present policy, even for closed dates.
+- Engineers may change their own past routines, and no history of that is kept. It can change what
+  they've earned, but not what they've been granted.
+- Reports aren't rationed, so one person who asks for hundreds at once can keep others waiting.
+- Engineers are never deleted. One whose token is revoked stays in the reports, closings and balances.
+- A lead's removal doesn't end the tokens that they made for others.
+- A closing's dates are checked first (400). A repeat then succeeds, even if someone now has no routine,
+  and shows what's earned now. Uncovered pages don't stop a closing.
+- A correction gets `stale` for any number if `earned_minutes` is null. An engineer whom the closing
+  doesn't list has earned 0, so correcting them to 0 succeeds and records nothing.
+- Time off needn't be on a date that's closed, or free of shifts. Removing it gets 204.
