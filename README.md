@@ -38,6 +38,10 @@ In another shell with the same ADMIN_TOKEN:
 The first page left Ann a longest rest of four hours, so she has earned 120 minutes. The second fell
 to Bo, for whom it was seven in the evening, so only `db` cost any sleep.
 
+**When a lead leaves,** revoke their token, and then replace everyone else's, since a lead sees each
+token that they make and can go on using it. If they knew ADMIN_TOKEN, replace that too, and do it
+first: restart every copy of the server with a new one.
+
 ## Routes
 
 Send a token as `Authorization: Bearer …`. ADMIN_TOKEN acts as a lead. "Team" is anyone with a token.
