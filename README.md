@@ -63,6 +63,9 @@ Send a token as `Authorization: Bearer …`. ADMIN_TOKEN acts as a lead. "Team" 
 | `DELETE /rotations/:name/swaps?id=`, `…/pages?id=` | Leads | Deletes one |
 | `GET /report?from=&to=` | Leads | Ranks engineers by recovery time, and systems by lost sleep |
 | `GET /engineers/:name/report?from=&to=` | Self, leads | Their totals, each week, and each night on call |
+| `GET /closings` | Leads | Lists each closing's dates and policy, earliest first |
+| `PUT /closings/:from` | Leads | Closes the dates up to `to`, and grants their recovery time. **It can't be undone** |
+| `GET /closings/:from` | Leads | Shows what each engineer was granted, and has earned under its policy |
 | `GET /healthz` | Anyone | Says that it's up, even if its database isn't |
 
 A list that has `items` comes 1,000 at a time. Send its `next` as `?after=` for more. An error is

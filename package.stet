@@ -9,6 +9,9 @@ limits src/main.stet
   only src/access may use server/tables
   nobody may use db.unchecked
 
+  // Nothing else can change a balance.
+  only src/closings may use src/access.editable_closings, src/access.editable_grants
+
   // The library's callers go by the token and role that a request had as it began. Those in
   // src/access look again, in the request's own transaction.
   only src/access may use http.SignedIn.admit, http.Staff.admit, http.MaybeStaff.admit

@@ -147,6 +147,18 @@ pub fn routines(caller: SelfOrLead) -> sql.Writable<Routines, sql.Everyone> {
 
 pub fn all_routines(_: Lead) -> sql.Rows<Routines> { Routines.rows().read_only() }
 
+pub type Closings {}
+Closings is tables.Shared { name = "closing" }
+
+pub fn closings(_: Lead) -> sql.Rows<Closings> { Closings.rows().read_only() }
+pub fn editable_closings(_: Lead) -> sql.Writable<Closings, sql.Everyone> { Closings.rows() }
+
+pub type Grants {}
+Grants is tables.Shared { name = "recovery_grant" }
+
+pub fn all_grants(_: Lead) -> sql.Rows<Grants> { Grants.rows().read_only() }
+pub fn editable_grants(_: Lead) -> sql.Writable<Grants, sql.Everyone> { Grants.rows() }
+
 // Anyone who's signed in may read the tables below, and only leads may change them.
 
 pub type Policies {}

@@ -1,4 +1,4 @@
-// The tables. They hold what people recorded and uploaded, and nothing that's worked out from it.
+// The tables. They hold what people recorded, uploaded and were granted. Reports aren't stored.
 import server/db
 import server/db_rules
 
@@ -113,6 +113,27 @@ pub Migrations is db.Schema {
       """
         alter table page add constraint page_is_at_most_31_days
           check (ends_at - starts_at <= interval '31 days')
+        """,
+    ),
+    // A closing has the days from first_day up to end_day, which isn't one of them. They're counted
+    // from 1970, since a report may be about the year 0 and a Postgres date can't.
+    db.step(
+      "create_closing",
+      """
+        create table closing (
+          first_day integer primary key,
+          end_day integer not null check (end_day > first_day),
+          rest_threshold_minutes integer not null,
+          merge_gap_minutes integer not null,
+          lost_weekend_minutes integer not null,
+          constraint closings_never_overlap exclude using gist (int4range(first_day, end_day) with &&));
+        create table recovery_grant (
+          position bigint generated always as identity primary key,
+          closing integer not null references closing,
+          engineer text not null references engineer,
+          minutes integer not null check (minutes <> 0));
+        create index recovery_grant_by_closing on recovery_grant (closing);
+        create index recovery_grant_by_engineer on recovery_grant (engineer)
         """,
     ),
   ]

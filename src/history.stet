@@ -53,7 +53,7 @@ pub type History {
   elapsed: Span?,  // The period and its margins, as far as the present minute.
 }
 
-pub fn load(edit tx: Tx, period: Period) -> History {
+pub fn load(edit tx: Tx, period: Period, policy: Policy) -> History {
   window = with_margins(period)
   (from, to) = (moment_of(window.start), moment_of(window.end))
   fired = tx.all<StoredPage>("""
@@ -65,7 +65,7 @@ pub fn load(edit tx: Tx, period: Period) -> History {
   // Blame goes by when each page reached its holder, which may be well before the period.
   since = min(from, fired.first()?.starts_at else from)
   History {
-    policy: policy.load(edit tx),
+    policy,
     rotations: tx.all<Text>("select name from {access.rotations()}"),
     shifts: tx.all<StoredTurn>(
       "select * from {access.shifts()} where starts_at < {to} and ends_at > {since}"

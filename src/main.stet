@@ -9,6 +9,7 @@ import server/config
 import server/db { Db, Tx }
 import server/http
 import ./access { Role }
+import ./closings
 import ./database
 import ./engineers
 import ./pages
@@ -29,6 +30,7 @@ fn add_routes(edit router: access.Router) {
   swaps.add_routes(edit router)
   pages.add_routes(edit router)
   reports.add_routes(edit router)
+  closings.add_routes(edit router)
   router.health("/healthz", () => true)
 }
 

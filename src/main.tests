@@ -817,6 +817,169 @@ test "a report is the same after a restart, and after every upload is sent again
   })
 }
 
+// ## Closings
+
+// Takes a time in 2026 in UTC, such as "11-02T09:00".
+fn in_2026(date_and_time: Str) -> Text { "2026-{date_and_time}:00Z" }
+
+// Ann and Bo sleep from 23:00 to 07:00 in UTC, and Cy has no routine. Ann's pages earn her 120 and
+// 90 minutes in November, and 60 in December's first night.
+fn with_november(scene: fn()) {
+  inserts: Sql = """
+    insert into engineer (name, role)
+    values ('ann', 'engineer'), ('bo', 'engineer'), ('cy', 'engineer');
+    insert into routine values
+      ('ann', '2026-01-01', '+00:00', '23:00', '07:00'),
+      ('bo', '2026-01-01', '+00:00', '23:00', '07:00');
+    insert into rotation values ('primary');
+    insert into shift values ('primary', 'ann', '2026-11-02 09:00Z', '2026-12-07 09:00Z');
+    insert into page values
+      ('primary', '1', 'db', '2026-11-03 03:00Z', '2026-11-03 03:20Z'),
+      ('primary', '2', 'db', '2026-11-05 02:00Z', '2026-11-05 02:30Z'),
+      ('primary', '3', 'db', '2026-11-30 23:30Z', '2026-12-01 02:00Z')
+    """
+  test_db.run(main, database.Migrations.steps, inserts: [inserts], scene)
+}
+
+fn close(from: Str, to: Str) -> Reply {
+  admin().put("/closings/{from}", json.object().put("to", to).finish())
+}
+
+fn close_november() -> Reply { close("2026-11-01", "2026-11-30") }
+fn november() -> Reply { admin().get("/closings/2026-11-01") }
+
+// Lists a closing's engineers, each as in "ann 210 90", with what's granted and then what's earned.
+fn lines(closing: Reply) -> List<Text> {
+  List.filled_by(closing.int_at("engineers.size"), at => {
+    (granted, earned) = (
+      closing.int_at("engineers.{at}.granted_minutes"),
+      closing.json_at("engineers.{at}.earned_minutes"),
+    )
+    "{closing.text_at("engineers.{at}.name")} {granted} {earned}"
+  })
+}
+
+fn is_conflict(reply: Reply, code: Str) -> Bool {
+  reply.status() == 409 and reply.text_at("code") == code
+}
+
+fn hand_over(engineer: Str, start: Str, end: Str) {
+  late = json.object()
+    .put("id", start)
+    .put("engineer", engineer)
+    .put("start", in_2026(start))
+    .put("end", in_2026(end))
+  expect post_swaps([late.finish()]).status() == 204
+}
+
+fn set_threshold(minutes: Int) {
+  change = json.object().put("rest_threshold_minutes", minutes)
+  expect admin().patch("/policy", change.finish()).status() == 200
+}
+
+fn stored_grants() -> List<Text> {
+  stored("select engineer || ' ' || minutes from recovery_grant order by position")
+}
+
+const first_policy: Str =
+  `{"rest_threshold_minutes":360,"merge_gap_minutes":15,"lost_weekend_minutes":60}`
+
+test "a closing grants what the report gives, and a repeat grants nothing" {
+  with_november(() => {
+    expect november().status() == 404
+    closed = close_november()
+    expect closed.status() == 200
+    expect closed.body
+      == `{"from":"2026-11-01","to":"2026-11-30","policy":`
+        + first_policy
+        + `,"engineers":[{"name":"ann","granted_minutes":210,"earned_minutes":210}]}`
+
+    set_threshold(330)
+    expect close_november().body == closed.body and november().body == closed.body
+    expect stored_grants() == ["ann 210"]
+    expect admin().get("/closings/2026-11-02").status() == 404
+  })
+}
+
+test "closings may touch or leave gaps, but share no date" {
+  with_november(() => {
+    _ = close_november()
+    overlapping: List<(Text, Text)> = [
+      ("2026-11-30", "2026-12-31"),
+      ("2026-11-01", "2026-11-29"),
+      ("2026-11-01", "2026-12-01"),
+      ("2026-10-01", "2026-11-01"),
+      ("2026-11-10", "2026-11-10"),
+      ("2026-10-01", "2026-12-31"),
+    ]
+    for (from, to) in overlapping { expect is_conflict(close(from, to), "overlap") }
+
+    set_threshold(330)
+    expect lines(close("2026-12-01", "2026-12-01")) == ["ann 30 30"]
+    expect lines(close("2026-10-31", "2026-10-31")).is_empty()
+    expect lines(close("2027-01-01", "2027-01-31")).is_empty()
+
+    listed = admin().get("/closings")
+    expect listed.int_at("items.size") == 4 and listed.text_at("items.0.from") == "2026-10-31"
+    expect listed.json_at("items.1")
+      == `{"from":"2026-11-01","to":"2026-11-30","policy":` + first_policy + "}"
+    next = admin().get("/closings?limit=3").text_at("next")
+    expect admin().get("/closings?after={next}").text_at("items.0.to") == "2027-01-31"
+  })
+}
+
+test "a closing's dates are checked as a report's are, and have to be over" {
+  with_november(() => {
+    expect close("2026-11-02", "2026-11-01").text_at("field") == "to"
+    expect close("2017-01-01", "2027-01-09").text_at("field") == "to"
+    expect close("2026-11-01", "2026-11-31").text_at("field") == "to"
+    expect close("2026-11-31", "2026-12-01").status() == 404
+    expect is_conflict(close("2027-02-01", "2027-02-28"), "not_over")
+    expect is_conflict(close("9999-12-31", "9999-12-31"), "not_over")
+    expect admin().get("/closings").int_at("items.size") == 0
+
+    expect close("2027-02-01", "2027-02-27").status() == 200
+    expect close("0000-01-01", "0000-01-01").text_at("from") == "0000-01-01"
+    expect lines(close("2017-01-01", "2027-01-08")) == ["ann 270 270"]
+  })
+}
+
+test "a closing is refused for an overlap, then for its date, and then for missing routines" {
+  with_november(() => {
+    _ = (close_november(), add_engineer("di"))
+    hand_over("di", "12-03T09:00", "12-04T09:00")
+    hand_over("cy", "12-05T09:00", "12-06T09:00")
+    expect is_conflict(close("2026-11-30", "2027-02-28"), "overlap")
+    expect is_conflict(close("2026-12-01", "2027-02-28"), "not_over")
+
+    refused = close("2026-12-01", "2026-12-31")
+    expect is_conflict(refused, "no_routine") and refused.json_at("engineers") == `["cy","di"]`
+    expect refused.text_at("error").contains("cy, di")
+    expect admin().get("/closings/2026-12-01").status() == 404 and stored_grants() == ["ann 210"]
+  })
+}
+
+test "a closing shows what's earned now, under its own policy" {
+  with_november(() => {
+    _ = close_november()
+    _ = admin().patch("/policy", `{"rest_threshold_minutes":330,"merge_gap_minutes":0}`)
+
+    // These merge under the closing's gap, so she loses her only ten minutes of rest that night.
+    _ = post_pages([
+      page_at("4", "db", in_2026("11-08T23:00"), in_2026("11-09T03:00")),
+      page_at("5", "db", in_2026("11-09T03:10"), in_2026("11-09T07:00")),
+    ])
+    expect lines(november()) == ["ann 210 570"]
+
+    hand_over("cy", "11-20T09:00", "11-21T09:00")
+    expect lines(close_november()) == ["ann 210 570", "cy 0 null"]
+    expect admin().delete("/engineers/ann/routines/2026-01-01").status() == 204
+    expect lines(november()) == ["ann 210 null", "cy 0 null"]
+    expect admin().delete("/rotations/primary").status() == 204
+    expect lines(november()) == ["ann 210 0"] and stored_grants() == ["ann 210"]
+  })
+}
+
 // ## Against the model
 
 fn on_clock(minutes: Int) -> Text { "{(minutes / 60).zero_pad(2)}:{(minutes % 60).zero_pad(2)}" }
@@ -911,10 +1074,17 @@ fn set_up_engineer(name: Str) -> Customer {
   _ = post_swaps([swap("s1", name, "09T00:00", "10T00:00")], name)
   _ = post_pages([page("p1", "{name} db", "02T03:00", "02T03:10")], name)
   _ = engineer.get("/engineers/{name}/report{in_february}")
+  _ = close("2027-02-01", "2027-02-27")
   Customer {
     people: [engineer],
     staff: [lead],
-    staff_only: ["/report", "/engineers", "PUT /engineers/:name", "/engineers/:name/token"],
+    staff_only: [
+      "/report",
+      "/engineers",
+      "PUT /engineers/:name",
+      "/engineers/:name/token",
+      "/closings/*",
+    ],
     refused: [(engineer, "POST PUT PATCH DELETE /rotations/*"), (engineer, "PATCH /policy")],
   }
 }
@@ -945,6 +1115,9 @@ fn requests_of_a_lead(lee: TestClient) -> List<Call> {
     lee.new_request("DELETE", "/rotations/primary/swaps?id=old", "\{}"),
     lee.new_request("DELETE", "/rotations/primary/pages?id=old", "\{}"),
     lee.new_request("DELETE", "/rotations/primary", "\{}"),
+    lee.new_request("PUT", "/closings/2027-01-01", `{"to":"2027-01-31"}`),
+    lee.new_request("GET", "/closings/2027-01-01", "\{}"),
+    lee.new_request("GET", "/closings", "\{}"),
   ]
 }
 

@@ -2,13 +2,14 @@
 // connection.
 import error
 import time { Date }
-import server/db
+import server/db { Tx }
 import server/http
 import server/verbs { Verbs }
 import ./access { Lead, SelfOrLead }
 import ./burden { Period }
-import ./history
+import ./history { History }
 import ./personal_report
+import ./policy
 import ./routines
 import ./team_report
 
@@ -22,9 +23,9 @@ pub fn add_routes(edit router: access.Router) {
 const max_days = 3660
 
 // Both are in the period.
-data Dates is http.Query { from: Date, to: Date }
+pub data Dates is http.Query { from: Date, to: Date }
 
-fn Dates.period(self) -> Period {
+pub fn Dates.period(self) -> Period {
   if @to < @from {
     fail error.with_field(error.bad_request("can't be before from"), "to")
   }
@@ -36,10 +37,15 @@ fn Dates.period(self) -> Period {
   Period { first: @from.day_number(), end: @to.day_number() + 1 }
 }
 
+// A report goes by the present policy, even for dates that are closed.
+fn load_history(edit tx: Tx, period: Period) -> History {
+  history.load(edit tx, period, policy.load(edit tx))
+}
+
 fn report_on_team(lead: Lead, request: http.Request, dates: Dates) -> team_report.Report {
   period = dates.period()
   (calendars, past) =
-    db.snapshot(tx => (routines.all_calendars(edit tx, lead), history.load(edit tx, period)))
+    db.snapshot(tx => (routines.all_calendars(edit tx, lead), load_history(edit tx, period)))
   request.compute(() => team_report.make(calendars, past, period))
 }
 
@@ -50,7 +56,7 @@ fn report_on_engineer(
 ) -> personal_report.Report {
   period = dates.period()
   (recorded, past) =
-    db.snapshot(tx => (routines.calendar_of(edit tx, caller), history.load(edit tx, period)))
+    db.snapshot(tx => (routines.calendar_of(edit tx, caller), load_history(edit tx, period)))
   calendar = recorded
     else fail error.conflict("Record an offset and sleeping hours first.", code: "no_routine")
   request.compute(() => personal_report.make(caller.engineer, calendar, past, period))

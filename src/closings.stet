@@ -1,0 +1,125 @@
+// Leads close dates that are over, which grants the recovery time that was earned in them. A
+// closing keeps its policy, and its grants stay as they are when the past is rewritten.
+import error
+import json { Json }
+import sql { Row }
+import time { Date }
+import server/db { Page, Tx }
+import server/http
+import server/owned
+import server/verbs { Verbs }
+import ./access { Lead }
+import ./burden { Period }
+import ./calendar { Calendar, Day }
+import ./earnings { Award, Earnings, Line }
+import ./history { History }
+import ./policy { Policy }
+import ./reports { Dates }
+import ./routines
+import ./team_report
+
+pub fn add_routes(edit router: access.Router) {
+  router.read("GET /closings", list_closings)
+  router.with(http.Options { cpu: 2s }, group => {
+    group.read("GET /closings/:from", show_closing)
+    group.change("PUT /closings/:from", close)
+  })
+}
+
+data Closing is Row { first_day: Day, end_day: Day, policy: Policy }
+
+fn Closing.period(self) -> Period { Period { first: @first_day, end: @end_day } }
+fn Closing.from(self) -> Date { Date.from_day_number(@first_day) }
+fn Closing.to(self) -> Date { Date.from_day_number(@end_day - 1) }
+
+fn find(edit tx: Tx, lead: Lead, from: Date) -> Closing? {
+  tx.one<Closing>("select * from {access.closings(lead)} where first_day = {from.day_number()}")
+}
+
+data Listed is Json { from: Date, to: Date, policy: Policy }
+
+fn list_closings(lead: Lead, paging: owned.Wanted<1000>) -> Page<Listed> {
+  page = db.page<Closing>(access.closings(lead), "first_day", paging.page())
+  Page {
+    items: page.items.map(each => Listed { from: each.from(), to: each.to(), policy: each.policy }),
+    next: page.next,
+  }
+}
+
+// ## What was granted, and what's earned now
+
+// All that the team's report on a closing's dates is made from, with the closing's policy.
+data Evidence { calendars: Map<Text, Calendar>, past: History, period: Period }
+
+fn Closing.evidence(self, edit tx: Tx, lead: Lead) -> Evidence {
+  Evidence {
+    calendars: routines.all_calendars(edit tx, lead),
+    past: history.load(edit tx, @period(), @policy),
+    period: @period(),
+  }
+}
+
+fn Evidence.earnings(self) -> Earnings { Earnings(team_report.make(@calendars, @past, @period)) }
+
+// By name.
+fn Closing.granted(self, edit tx: Tx, lead: Lead) -> Map<Text, Int> {
+  totals = tx.all<Award>("""
+    select engineer, sum(minutes) as minutes from {access.all_grants(lead)}
+    where closing = {@first_day} group by engineer
+    """)
+  Map.of(totals, total => (copy total.engineer, total.minutes))
+}
+
+data Shown is Json { from: Date, to: Date, policy: Policy, engineers: List<Line> }
+
+fn Closing.show(self, earned: Earnings, granted: Map<Text, Int>) -> Shown {
+  Shown { from: @from(), to: @to(), policy: @policy, engineers: earned.beside(granted) }
+}
+
+fn show_closing(lead: Lead, request: http.Request, from: Date) -> Shown {
+  (closing, evidence, granted) = db.snapshot(tx => {
+    found = error.found(find(edit tx, lead, from))
+    (found, found.evidence(edit tx, lead), found.granted(edit tx, lead))
+  })
+
+  request.compute(() => closing.show(evidence.earnings(), granted))
+}
+
+// ## Closing
+
+data LastDate is Json { to: Date }
+data GrantRow is Row { closing: Day, award: Award }
+
+// The report is worked out in the transaction, so what's granted is what was earned as it commits.
+fn close(lead: Lead, edit tx: Tx, from: Date, last: LastDate) -> http.Response {
+  period = Dates { from, to: last.to }.period()
+  if find(edit tx, lead, from) is some(known) and known.period() == period {
+    shown = known.show(known.evidence(edit tx, lead).earnings(), known.granted(edit tx, lead))
+    return http.json(200, json.encode(shown))
+  }
+
+  // The table's constraint is what finds an overlap. A refusal further down undoes the insert.
+  closing = Closing { first_day: period.first, end_day: period.end, policy: policy.load(edit tx) }
+  if tx.insert_all(access.editable_closings(lead), [closing], on_conflict: "do nothing") == 0 {
+    fail error.conflict("Some of these dates are in another closing.", code: "overlap")
+  }
+
+  if time.days_between(last.to, time.date(Clock.now())) < 2 {
+    fail error.conflict("The last date must be at least two days ago, in UTC.", code: "not_over")
+  }
+
+  earned = closing.evidence(edit tx, lead).earnings()
+  if not earned.without_routine.is_empty() { return no_routine(earned.without_routine) }
+
+  rows = earned.awards().map(award => GrantRow { closing: closing.first_day, award })
+  _ = tx.insert_all(access.editable_grants(lead), rows)
+  http.json(200, json.encode(closing.show(earned, closing.granted(edit tx, lead))))
+}
+
+data NoRoutine is Json { error: Text, code: Text, engineers: List<Text> }
+
+// This isn't an error.Error, since one of those can't have people's names in its message.
+fn no_routine(names: [Text]) -> http.Response {
+  message = "Record an offset and sleeping hours first for {names.join(", ")}."
+  http.json(409, json.encode(NoRoutine { error: message, code: "no_routine", engineers: names }))
+}
