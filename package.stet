@@ -11,6 +11,7 @@ limits src/main.stet
 
   // Nothing else can change a balance.
   only src/closings may use src/access.editable_closings, src/access.editable_grants
+  only src/balances may use src/access.time_off, src/access.all_time_off
 
   // The library's callers go by the token and role that a request had as it began. Those in
   // src/access look again, in the request's own transaction.

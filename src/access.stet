@@ -93,7 +93,7 @@ pub Lead is verbs.Caller<Identity> {
 }
 
 // The engineer whom the path names, or a lead who's acting on them.
-pub check SelfOrLead { pub readonly engineer: Name }
+pub check SelfOrLead { pub readonly engineer: Name, pub readonly is_lead: Bool }
 
 data NamedInPath { name: Name }
 
@@ -108,6 +108,9 @@ pub SelfOrLead is verbs.Caller<Identity> {
     }
 
     claim if succeeds and not is_self { current_role(caller: (old by).caller) returned :lead }
+    claim if succeeds {
+      result.is_lead == (current_role(caller: (old by).caller) returned :lead)
+    }
 
     role = current_role(edit tx, by.caller)
     if account_of(by.caller.id) != given.name {
@@ -117,7 +120,7 @@ pub SelfOrLead is verbs.Caller<Identity> {
       _ = error.found(tx.one<Text>("select name from {everyone} where name = {given.name}"))
     }
 
-    SelfOrLead { engineer: given.name }
+    SelfOrLead { engineer: given.name, is_lead: role == :lead }
   }
 }
 
@@ -153,11 +156,35 @@ Closings is tables.Shared { name = "closing" }
 pub fn closings(_: Lead) -> sql.Rows<Closings> { Closings.rows().read_only() }
 pub fn editable_closings(_: Lead) -> sql.Writable<Closings, sql.Everyone> { Closings.rows() }
 
+// Anyone's grants show these.
+pub data ClosingDates is Row { first_day: Int, end_day: Int }
+
+pub fn closing_dates() -> sql.Rows<ClosingDates> {
+  "select first_day, end_day from {Closings.rows()}"
+}
+
 pub type Grants {}
 Grants is tables.Shared { name = "recovery_grant" }
 
+pub fn grants(caller: SelfOrLead) -> sql.Rows<Grants> {
+  Grants.rows().where("engineer = {caller.engineer}").read_only()
+}
+
 pub fn all_grants(_: Lead) -> sql.Rows<Grants> { Grants.rows().read_only() }
 pub fn editable_grants(_: Lead) -> sql.Writable<Grants, sql.Everyone> { Grants.rows() }
+
+pub type TimeOff {}
+
+TimeOff is tables.Shared {
+  name = "time_off"
+  fixed = ["engineer"]
+}
+
+pub fn time_off(caller: SelfOrLead) -> sql.Writable<TimeOff, sql.Everyone> {
+  TimeOff.rows().restrict_to("engineer = {caller.engineer}")
+}
+
+pub fn all_time_off(_: Lead) -> sql.Writable<TimeOff, sql.Everyone> { TimeOff.rows() }
 
 // Anyone who's signed in may read the tables below, and only leads may change them.
 

@@ -136,5 +136,15 @@ pub Migrations is db.Schema {
         create index recovery_grant_by_engineer on recovery_grant (engineer)
         """,
     ),
+    db.step(
+      "create_time_off",
+      """
+        create table time_off (
+          engineer text not null references engineer,
+          day date not null,
+          minutes integer not null check (minutes between 1 and 1440),
+          primary key (engineer, day))
+        """,
+    ),
   ]
 }

@@ -9,6 +9,7 @@ import server/config
 import server/db { Db, Tx }
 import server/http
 import ./access { Role }
+import ./balances
 import ./closings
 import ./database
 import ./engineers
@@ -31,6 +32,7 @@ fn add_routes(edit router: access.Router) {
   pages.add_routes(edit router)
   reports.add_routes(edit router)
   closings.add_routes(edit router)
+  balances.add_routes(edit router)
   router.health("/healthz", () => true)
 }
 

@@ -980,6 +980,89 @@ test "a closing shows what's earned now, under its own policy" {
   })
 }
 
+// ## Time off
+
+fn minutes_json(minutes: Int) -> Text { json.object().put("minutes", minutes).finish() }
+
+fn take_off(client: TestClient, name: Str, date: Str, minutes: Int) -> Reply {
+  client.put("/engineers/{name}/time-off/{date}", minutes_json(minutes))
+}
+
+fn balance(name: Str) -> Int {
+  admin().get("/engineers/{name}/balance").int_at("balance_minutes")
+}
+
+test "time off is taken from what was granted, down to nothing" {
+  with_november(() => {
+    ann = sign_in_as("ann")
+    expect ann.get("/engineers/ann/balance").body
+      == `{"name":"ann","granted_minutes":0,"taken_minutes":0,"balance_minutes":0,`
+        + `"grants":[],"time_off":[]}`
+    expect is_conflict(take_off(ann, "ann", "2026-12-10", 1), "insufficient_balance")
+
+    _ = (close("2026-12-01", "2026-12-31"), close_november())
+    expect take_off(ann, "ann", "9999-12-31", 200).int_at("balance_minutes") == 70
+    expect take_off(ann, "ann", "2026-12-10", 30).int_at("balance_minutes") == 40
+    expect is_conflict(take_off(ann, "ann", "2026-12-10", 71), "insufficient_balance")
+    expect is_conflict(take_off(admin(), "ann", "2026-12-11", 41), "insufficient_balance")
+
+    last = take_off(ann, "ann", "2026-12-10", 70)
+    expect last.body
+      == `{"name":"ann","granted_minutes":270,"taken_minutes":270,"balance_minutes":0,"grants":[`
+        + `{"from":"2026-12-01","to":"2026-12-31","minutes":60},`
+        + `{"from":"2026-11-01","to":"2026-11-30","minutes":210}],"time_off":[`
+        + `{"date":"2026-12-10","minutes":70},{"date":"9999-12-31","minutes":200}]}`
+    expect take_off(ann, "ann", "2026-12-10", 70).body == last.body
+    expect ann.get("/engineers/ann/balance").body == last.body and balance("bo") == 0
+  })
+}
+
+test "only leads lower or remove time off, and only its engineer's" {
+  with_november(() => {
+    hand_over("bo", "11-02T18:00", "11-03T09:00")
+    (ann, bo, _) = (sign_in_as("ann"), sign_in_as("bo"), close_november())
+    _ = (take_off(ann, "ann", "2026-12-10", 60), take_off(bo, "bo", "2026-12-10", 60))
+    expect take_off(ann, "ann", "2026-12-10", 59).status() == 403
+    expect ann.delete("/engineers/ann/time-off/2026-12-10").status() == 403
+    expect take_off(bo, "ann", "2026-12-10", 61).status() == 403
+    expect balance("ann") == 30
+
+    expect take_off(admin(), "ann", "2026-12-10", 50).int_at("balance_minutes") == 40
+    _ = admin().put("/engineers/ann", `{"role":"lead"}`)
+    expect take_off(ann, "ann", "2026-12-10", 40).int_at("balance_minutes") == 50
+    expect ann.delete("/engineers/ann/time-off/2026-12-10").status() == 204
+    expect balance("ann") == 90 and balance("bo") == 60
+  })
+}
+
+test "a lead can't lower their own time off by a request that began before their demotion" {
+  with_november(() => {
+    (ann, _) = (add_engineer("ann", "lead"), close_november())
+    _ = take_off(ann, "ann", "2026-12-10", 60)
+    lower = ann.new_request("PUT", "/engineers/ann/time-off/2026-12-10", minutes_json(1))
+    demote = admin().new_request("PUT", "/engineers/ann", `{"role":"engineer"}`)
+    expect send_across(lower, demote).status() == 403 and balance("ann") == 150
+  })
+}
+
+test "time off needs a known engineer, a date, and 1 to 1,440 minutes" {
+  with_november(() => {
+    _ = post_pages([page_at("4", "db", in_2026("11-10T12:00"), in_2026("11-15T12:00"))])
+    _ = close_november()
+    for minutes in [-1, 0, 1441] {
+      expect take_off(admin(), "ann", "2026-12-10", minutes).text_at("field") == "minutes"
+    }
+
+    expect take_off(admin(), "ann", "2026-12-10", 1440).status() == 200
+    expect take_off(admin(), "ann", "2026-02-30", 1).status() == 404
+    expect take_off(admin(), "ann", "0000-01-01", 1).status() == 404
+    expect take_off(admin(), "nobody", "2026-12-10", 1).status() == 404
+    expect admin().get("/engineers/nobody/balance").status() == 404
+    expect admin().delete("/engineers/nobody/time-off/2026-12-10").status() == 404
+    expect admin().delete("/engineers/ann/time-off/2026-12-11").status() == 404
+  })
+}
+
 // ## Against the model
 
 fn on_clock(minutes: Int) -> Text { "{(minutes / 60).zero_pad(2)}:{(minutes % 60).zero_pad(2)}" }
@@ -1074,7 +1157,13 @@ fn set_up_engineer(name: Str) -> Customer {
   _ = post_swaps([swap("s1", name, "09T00:00", "10T00:00")], name)
   _ = post_pages([page("p1", "{name} db", "02T03:00", "02T03:10")], name)
   _ = engineer.get("/engineers/{name}/report{in_february}")
-  _ = close("2027-02-01", "2027-02-27")
+
+  // Each customer has a date of their own, since a date is only closed once.
+  day = 10 + (access_test.names.find(name) else panic("it's one of the names"))
+  _ = post_swaps([swap("s2", name, "{day}T00:00", "{day}T09:00")], name)
+  _ = post_pages([page("p2", "{name} db", "{day}T03:00", "{day}T03:10")], name)
+  _ = close("2027-02-{day}", "2027-02-{day}")
+  expect take_off(engineer, name, "2027-03-05", 10).status() == 200
   Customer {
     people: [engineer],
     staff: [lead],
@@ -1084,6 +1173,7 @@ fn set_up_engineer(name: Str) -> Customer {
       "PUT /engineers/:name",
       "/engineers/:name/token",
       "/closings/*",
+      "DELETE /engineers/:name/time-off/:date",
     ],
     refused: [(engineer, "POST PUT PATCH DELETE /rotations/*"), (engineer, "PATCH /policy")],
   }
@@ -1097,7 +1187,7 @@ test "each route keeps engineers apart, and only leads change what the team shar
 
 // Each route that's only for leads, when Lee calls it, with a body that works on `with_history`.
 fn requests_of_a_lead(lee: TestClient) -> List<Call> {
-  hours = `{"utc_offset":"+09:00","bedtime":"23:00","wake_time":"07:00"}`
+  hours = `{"utc_offset":"+00:00","bedtime":"23:00","wake_time":"07:00"}`
   [
     lee.new_request("GET", "/engineers", "\{}"),
     lee.new_request("PUT", "/engineers/lee", `{"role":"lead"}`),
@@ -1106,6 +1196,12 @@ fn requests_of_a_lead(lee: TestClient) -> List<Call> {
     lee.new_request("PUT", "/engineers/ann/routines/2027-01-01", hours),
     lee.new_request("GET", "/engineers/ann/routines", "\{}"),
     lee.new_request("GET", "/engineers/ann/report{in_february}", "\{}"),
+    lee.new_request("PUT", "/closings/2027-02-01", `{"to":"2027-02-27"}`),
+    lee.new_request("GET", "/closings/2027-02-01", "\{}"),
+    lee.new_request("GET", "/closings", "\{}"),
+    lee.new_request("PUT", "/engineers/ann/time-off/2027-03-05", minutes_json(10)),
+    lee.new_request("GET", "/engineers/ann/balance", "\{}"),
+    lee.new_request("DELETE", "/engineers/ann/time-off/2027-03-05", "\{}"),
     lee.new_request("DELETE", "/engineers/ann/routines/2027-01-01", "\{}"),
     lee.new_request("GET", "/report{in_february}", "\{}"),
     lee.new_request("PATCH", "/policy", `{"merge_gap_minutes":0}`),
@@ -1115,9 +1211,6 @@ fn requests_of_a_lead(lee: TestClient) -> List<Call> {
     lee.new_request("DELETE", "/rotations/primary/swaps?id=old", "\{}"),
     lee.new_request("DELETE", "/rotations/primary/pages?id=old", "\{}"),
     lee.new_request("DELETE", "/rotations/primary", "\{}"),
-    lee.new_request("PUT", "/closings/2027-01-01", `{"to":"2027-01-31"}`),
-    lee.new_request("GET", "/closings/2027-01-01", "\{}"),
-    lee.new_request("GET", "/closings", "\{}"),
   ]
 }
 
@@ -1125,7 +1218,7 @@ fn requests_of_a_lead(lee: TestClient) -> List<Call> {
 fn requests_of_a_teammate(lee: TestClient) -> List<Call> {
   paths: List<Text> = [
     "/policy", "/rotations", "/rotations/primary", "/rotations/primary/swaps",
-    "/rotations/primary/pages", "/engineers/lee/routines",
+    "/rotations/primary/pages", "/engineers/lee/routines", "/engineers/lee/balance",
   ]
   paths.map(path => lee.new_request("GET", path, "\{}"))
 }

@@ -109,7 +109,7 @@ fn list_routines(caller: SelfOrLead, edit tx: Tx) -> Routines {
 }
 
 // Postgres has no year 0.
-type StoredDate = Date where it.year >= 1
+pub type StoredDate = Date where it.year >= 1
 
 fn put_routine(caller: SelfOrLead, edit tx: Tx, from: StoredDate, hours: Hours) -> Recorded {
   if hours.bedtime == hours.wake_time {
