@@ -66,6 +66,7 @@ Send a token as `Authorization: Bearer …`. ADMIN_TOKEN acts as a lead. "Team" 
 | `GET /closings` | Leads | Lists each closing's dates and policy, earliest first |
 | `PUT /closings/:from` | Leads | Closes the dates up to `to`, and grants their recovery time. **It can't be undone** |
 | `GET /closings/:from` | Leads | Shows what each engineer was granted, and has earned under its policy |
+| `PUT /closings/:from/engineers/:name` | Leads | Corrects their grant to `minutes`, which has to be their `earned_minutes` |
 | `GET /engineers/:name/balance` | Self, leads | Shows their grants, their time off and what's left |
 | `PUT /engineers/:name/time-off/:date` | Self, leads | Sets the `minutes` that they take on a date. Only leads may lower them |
 | `DELETE /engineers/:name/time-off/:date` | Leads | Removes that time off |

@@ -13,6 +13,7 @@ import ./burden { Period }
 import ./calendar { Calendar, Day }
 import ./earnings { Award, Earnings, Line }
 import ./history { History }
+import ./names { Name }
 import ./policy { Policy }
 import ./reports { Dates }
 import ./routines
@@ -23,6 +24,7 @@ pub fn add_routes(edit router: access.Router) {
   router.with(http.Options { cpu: 2s }, group => {
     group.read("GET /closings/:from", show_closing)
     group.change("PUT /closings/:from", close)
+    group.change("PUT /closings/:from/engineers/:name", correct)
   })
 }
 
@@ -70,6 +72,13 @@ fn Closing.granted(self, edit tx: Tx, lead: Lead) -> Map<Text, Int> {
   Map.of(totals, total => (copy total.engineer, total.minutes))
 }
 
+data GrantRow is Row { closing: Day, award: Award }
+
+fn Closing.grant(self, edit tx: Tx, lead: Lead, awards: [Award]) {
+  rows = awards.map(award => GrantRow { closing: @first_day, award })
+  _ = tx.insert_all(access.editable_grants(lead), rows)
+}
+
 data Shown is Json { from: Date, to: Date, policy: Policy, engineers: List<Line> }
 
 fn Closing.show(self, earned: Earnings, granted: Map<Text, Int>) -> Shown {
@@ -88,7 +97,6 @@ fn show_closing(lead: Lead, request: http.Request, from: Date) -> Shown {
 // ## Closing
 
 data LastDate is Json { to: Date }
-data GrantRow is Row { closing: Day, award: Award }
 
 // The report is worked out in the transaction, so what's granted is what was earned as it commits.
 fn close(lead: Lead, edit tx: Tx, from: Date, last: LastDate) -> http.Response {
@@ -111,8 +119,7 @@ fn close(lead: Lead, edit tx: Tx, from: Date, last: LastDate) -> http.Response {
   earned = closing.evidence(edit tx, lead).earnings()
   if not earned.without_routine.is_empty() { return no_routine(earned.without_routine) }
 
-  rows = earned.awards().map(award => GrantRow { closing: closing.first_day, award })
-  _ = tx.insert_all(access.editable_grants(lead), rows)
+  closing.grant(edit tx, lead, earned.awards())
   http.json(200, json.encode(closing.show(earned, closing.granted(edit tx, lead))))
 }
 
@@ -122,4 +129,22 @@ data NoRoutine is Json { error: Text, code: Text, engineers: List<Text> }
 fn no_routine(names: [Text]) -> http.Response {
   message = "Record an offset and sleeping hours first for {names.join(", ")}."
   http.json(409, json.encode(NoRoutine { error: message, code: "no_routine", engineers: names }))
+}
+
+// ## Correcting
+
+data Agreed is Json { minutes: Int }
+
+fn correct(lead: Lead, edit tx: Tx, from: Date, name: Name, agreed: Agreed) -> Shown {
+  closing = error.found(find(edit tx, lead, from))
+  _ = error.found(tx.one<Text>("select name from {access.engineers(lead)} where name = {name}"))
+
+  earned = closing.evidence(edit tx, lead).earnings()
+  minutes = earned.correction(name, closing.granted(edit tx, lead), agreed.minutes)
+    else fail error.conflict("That isn't what they've earned in this closing.", code: "stale")
+  if minutes != 0 {
+    closing.grant(edit tx, lead, [Award { engineer: name, minutes }])
+  }
+
+  closing.show(earned, closing.granted(edit tx, lead))
 }

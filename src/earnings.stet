@@ -48,3 +48,10 @@ pub fn Earnings.awards(self) -> List<Award> {
 
   awards
 }
+
+// Returns what has to be added to their grant to make it `agreed`, or none if they haven't earned
+// just that.
+pub fn Earnings.correction(self, name: Str, granted: Map<Text, Int>, agreed: Int) -> Int? {
+  if @of(name) != agreed { return none }
+  agreed - (granted.get(name) else 0)
+}

@@ -1063,6 +1063,53 @@ test "time off needs a known engineer, a date, and 1 to 1,440 minutes" {
   })
 }
 
+// ## Corrections
+
+fn correct(name: Str, minutes: Int, from: Str = "2026-11-01") -> Reply {
+  admin().put("/closings/{from}/engineers/{name}", minutes_json(minutes))
+}
+
+test "a correction records the difference, in its own closing and under that one's policy" {
+  with_november(() => {
+    _ = (close_november(), close("2026-12-01", "2026-12-31"))
+    set_threshold(330)
+    hand_over("bo", "11-02T18:00", "11-03T09:00")
+    for wrong in [-120, 0, 60, 210, Int.max_value(), Int.min_value()] {
+      expect is_conflict(correct("ann", wrong), "stale")
+    }
+
+    expect correct("ann", 90).body == november().body
+    expect lines(correct("ann", 90)) == ["ann 90 90", "bo 0 120"]
+    expect lines(admin().get("/closings/2026-12-01")) == ["ann 60 60"]
+
+    _ = admin().delete("/rotations/primary")
+    expect lines(correct("ann", 0)).is_empty() and lines(close_november()).is_empty()
+    expect admin().get("/engineers/ann/balance").json_at("grants")
+      == `[{"from":"2026-11-01","to":"2026-11-30","minutes":210},`
+        + `{"from":"2026-12-01","to":"2026-12-31","minutes":60},`
+        + `{"from":"2026-11-01","to":"2026-11-30","minutes":-120},`
+        + `{"from":"2026-11-01","to":"2026-11-30","minutes":-90}]`
+  })
+}
+
+test "a correction needs a closing, an engineer, and nights that are known" {
+  with_november(() => {
+    expect correct("ann", 210).status() == 404
+    _ = close_november()
+    expect correct("nobody", 0).status() == 404
+    expect sign_in_as("ann").put("/closings/2026-11-01/engineers/ann", minutes_json(210)).status()
+      == 403
+    expect correct("cy", 0).status() == 200 and is_conflict(correct("cy", 1), "stale")
+
+    // Cy's missing routine stops only Cy's correction.
+    hand_over("cy", "11-02T18:00", "11-03T09:00")
+    expect is_conflict(correct("cy", 0), "stale")
+    expect admin().put("/closings/2026-11-01/engineers/cy", `{"minutes":null}`).status() == 400
+    expect lines(correct("ann", 90)) == ["ann 90 90", "cy 0 null"]
+    expect stored_grants() == ["ann 210", "ann -120"]
+  })
+}
+
 // ## Against the model
 
 fn on_clock(minutes: Int) -> Text { "{(minutes / 60).zero_pad(2)}:{(minutes % 60).zero_pad(2)}" }
@@ -1199,6 +1246,7 @@ fn requests_of_a_lead(lee: TestClient) -> List<Call> {
     lee.new_request("PUT", "/closings/2027-02-01", `{"to":"2027-02-27"}`),
     lee.new_request("GET", "/closings/2027-02-01", "\{}"),
     lee.new_request("GET", "/closings", "\{}"),
+    lee.new_request("PUT", "/closings/2027-02-01/engineers/ann", minutes_json(120)),
     lee.new_request("PUT", "/engineers/ann/time-off/2027-03-05", minutes_json(10)),
     lee.new_request("GET", "/engineers/ann/balance", "\{}"),
     lee.new_request("DELETE", "/engineers/ann/time-off/2027-03-05", "\{}"),
