@@ -70,6 +70,7 @@ Send a token as `Authorization: Bearer …`. ADMIN_TOKEN acts as a lead. "Team" 
 | `GET /engineers/:name/balance` | Self, leads | Shows their grants, their time off and what's left |
 | `PUT /engineers/:name/time-off/:date` | Self, leads | Sets the `minutes` that they take on a date. Only leads may lower them |
 | `DELETE /engineers/:name/time-off/:date` | Leads | Removes that time off |
+| `GET /balances` | Leads | Ranks everyone who has had a grant or time off, by what they have left |
 | `GET /healthz` | Anyone | Says that it's up, even if its database isn't |
 
 A list that has `items` comes 1,000 at a time. Send its `next` as `?after=` for more. An error is

@@ -13,9 +13,31 @@ import ./names { Name }
 import ./routines { StoredDate }
 
 pub fn add_routes(edit router: access.Router) {
+  router.query("GET /balances", list_balances)
   router.query("GET /engineers/:name/balance", balance_of)
   router.change("PUT /engineers/:name/time-off/:date", put_time_off)
   router.change("DELETE /engineers/:name/time-off/:date", delete_time_off)
+}
+
+data Totals is Json, Row {
+  name: Text,
+  granted_minutes: Int,
+  taken_minutes: Int,
+  balance_minutes: Int,
+}
+
+data Balances is Json { engineers: List<Totals> }
+
+fn list_balances(lead: Lead, edit tx: Tx) -> Balances {
+  engineers = tx.all<Totals>("""
+    select engineer as name, sum(granted) as granted_minutes, sum(taken) as taken_minutes,
+      sum(granted) - sum(taken) as balance_minutes
+    from (
+      select engineer, minutes as granted, 0 as taken from {access.all_grants(lead)}
+      union all select engineer, 0, minutes from {access.all_time_off(lead)}) as entry
+    group by engineer order by balance_minutes desc, engineer collate "C"
+    """)
+  Balances { engineers }
 }
 
 data StoredGrant is Row { first_day: Day, end_day: Day, minutes: Int }

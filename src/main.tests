@@ -1110,6 +1110,100 @@ test "a correction needs a closing, an engineer, and nights that are known" {
   })
 }
 
+// ## Balances
+
+// Lists them as in "ann 120 100 20", with what's granted, taken and left.
+fn all_balances() -> List<Text> {
+  listed = admin().get("/balances")
+  List.filled_by(listed.int_at("engineers.size"), at => {
+    totals = ["granted", "taken", "balance"].map(
+      field => "{listed.int_at("engineers.{at}.{field}_minutes")}"
+    )
+    "{listed.text_at("engineers.{at}.name")} {totals.join(" ")}"
+  })
+}
+
+test "balances are ranked by what's left and then by name, even if they come to nothing" {
+  with_november(() => {
+    expect admin().get("/balances").body == `{"engineers":[]}`
+    hand_over("bo", "11-02T18:00", "11-03T09:00")
+    _ = close_november()
+    expect all_balances() == ["bo 120 0 120", "ann 90 0 90"]
+    _ = take_off(admin(), "bo", "2026-12-10", 30)
+    expect all_balances() == ["ann 90 0 90", "bo 120 30 90"]
+
+    _ = (admin().delete("/rotations/primary"), correct("ann", 0), correct("bo", 0))
+    expect all_balances() == ["ann 0 0 0", "bo 0 30 -30"]
+  })
+}
+
+test "a winter of closings, late swaps, corrections and time off" {
+  with_november(() => {
+    (ann, bo) = (sign_in_as("ann"), sign_in_as("bo"))
+    expect lines(close_november()) == ["ann 210 210"] and close_november().status() == 200
+    expect balance("ann") == 210 and ann.get("/engineers/ann/balance").int_at("grants.size") == 1
+    expect is_conflict(close("2026-11-30", "2026-12-31"), "overlap")
+    expect is_conflict(close("2026-11-01", "2026-11-29"), "overlap")
+    expect is_conflict(close("2026-12-01", "2027-02-28"), "not_over")
+
+    for _ in 0..2 {
+      expect take_off(ann, "ann", "2026-12-10", 180).int_at("balance_minutes") == 30
+    }
+
+    expect is_conflict(take_off(ann, "ann", "2026-12-11", 31), "insufficient_balance")
+    expect take_off(ann, "ann", "2026-12-10", 60).status() == 403
+    expect ann.delete("/engineers/ann/time-off/2026-12-10").status() == 403
+    expect bo.get("/engineers/ann/balance").status() == 403
+    expect ann.get("/balances").status() == 403 and ann.get("/closings").status() == 403
+
+    set_threshold(330)
+    report = admin().get("/report?from=2026-11-01&to=2026-11-30")
+    expect report.int_at("engineers.0.total.recovery_minutes") == 150
+    expect november().int_at("policy.rest_threshold_minutes") == 360
+    expect lines(november()) == ["ann 210 210"] and balance("ann") == 30
+
+    hand_over("bo", "11-02T18:00", "11-03T09:00")
+    expect lines(november()) == ["ann 210 90", "bo 0 120"] and all_balances() == ["ann 210 180 30"]
+    expect is_conflict(correct("bo", 90), "stale") and correct("bo", 120).status() == 200
+    for _ in 0..2 { expect correct("ann", 90).status() == 200 }
+    corrected = ann.get("/engineers/ann/balance")
+    expect corrected.int_at("grants.size") == 2 and corrected.int_at("balance_minutes") == -90
+    expect corrected.int_at("grants.0.minutes") == 210
+      and corrected.int_at("grants.1.minutes") == -120
+
+    expect take_off(ann, "ann", "2026-12-10", 180).status() == 200
+    expect is_conflict(take_off(ann, "ann", "2026-12-10", 181), "insufficient_balance")
+    expect take_off(admin(), "ann", "2026-12-10", 100).int_at("balance_minutes") == -10
+
+    hand_over("cy", "12-05T09:00", "12-06T09:00")
+    refused = close("2026-12-01", "2026-12-31")
+    expect is_conflict(refused, "no_routine") and refused.json_at("engineers") == `["cy"]`
+    expect balance("ann") == -10 and set_offset(admin(), "cy", "+00:00").status() == 200
+    december = close("2026-12-01", "2026-12-31")
+    expect december.int_at("policy.rest_threshold_minutes") == 330
+      and lines(december) == ["ann 30 30"]
+    expect all_balances() == ["bo 120 0 120", "ann 120 100 20"]
+
+    replies = tasks.map_index(5, i => take_off(bo, "bo", "2026-12-2{i}", 80))
+    expect replies.count(reply => reply.status() == 200) == 1 and balance("bo") == 40
+    expect replies.count(reply => is_conflict(reply, "insufficient_balance")) == 4
+
+    expect admin().delete("/rotations/primary").status() == 204
+    kill()
+    start([])
+    expect balance("bo") == 40 and balance("ann") == 20
+    expect lines(november()) == ["ann 90 0", "bo 120 0"]
+  })
+}
+
+test "a database from before closings opens with nothing closed" {
+  inserts: Sql = "insert into engineer (name, role) values ('ann', 'engineer')"
+  test_db.run(main, database.Migrations.steps[..11], inserts: [inserts], () => {
+    expect admin().get("/closings").int_at("items.size") == 0
+    expect all_balances().is_empty() and balance("ann") == 0
+  })
+}
+
 // ## Against the model
 
 fn on_clock(minutes: Int) -> Text { "{(minutes / 60).zero_pad(2)}:{(minutes % 60).zero_pad(2)}" }
@@ -1220,6 +1314,7 @@ fn set_up_engineer(name: Str) -> Customer {
       "PUT /engineers/:name",
       "/engineers/:name/token",
       "/closings/*",
+      "/balances",
       "DELETE /engineers/:name/time-off/:date",
     ],
     refused: [(engineer, "POST PUT PATCH DELETE /rotations/*"), (engineer, "PATCH /policy")],
@@ -1249,6 +1344,7 @@ fn requests_of_a_lead(lee: TestClient) -> List<Call> {
     lee.new_request("PUT", "/closings/2027-02-01/engineers/ann", minutes_json(120)),
     lee.new_request("PUT", "/engineers/ann/time-off/2027-03-05", minutes_json(10)),
     lee.new_request("GET", "/engineers/ann/balance", "\{}"),
+    lee.new_request("GET", "/balances", "\{}"),
     lee.new_request("DELETE", "/engineers/ann/time-off/2027-03-05", "\{}"),
     lee.new_request("DELETE", "/engineers/ann/routines/2027-01-01", "\{}"),
     lee.new_request("GET", "/report{in_february}", "\{}"),
