@@ -146,5 +146,28 @@ pub Migrations is db.Schema {
           primary key (engineer, day))
         """,
     ),
+    // A grant is only changed by adding a correction.
+    db_rules.on_update("closing_is_never_changed", "closing", "false"),
+    db_rules.on_delete("closing_is_never_deleted", "closing", "false"),
+    db_rules.on_update("grant_is_never_changed", "recovery_grant", "false"),
+    db_rules.on_delete("grant_is_never_deleted", "recovery_grant", "false"),
+    // These aren't an `always`, because a correction may leave a balance below zero.
+    db_rules.on_insert(
+      "new_time_off_is_covered",
+      "time_off",
+      """
+        (select sum(minutes) from time_off where engineer = new.engineer)
+          <= (select coalesce(sum(minutes), 0) from recovery_grant where engineer = new.engineer)
+        """,
+    ),
+    db_rules.on_update(
+      "raised_time_off_is_covered",
+      "time_off",
+      """
+        (new.engineer = old.engineer and new.minutes <= old.minutes)
+          or (select sum(minutes) from time_off where engineer = new.engineer)
+            <= (select coalesce(sum(minutes), 0) from recovery_grant where engineer = new.engineer)
+        """,
+    ),
   ]
 }

@@ -1204,6 +1204,113 @@ test "a database from before closings opens with nothing closed" {
   })
 }
 
+// ## Grants and time off that fail or race
+
+// November is closed, with 210 minutes for Ann. A late swap has since left her 90 and Bo 120.
+fn with_november_closed(scene: fn()) {
+  with_november(() => {
+    expect close_november().status() == 200
+    hand_over("bo", "11-02T18:00", "11-03T09:00")
+    scene()
+  })
+}
+
+test "the database refuses to rewrite a grant or close a date twice, whatever writes it" {
+  with_november_closed(() => {
+    expect not is_accepted(
+      "insert into closing select end_day - 1, end_day + 1, 1, 1, 1 from closing"
+    )
+    expect is_accepted("insert into closing select end_day, end_day + 1, 1, 1, 1 from closing")
+    expect not is_accepted("update closing set rest_threshold_minutes = 330")
+    expect not is_accepted("delete from closing where rest_threshold_minutes = 1")
+    expect not is_accepted("update recovery_grant set minutes = 90")
+    expect not is_accepted("delete from recovery_grant")
+  })
+}
+
+test "the database refuses time off that overdraws, whatever writes it" {
+  with_november_closed(() => {
+    expect not is_accepted("insert into time_off values ('bo', '2026-12-10', 1)")
+    expect is_accepted("insert into time_off values ('ann', '2026-12-10', 200)")
+    expect not is_accepted("insert into time_off values ('ann', '2026-12-11', 11)")
+    expect not is_accepted("update time_off set minutes = 211")
+    expect not is_accepted("update time_off set engineer = 'bo'")
+    expect is_accepted("update time_off set minutes = 210")
+
+    expect correct("ann", 90).status() == 200 and is_accepted("update time_off set minutes = 100")
+    expect not is_accepted("update time_off set minutes = 101")
+  })
+}
+
+test "whatever fails, a closing is saved with all of its grants, and a retry grants nothing twice" {
+  set_time_limit(5m)
+  with_november(() => {
+    hand_over("bo", "11-02T18:00", "11-03T09:00")
+    reply = simulate(() => close_november())
+    saved = (stored("select first_day from closing").size, stored_grants().size)
+    expect saved == (1, 2) or (saved == (0, 0) and reply.end is not :status(200))
+
+    expect close_november().status() == 200 and stored_grants().sorted() == ["ann 90", "bo 120"]
+  })
+}
+
+test "whatever fails, a correction or time off that's sent again counts once" {
+  set_time_limit(5m)
+  is_correction = each(true, false)
+  with_november_closed(() => {
+    reply = simulate(() => take_120_from_ann(is_correction))
+    expect balance("ann") == 90 or (balance("ann") == 210 and reply.end is not :status(200))
+    expect take_120_from_ann(is_correction).status() == 200 and balance("ann") == 90
+  })
+}
+
+fn take_120_from_ann(is_correction: Bool) -> Reply {
+  if is_correction { correct("ann", 90) } else { take_off(admin(), "ann", "2026-12-10", 120) }
+}
+
+test "of closings that race for the same dates, one grants them" {
+  set_time_limit(5m)
+  (second_from, lag) = (each("2026-11-01", "2026-11-02"), each_lag())
+  with_november(() => {
+    replies =
+      race(2, lag, i => if i == 0 { close_november() } else { close(second_from, "2026-11-30") })
+    refusals = if second_from == "2026-11-01" { 0 } else { 1 }
+    expect replies.count(reply => is_conflict(reply, "overlap")) == refusals
+    expect replies.count(reply => reply.status() == 200) == 2 - refusals
+    expect stored_grants() == ["ann 210"]
+  })
+}
+
+test "corrections that race are recorded once" {
+  set_time_limit(5m)
+  lag = each_lag()
+  with_november_closed(() => {
+    expect race(2, lag, _ => correct("ann", 90)).all(reply => reply.status() == 200)
+    expect stored_grants() == ["ann 210", "ann -120"]
+  })
+}
+
+test "requests for time off that race never overdraw" {
+  set_time_limit(5m)
+  lag = each_lag()
+  with_november_closed(() => {
+    replies = race(3, lag, i => take_off(admin(), "ann", "2026-12-1{i}", 80))
+    expect replies.count(reply => reply.status() == 200) == 2 and balance("ann") == 50
+    expect replies.count(reply => is_conflict(reply, "insufficient_balance")) == 1
+  })
+}
+
+test "an engineer can't lower their time off by racing two amounts" {
+  set_time_limit(5m)
+  lag = each_lag()
+  with_november_closed(() => {
+    ann = sign_in_as("ann")
+    replies = race(2, lag, i => take_off(ann, "ann", "2026-12-10", 200 - 100 * i))
+    expect replies[0].status() == 200 and replies[1].status() is 200 | 403
+    expect balance("ann") == 10
+  })
+}
+
 // ## Against the model
 
 fn on_clock(minutes: Int) -> Text { "{(minutes / 60).zero_pad(2)}:{(minutes % 60).zero_pad(2)}" }
