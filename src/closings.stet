@@ -21,8 +21,8 @@ import ./team_report
 
 pub fn add_routes(edit router: access.Router) {
   router.read("GET /closings", list_closings)
-  router.with(http.Options { cpu: 2s }, group => {
-    group.read("GET /closings/:from", show_closing)
+  router.with(http.Options { cpu: 2s }, group => group.read("GET /closings/:from", show_closing))
+  router.with(http.Options { cpu: 30s }, group => {
     group.change("PUT /closings/:from", close)
     group.change("PUT /closings/:from/engineers/:name", correct)
   })
@@ -63,6 +63,14 @@ fn Closing.evidence(self, edit tx: Tx, lead: Lead) -> Evidence {
 
 fn Evidence.earnings(self) -> Earnings { Earnings(team_report.make(@calendars, @past, @period)) }
 
+// A write works out the report inside its transaction, so that what it grants is still what's
+// earned when it commits. That can take all of a request's 30 seconds, and by default Postgres
+// would end the transaction after 3.
+fn Closing.earnings_to_grant(self, edit tx: Tx, lead: Lead) -> Earnings {
+  tx.execute("set local idle_in_transaction_session_timeout = '30s'")
+  @evidence(edit tx, lead).earnings()
+}
+
 // By name.
 fn Closing.granted(self, edit tx: Tx, lead: Lead) -> Map<Text, Int> {
   totals = tx.all<Award>("""
@@ -98,11 +106,10 @@ fn show_closing(lead: Lead, request: http.Request, from: Date) -> Shown {
 
 data LastDate is Json { to: Date }
 
-// The report is worked out in the transaction, so what's granted is what was earned as it commits.
 fn close(lead: Lead, edit tx: Tx, from: Date, last: LastDate) -> http.Response {
   period = Dates { from, to: last.to }.period()
   if find(edit tx, lead, from) is some(known) and known.period() == period {
-    shown = known.show(known.evidence(edit tx, lead).earnings(), known.granted(edit tx, lead))
+    shown = known.show(known.earnings_to_grant(edit tx, lead), known.granted(edit tx, lead))
     return http.json(200, json.encode(shown))
   }
 
@@ -116,7 +123,7 @@ fn close(lead: Lead, edit tx: Tx, from: Date, last: LastDate) -> http.Response {
     fail error.conflict("The last date must be at least two days ago, in UTC.", code: "not_over")
   }
 
-  earned = closing.evidence(edit tx, lead).earnings()
+  earned = closing.earnings_to_grant(edit tx, lead)
   if not earned.without_routine.is_empty() { return no_routine(earned.without_routine) }
 
   closing.grant(edit tx, lead, earned.awards())
@@ -139,7 +146,7 @@ fn correct(lead: Lead, edit tx: Tx, from: Date, name: Name, agreed: Agreed) -> S
   closing = error.found(find(edit tx, lead, from))
   _ = error.found(tx.one<Text>("select name from {access.engineers(lead)} where name = {name}"))
 
-  earned = closing.evidence(edit tx, lead).earnings()
+  earned = closing.earnings_to_grant(edit tx, lead)
   minutes = earned.correction(name, closing.granted(edit tx, lead), agreed.minutes)
     else fail error.conflict("That isn't what they've earned in this closing.", code: "stale")
   if minutes != 0 {

@@ -1,5 +1,5 @@
 #!/usr/bin/env python3
-"""Sends the built server its largest uploads, and asks for its longest reports."""
+"""Sends the built server its largest uploads, and asks for its longest reports and closing."""
 import json, os, subprocess, sys, time, urllib.error, urllib.request
 from datetime import datetime, timedelta, timezone
 
@@ -22,7 +22,7 @@ def call(method, path, body=None, status=200):
         reply = refusal
     text = reply.read()
     assert reply.status == status, (method, path, reply.status, text[:300])
-    if len(body or text) > 10_000:
+    if max(len(body or b""), len(text)) > 10_000:
         print(f"{method} {path}: {time.monotonic() - began:.2f} s")
     return json.loads(text) if text else None
 
@@ -36,6 +36,10 @@ def stretch(start, minutes):
         return (FIRST_DAY + timedelta(minutes=minute)).strftime("%Y-%m-%dT%H:%M:%SZ")
 
     return {"start": at(start), "end": at(start + minutes)}
+
+
+def date(day):
+    return f"{FIRST_DAY + timedelta(days=day):%Y-%m-%d}"
 
 
 def fullest(name, make_item):
@@ -92,7 +96,8 @@ def check():
         page_count += count
     call("POST", "/rotations/primary/pages", pages, 204)
 
-    period = f"?from={FIRST_DAY:%Y-%m-%d}&to={FIRST_DAY + timedelta(days=MAX_DAYS - 1):%Y-%m-%d}"
+    first, last = date(0), date(MAX_DAYS - 1)
+    period = f"?from={first}&to={last}"
     report = call("GET", "/report" + period)
 
     def total(field):
@@ -105,7 +110,24 @@ def check():
 
     worst = report["engineers"][0]
     assert call("GET", f"/engineers/{worst['name']}/report{period}")["engineer"] == worst
+
+    earned = {each["name"]: each["total"]["recovery_minutes"] for each in report["engineers"]}
+    closing = call("PUT", f"/closings/{first}", encode({"to": last}))
+    assert closing["engineers"] == [
+        {"name": name, "granted_minutes": minutes, "earned_minutes": minutes}
+        for name, minutes in sorted(earned.items())
+        if minutes
+    ]
+    assert call("GET", f"/closings/{first}") == closing
+    name = worst["name"]
+    correction = f"/closings/{first}/engineers/{name}"
+    assert call("PUT", correction, encode({"minutes": earned[name]})) == closing
+
     call("DELETE", "/rotations/primary", status=204)
+    call("PUT", f"/engineers/{name}/time-off/{last}", encode({"minutes": 1440}))
+    call("PUT", correction, encode({"minutes": 0}))
+    left = {each["name"]: each["balance_minutes"] for each in call("GET", "/balances")["engineers"]}
+    assert left == {**{each: minutes for each, minutes in earned.items() if minutes}, name: -1440}
     print(f"{page_count} pages")
 
 
