@@ -2,6 +2,7 @@
 // clock starts on Monday 2027-03-01, just after 09:00 UTC.
 import json
 import keys { FakeKeys }
+import random
 import sql
 import tasks
 import server/access_test { Customer }
@@ -10,6 +11,7 @@ import server/scenarios { Call, Reply, TestClient, anonymous, as_user, kill, sta
 import server/test_db
 import server/two_worlds
 import ./model { Turn, World }
+import ./model_books { Books }
 import ./model_reports { model_date, model_time }
 import ./names { Label }
 
@@ -1394,6 +1396,89 @@ test "reports on random histories match the model, for any period" {
   lost = model.names.sum(name => whole.get("{name}.sleep_lost_minutes") else 0)
   expect lost > 0
     and lost == model.systems.sum(name => whole.get("{name}.sleep_lost_minutes") else 0)
+}
+
+// Puts a reply as the model does.
+fn answer(reply: Reply) -> Text {
+  match reply.status() {
+    200 => copy reply.body
+    409 => reply.text_at("code")
+    else => "{reply.status()}"
+  }
+}
+
+// Sends the server and the model the same random request, and returns their answers.
+fn send_to_both(edit books: Books, edit rng: random.Rng, clients: [TestClient]) -> (Text, Text) {
+  who = rng.below(model.names.size)
+  (name, day_off) = (model.names[who], rng.below(3))
+  any_day = rng.below(model.day_count - 4)
+  closed = rng.choice(books.closed_days()) else any_day
+  match rng.below(8) {
+    0 | 1 => {
+      first = if rng.below(4) == 0 { closed } else { any_day }
+      last = first + rng.below(3)
+      (answer(close(model_date(first), model_date(last))), books.close(first, last))
+    }
+    2 | 3 => {
+      minutes = (books.due(closed, name) else 0) + [0, 0, 0, 1][rng.below(4)]
+      (answer(correct(name, minutes, model_date(closed))), books.correct(closed, name, minutes))
+    }
+    4 => {
+      reply = admin().delete("/engineers/{name}/time-off/{model_date(day_off)}")
+      (answer(reply), books.remove(name, day_off))
+    }
+    else => {
+      minutes = [1, 30, books.left(name), books.left(name) + 1][rng.below(4)].clamp(1, 1440)
+      is_lead = rng.below(3) == 0
+      client = if is_lead { admin() } else { clients[who] }
+      reply = take_off(client, name, model_date(day_off), minutes)
+      (answer(reply), books.take_off(name, day_off, minutes, is_lead))
+    }
+  }
+}
+
+// Di has no routine, so Di gets only swaps, or hardly any date could be closed.
+fn world_to_close(seed: Int) -> World {
+  var world = model.random_world(seed)
+  for edit turn in world.shifts { turn.engineer = turn.engineer % 3 }
+  world
+}
+
+test "random closings, corrections and time off match the model, as all the past is rewritten" {
+  set_time_limit(5m)
+  seed = each(0..4)
+  worlds = [world_to_close(5 * seed), world_to_close(5 * seed + 1)]
+  with_server(() => {
+    var books = Books(), rng = random.new(u64(seed))
+    for at, world in worlds {
+      expect is_accepted("delete from routine") and is_accepted("delete from rotation")
+      upload_world(world)
+      books.set_world(world, worlds[..at])
+
+      clients = model.names.map(sign_in_as)
+      for _ in 0..120 {
+        (sent, expected) = send_to_both(edit books, edit rng, clients)
+        expect sent == expected and admin().get("/balances").body == books.balances()
+      }
+
+      for day in 0..model.day_count {
+        expect answer(admin().get("/closings/{model_date(day)}")) == books.show(day)
+      }
+    }
+
+    // Chance leaves most grants uncorrected, so go through them all.
+    for name in model.names {
+      for day in books.closed_days() {
+        minutes = books.due(day, name) else 0
+        expect answer(correct(name, minutes, model_date(day))) == books.correct(day, name, minutes)
+      }
+
+      expect admin().get("/engineers/{name}/balance").body == books.balance(name)
+    }
+
+    // Some time was granted, and some was taken back.
+    expect stored_grants().any(grant => grant.contains(" -"))
+  })
 }
 
 // ## Access

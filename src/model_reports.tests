@@ -13,19 +13,19 @@ pub fn model_date(day: Int) -> Text { "{time.date(model_time(day * 1440))}" }
 pub fn page_id(position: Int) -> Text { position.zero_pad(4) }
 
 // Each member is a name and its JSON.
-fn object(members: [(Text, Text)]) -> Text {
+pub fn object(members: [(Text, Text)]) -> Text {
   "\{{members.map(((name, value)) => "{json.quote(name)}:{value}").join(",")}}"
 }
 
-fn array(items: [Text]) -> Text { "[{items.join(",")}]" }
+pub fn array(items: [Text]) -> Text { "[{items.join(",")}]" }
 
-fn amount(totals: Totals, name: Str, field: Str) -> Int { totals.get("{name}.{field}") else 0 }
+pub fn amount(totals: Totals, name: Str, field: Str) -> Int { totals.get("{name}.{field}") else 0 }
 
 fn amounts(totals: Totals, name: Str, fields: [Text]) -> List<(Text, Text)> {
   fields.map(field => (copy field, "{amount(totals, name, field)}"))
 }
 
-fn named(name: Str, members: [(Text, Text)]) -> Text {
+pub fn named(name: Str, members: [(Text, Text)]) -> Text {
   first: List<(Text, Text)> = [("name", json.quote(name))]
   object(first + members)
 }
