@@ -63,6 +63,10 @@ fn balance_of(caller: SelfOrLead, edit tx: Tx) -> Balance {
 data Wanted is Json { minutes: MinutesOff }
 
 fn put_time_off(caller: SelfOrLead, edit tx: Tx, date: StoredDate, wanted: Wanted) -> Balance {
+  claim before save(_, _, saved) {
+    last ledger.Balance.judge(_, saved, caller.is_lead) returned :allowed
+  }
+
   day = DayOff { date, minutes: wanted.minutes }
   match balance_of(caller, edit tx).judge(day, caller.is_lead) {
     :allowed => save(edit tx, caller, day)

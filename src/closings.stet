@@ -17,7 +17,6 @@ import ./names { Name }
 import ./policy { Policy }
 import ./reports { Dates }
 import ./routines
-import ./team_report
 
 pub fn add_routes(edit router: access.Router) {
   router.read("GET /closings", list_closings)
@@ -61,7 +60,7 @@ fn Closing.evidence(self, edit tx: Tx, lead: Lead) -> Evidence {
   }
 }
 
-fn Evidence.earnings(self) -> Earnings { Earnings(team_report.make(@calendars, @past, @period)) }
+fn Evidence.earnings(self) -> Earnings { Earnings(@calendars, @past, @period) }
 
 // A write works out the report inside its transaction, so that what it grants is still what's
 // earned when it commits. That can take all of a request's 30 seconds, and by default Postgres

@@ -35,7 +35,7 @@ pub data Report is Json {
 }
 
 // It's none for someone who has no routine, or was never on call.
-spec fn burden_of(
+pub spec fn burden_of(
   name: Str,
   calendars: Map<Text, Calendar>,
   workloads: Map<Text, Workload>,
