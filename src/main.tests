@@ -1597,7 +1597,10 @@ fn with_handover(scene: fn()) {
     insert into rotation values ('primary');
     insert into shift values ('primary', 'ann', '2027-02-01 00:00Z', '2027-02-03 00:00Z');
     insert into swap values ('primary', 's', 0, 'bo', '2027-02-02 03:10Z', '2027-02-02 03:20Z');
-    insert into page values ('primary', 'p', 'db', '2027-02-02 03:00Z', '2027-02-02 03:30Z')
+    insert into page values ('primary', 'p', 'db', '2027-02-02 03:00Z', '2027-02-02 03:30Z');
+    insert into closing select day, day + 1, 360, 15, 60
+    from (select date '2027-02-02' - date '1970-01-01' as day) as night;
+    insert into recovery_grant (closing, engineer, minutes) select first_day, 'ann', 120 from closing
     """
   test_db.run(main, database.Migrations.steps, inserts: [inserts], scene)
 }
@@ -1606,12 +1609,22 @@ fn sign_in_as(name: Str) -> TestClient {
   with_token(name, admin().post("/engineers/{name}/token", "").text_at("token"))
 }
 
-// In one world Bo is asleep for his part of the page, and in the other he has recorded no hours.
-test "no reply to Ann depends on Bo's sleeping hours, or on whether he has any" {
+// In one world Bo is asleep for his part of the page, and is granted time for it and takes some. In
+// the other he has recorded no hours.
+test "no reply to Ann depends on Bo's sleeping hours or balance, or on whether he has any" {
   set_time_limit(5m)
   two_worlds.run(with_handover, worlds => {
     (ann, bo) = (sign_in_as("ann"), sign_in_as("bo"))
-    _ = worlds.secretly(owner: bo, outsiders: [ann], () => set_offset(bo, "bo", "+00:00"))
+    _ = worlds.secretly(owner: bo, outsiders: [ann], () => {
+      expect set_offset(bo, "bo", "+00:00").status() == 200
+      expect correct("bo", 110, "2027-02-02").status() == 200
+      take_off(bo, "bo", "2027-02-02", 100)
+    })
+
+    expect take_off(ann, "ann", "2027-02-02", 50).status() == 200
+    for minutes in [50, 111] {
+      expect take_off(ann, "bo", "2027-02-02", minutes).status() == 403
+    }
 
     // This is the night of the page. Each further date would multiply the requests that are tried.
     night = "?from=2027-02-02&to=2027-02-02"
