@@ -69,4 +69,5 @@ Each has the answer that the service goes by until the owner gives another.
   and shows what's earned now. Uncovered pages don't stop a closing.
 - A correction gets `stale` for any number if `earned_minutes` is null. An engineer whom the closing
   doesn't list has earned 0, so correcting them to 0 succeeds and records nothing.
-- Time off needn't be on a date that's closed, or free of shifts. Removing it gets 204.
+- Time off needn't be on a date that's closed, or free of shifts. Removing it gets 204. As for a
+  routine, a date in the year 0 gets 404.

@@ -1,7 +1,8 @@
 # On-call burden report
 
 An HTTP service on Postgres that turns pages and shift swaps into broken nights, lost weekends and
-recovery time for each engineer, and names the systems that cost the most sleep.
+recovery time for each engineer, and names the systems that cost the most sleep. Leads grant that time
+by closing dates, and it keeps each person's balance as they take it.
 
 ## Running it
 
@@ -37,6 +38,12 @@ In another shell with the same ADMIN_TOKEN:
 
 The first page left Ann a longest rest of four hours, so she has earned 120 minutes. The second fell
 to Bo, for whom it was seven in the evening, so only `db` cost any sleep.
+
+Once November is over, close it to grant Ann those minutes. She can then take them:
+
+    api PUT /closings/2026-11-01 '{"to": "2026-11-30"}'
+    api PUT /engineers/ann/time-off/2026-12-10 '{"minutes": 90}'
+    api GET /balances
 
 **When a lead leaves,** revoke their token, and then replace everyone else's, since a lead sees each
 token that they make and can go on using it. If they knew ADMIN_TOKEN, replace that too, and do it
@@ -82,6 +89,24 @@ engineer's report reads the whole team's pages, so it has the same limit. A shor
 help if millions of handovers fall inside pages, as when 100 month-long pages cross one-minute shifts.
 Tens of thousands of swaps that all overlap make a report slow, too: 168,000 take 20 seconds.
 
+Closing, showing a closing and correcting one each work out its report, so they have the same limits,
+and a closing that outgrows them can't be shown or corrected. Close a month or a quarter at a time.
+Closing and correcting also hold one of the server's cores meanwhile, so some other requests wait.
+
+## Granting and taking recovery time
+
+- **Closing** keeps the present policy, and grants each engineer the recovery time in the team's report
+  for those dates. It gets 409 with the first `code` that applies: `overlap` if another closing has one
+  of the dates, `not_over` unless `to` is at least two days before today in UTC, and `no_routine` if
+  that report has engineers without one, who are listed in `engineers`. A repeat changes nothing.
+- **Late uploads and routines** move no balance. A closing shows each person's `granted_minutes` beside
+  `earned_minutes`, which is what's stored now under that closing's policy, or null if they were on
+  call and have no routine. It leaves out those for whom both are 0.
+- **Correcting** sets a grant to `earned_minutes`, and records the difference. Any other number gets
+  409 `stale`. It may leave a balance below zero.
+- **Time off** is 1 to 1,440 minutes on any date. Adding or raising it gets 409 `insufficient_balance`
+  if the balance would then be below zero. Repeating or lowering it never does.
+
 ## How it counts
 
 - **Minutes.** A page runs from when it fired until the engineer was done. It has each minute that
@@ -109,8 +134,8 @@ Tens of thousands of swaps that all overlap make a report slow, too: 168,000 tak
 ## What's proved, and what's tested
 
 The numbers are those of the rules in NOTES.md. The proofs hold for all inputs. They begin once the
-stored rows have been read into rosters, pages and routines, and end at a report's values, before
-those are written as JSON. They don't say that a request can't fail, as a huge report does.
+stored rows have been read into rosters, pages, routines, grants and days off, and end at a reply's
+values, before those are saved or written as JSON. They don't say that a request can't fail, as a huge report does.
 
 **Proved**
 
@@ -135,13 +160,24 @@ those are written as JSON. They don't say that a request can't fail, as a huge r
   up to the engineers' in the team's report, and to each night's in an engineer's.
 - A page has the minutes that it touches, and the days that are read around a period are enough for
   any routine and merge gap.
-- **Access (7, 8).** The check on an engineer's routes admits them, and nobody else but a lead, and
+- **Balances (9).** An engineer's balance is the sum of the grants that it lists, less its time off.
+- **Grants (10).** What's worked out as someone's earnings is the recovery time of their own nights,
+  unless the report lists them as without a routine. A new closing's list of grants has just that, once
+  for each who earned any. A correction is accepted only for that number, and brings the grant to it.
+  A closing lists, once each, just those for whom granted or earned isn't 0.
+- **Time off (10).** Time off is saved only after it's been judged against a balance. It's refused
+  exactly when it would lower that balance and leave it below zero, or raise it without a lead.
+- **Access (7, 8, 11).** The check on an engineer's routes admits them, and nobody else but a lead, and
   the check on a lead's routes admits only a lead. Every check asks for the token's present role,
   and admits nobody if that fails. The query that finds the role is only tested.
 
 **Checked by the database** at each commit, whatever wrote the rows: a rotation's shifts don't overlap,
-shifts and swaps have whole minutes, and no page lasts over 31 days. That pages are read in the order
-that they fired is checked on every report.
+shifts and swaps have whole minutes, and no page lasts over 31 days. No two closings share a date (10),
+no closing or grant is changed or deleted (9), and added or raised time off doesn't overdraw (10). That
+pages are read in the order that they fired is checked on every report.
+
+**Checked by the compiler (9, 11):** only src/closings.stet can write grants, and only with a lead's
+check in hand. Only src/balances.stet can write time off.
 
 **Only tested**
 
@@ -155,7 +191,13 @@ that they fired is checked on every report.
   repeats. Those of shifts and swaps race each other in hundreds of orders, and a report races a
   deletion. test/largest.py sends the largest to the built server, and test/races.py finds no deadlock
   when large ones of every kind race there.
-- **Access (7, 8).** Who may see and change what is tested on every route, and so is losing a role or
+- **Closings and balances (9, 10).** Reading and saving the right rows, which policy a closing goes by,
+  who has no routine, a closing's refusals, that a repeat grants nothing, the order of each list, and
+  the totals in `/balances`. Random requests are compared with a plain model, while all of the history
+  and the policy are replaced. Closings, corrections and time off are each tried with crashes and lost
+  replies, and each kind races itself, in scenes and in test/races.py. test/largest.py closes and
+  corrects the longest period.
+- **Access (7, 8, 11).** Who may see and change what is tested on every route, and so is losing a role or
   a token partway through a request. Another test runs the server with and without one engineer's
-  sleeping hours, and finds that a teammate gets the same replies from every route. It doesn't compare
-  how long they take.
+  sleeping hours and balance, and finds that a teammate gets the same replies from every route. It
+  doesn't compare how long they take.
