@@ -4,12 +4,10 @@
 
 Each has the answer that the service goes by until the owner gives another.
 
-- **What if a rewritten routine moves a granted night into the next closing?** A night has the date on
-  which it ends, so a new offset or wake time can move it from 30 November to 1 December. December's
-  closing then grants it too, and November's shows less earned than granted until a lead corrects it.
-  A closing could instead be refused while the one next to it needs correcting.
-- **May a lead act on their own balance?** Yes. They can close dates that they worked, correct their
-  own grant, and lower or remove their own time off. Nothing records which lead did what.
+- **May a teammate see how much sleep a page cost someone else?** No. Anyone on the team may ask what a
+  page cost, but a few such figures would give away a person's sleeping hours, against rule 7. So
+  `sleep_lost_minutes` is null unless that engineer or a lead asks, just as if they had no routine.
+  `interrupted_minutes` is shown to all, since it follows from what the team can already list.
 
 ## What must always hold
 
@@ -27,6 +25,8 @@ Each has the answer that the service goes by until the owner gives another.
 10. No date is granted to me twice, and taking time off never overdraws me, even when requests are
     repeated or arrive together.
 11. Only I and the leads see my balance, and only leads grant time.
+12. What all the pages cost me adds up to the interrupted minutes and lost sleep in my report on all of
+    their dates.
 
 ## Other rules
 
@@ -71,3 +71,10 @@ Each has the answer that the service goes by until the owner gives another.
   doesn't list has earned 0, so correcting them to 0 succeeds and records nothing.
 - Time off needn't be on a date that's closed, or free of shifts. Removing it gets 204. As for a
   routine, a date in the year 0 gets 404.
+- A closing isn't refused because the one beside it needs correcting. If a rewritten routine moves a
+  granted night into the next closing, it stays granted in both until a lead corrects the earlier one.
+- Leads may act on their own balance: close dates that they worked, correct their own grant, and lower
+  or remove their own time off. Nothing records which lead did what.
+- A page's dates, in rule 12, include those on which its nights end. One at 23:30 on 30 November has
+  its interrupted minutes in November's report, and its lost sleep in December's.
+- Asking for a page's cost with an id that no page could have, such as an empty one, gets 400.
