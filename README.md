@@ -45,6 +45,10 @@ Once November is over, close it to grant Ann those minutes. She can then take th
     api PUT /engineers/ann/time-off/2026-12-10 '{"minutes": 90}'
     api GET /balances
 
+**After a past routine is rewritten,** look at the earlier closings again, and correct any grant that
+differs from what's earned. A new offset or wake time can move a night from one closing's last date to
+the next one's first, and it then stays granted in both until you correct it.
+
 **When a lead leaves,** revoke their token, and then replace everyone else's, since a lead sees each
 token that they make and can go on using it. If they knew ADMIN_TOKEN, replace that too, and do it
 first: restart every copy of the server with a new one.

@@ -1112,6 +1112,23 @@ test "a correction needs a closing, an engineer, and nights that are known" {
   })
 }
 
+test "a night that moves into the next closing stays granted in both until it's corrected" {
+  with_november(() => {
+    ann = add_engineer("ann", "lead")
+    hours = `{"utc_offset":"-08:00","bedtime":"15:00","wake_time":"23:00"}`
+    expect ann.put("/engineers/ann/routines/2026-01-01", hours).status() == 200
+    expect lines(close_november()) == ["ann 270 270"]
+
+    // She slept at the same times in UTC, but by this clock each night ends a date later.
+    expect set_offset(ann, "ann", "+00:00", "2026-01-01").status() == 200
+    expect lines(close("2026-12-01", "2026-12-31")) == ["ann 60 60"]
+    expect lines(november()) == ["ann 270 210"] and balance("ann") == 330
+
+    expect ann.put("/closings/2026-11-01/engineers/ann", minutes_json(210)).status() == 200
+    expect balance("ann") == 270
+  })
+}
+
 // ## Balances
 
 // Lists them as in "ann 120 100 20", with what's granted, taken and left.
