@@ -1,5 +1,5 @@
 // Works out which minutes each engineer is charged for, and for which page.
-import ./interruptions { Call, Gap, Interruptions, is_cause, joins }
+import ./interruptions { Call, Gap, Interruptions, Source, is_cause, joins }
 import ./roster { Roster }
 import ./spans { Span, covers }
 
@@ -49,8 +49,13 @@ pub spec fn falls_to(
     and (page.span.has(minute) or merges_across(rosters, pages, gap, page, engineer, minute))
 }
 
+// The source is one of the pages, and has that page's system.
+spec fn is_among(source: Source, pages: [Page]) -> Bool {
+  source.page < pages.size and source.system == pages[source.page].system
+}
+
 // The interruptions have all the minutes that are the engineer's for some page, and no others. Each
-// is blamed on the system of such a page.
+// is blamed on such a page.
 pub spec fn are_fair(
   charged: Interruptions,
   rosters: Rosters,
@@ -60,9 +65,10 @@ pub spec fn are_fair(
 ) -> Bool {
   has_no_others = every minute: Int {
     if covers(charged.timeline.spans, minute) {
-      any page in pages {
-        charged.blames(page.system, minute)
-          and falls_to(rosters, pages, gap, page, engineer, minute)
+      any source: Source {
+        charged.blames(source, minute)
+          and is_among(source, pages)
+          and falls_to(rosters, pages, gap, pages[source.page], engineer, minute)
       }
     }
   }
@@ -100,8 +106,7 @@ pub fn by_engineer(rosters: Rosters, pages: [Page], gap: Gap) -> Map<Text, Inter
 
 // The call is a part of the page that the engineer held, and says truly since when.
 spec fn is_part(call: Call, page: Page, rosters: Rosters, engineer: Str, gap: Int) -> Bool {
-  call.system == page.system
-    and page.span.start <= call.span.start
+  page.span.start <= call.span.start
     and call.span.end <= page.span.end
     and call.held_since <= call.span.start
     and (call.held_since == call.span.start - gap
@@ -114,10 +119,10 @@ type Calls = Map<Text, List<Call>>
 
 spec fn calls_of(calls: Calls, engineer: Str) -> [Call] { calls.get(engineer) else [] }
 
-// Each of the calls is the engineer's part of some page.
+// Each of the calls is the engineer's part of the page that it names.
 spec fn are_parts(calls: [Call], pages: [Page], rosters: Rosters, engineer: Str, gap: Int) -> Bool {
   every call in calls {
-    any page in pages { is_part(call, page, rosters, engineer, gap) }
+    is_among(call.source, pages) and is_part(call, pages[call.source.page], rosters, engineer, gap)
   }
 }
 
@@ -156,16 +161,18 @@ fn gather(rosters: Rosters, pages: [Page], gap: Gap) -> Calls {
       }
     }
 
-    add_calls(edit calls, page, rosters, gap)
+    add_calls(edit calls, page, at, rosters, gap)
   }
 
   calls
 }
 
-fn add_calls(edit calls: Calls, page: Page, rosters: Rosters, gap: Gap) {
+fn add_calls(edit calls: Calls, page: Page, position: Size, rosters: Rosters, gap: Gap) {
+  spec source = Source { page: position, system: page.system }
   claim every engineer: Text {
     every call in calls_of(calls, engineer) {
-      calls_of(old calls, engineer).has(call) or is_part(call, page, rosters, engineer, gap)
+      calls_of(old calls, engineer).has(call)
+        or (call.source == source and is_part(call, page, rosters, engineer, gap))
     }
   }
 
@@ -182,7 +189,8 @@ fn add_calls(edit calls: Calls, page: Page, rosters: Rosters, gap: Gap) {
   for at, part in parts {
     invariant every engineer: Text {
       every call in calls_of(calls, engineer) {
-        calls_of(old calls, engineer).has(call) or is_part(call, page, rosters, engineer, gap)
+        calls_of(old calls, engineer).has(call)
+          or (call.source == source and is_part(call, page, rosters, engineer, gap))
       }
     }
 
@@ -199,7 +207,12 @@ fn add_calls(edit calls: Calls, page: Page, rosters: Rosters, gap: Gap) {
     // This ends with the part's first minute, so that it has one even if the gap is 0.
     lead_up = Span { start: part.span.start - gap, end: part.span.start + 1 }
     held_since = rotation.held_since(part.engineer, lead_up)
-    call = Call { system: page.system, span: part.span, held_since }
+    call = Call {
+      source: Source { page: position, system: page.system },
+      span: part.span,
+      held_since,
+    }
+
     prove is_part(call, page, rosters, part.engineer, gap)
     calls.get_or_insert(part.engineer, []).push(call)
   }
@@ -216,9 +229,7 @@ proof fn calls_come_from_pages(
   claim every call in calls {
     every minute: Int {
       if is_cause(call, calls, gap, minute) {
-        any page in pages {
-          page.system == call.system and falls_to(rosters, pages, gap, page, engineer, minute)
-        }
+        falls_to(rosters, pages, gap, pages[call.source.page], engineer, minute)
       }
     }
   }

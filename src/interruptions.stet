@@ -1,12 +1,15 @@
-// Merges one person's pages into interruptions, and blames each minute of those on one system.
+// Merges one person's pages into interruptions, and blames each minute of those on one page.
 import ./spans { Minute, Span, are_apart, covers }
 import ./timeline { Timeline }
 
 pub type Gap = Int where 0 <= it <= spans.minutes_per_day
 
+// What a minute is blamed on. A page is known by its position among those that were read.
+pub data Source { page: Size, system: Text }
+
 // A page, or the part of it that fell to this person.
 pub data Call {
-  system: Text,
+  source: Source,
   span: Span,
   held_since: Minute,  // They had held its rotation from then on. It needn't go back past the gap.
 }
@@ -35,14 +38,22 @@ pub spec fn is_cause(call: Call, calls: [Call], gap: Int, minute: Int) -> Bool {
 pub type Interruptions {
   pub readonly timeline: Timeline,
   shares: List<Span>,
-  systems: List<Text>,  // Whose each share is.
+  sources: List<Source>,  // Whose each share is.
 }
   // Every interrupted minute is in exactly one share, and no other minute is in any.
-  claim are_apart(@shares) and @systems.size == @shares.size
+  claim are_apart(@shares) and @sources.size == @shares.size
   claim every minute: Int { covers(@shares, minute) == covers(@timeline.spans, minute) }
 
-pub spec fn Interruptions.blames(self, system: Str, minute: Int) -> Bool {
-  any at in 0..@shares.size { @shares[at].has(minute) and @systems[at] == system }
+pub spec fn Interruptions.blames(self, source: Source, minute: Int) -> Bool {
+  any at in 0..@shares.size { @shares[at].has(minute) and @sources[at] == source }
+}
+
+spec fn Interruptions.blames_system(self, system: Str, minute: Int) -> Bool {
+  any at in 0..@shares.size { @shares[at].has(minute) and @sources[at].system == system }
+}
+
+pub spec fn Interruptions.blames_page(self, page: Int, minute: Int) -> Bool {
+  any at in 0..@shares.size { @shares[at].has(minute) and @sources[at].page == page }
 }
 
 // Of calls that start in the same minute, the one that's listed first is blamed.
@@ -60,17 +71,17 @@ pub fn Interruptions.new(calls: [Call], gap: Gap) -> Interruptions {
     }
   }
 
-  // No other minute is counted, and each is blamed on the system of the call that caused it.
+  // No other minute is counted, and each is blamed on the page of the call that caused it.
   claim every minute: Int {
     if covers(result.timeline.spans, minute) {
       any call in calls {
-        result.blames(call.system, minute) and is_cause(call, calls, gap, minute)
+        result.blames(call.source, minute) and is_cause(call, calls, gap, minute)
       }
     }
   }
 
   sorted = calls.sorted_by(call => call.span.start)
-  var merged = Interruptions { timeline: Timeline(), shares: [], systems: [] }
+  var merged = Interruptions { timeline: Timeline(), shares: [], sources: [] }
   for at, call in sorted {
     invariant merged.timeline.spans.is_empty() == (at == 0)
     invariant if at > 0 {
@@ -101,7 +112,7 @@ pub fn Interruptions.new(calls: [Call], gap: Gap) -> Interruptions {
     invariant every minute: Int {
       if covers(merged.timeline.spans, minute) {
         any cause in sorted {
-          merged.blames(cause.system, minute) and is_cause(cause, sorted, gap, minute)
+          merged.blames(cause.source, minute) and is_cause(cause, sorted, gap, minute)
         }
       }
     }
@@ -109,10 +120,10 @@ pub fn Interruptions.new(calls: [Call], gap: Gap) -> Interruptions {
     if merged.timeline.spans.last() is some(last)
         and Span.between(last.end, call.span.start) is some(lull)
         and first_to_reach(sorted, at, lull.start, gap) is some(closer) {
-      merged.charge(sorted[closer].system, lull)
+      merged.charge(sorted[closer].source, lull)
     }
 
-    merged.charge(call.system, call.span)
+    merged.charge(call.source, call.span)
   }
 
   merged
@@ -153,8 +164,8 @@ fn first_to_reach(calls: [Call], first: Size, end: Minute, gap: Gap) -> Size? {
   none
 }
 
-// Blames the system for those of the span's minutes that weren't interrupted yet.
-fn Interruptions.charge(edit self, system: Str, span: Span) {
+// Blames the source for those of the span's minutes that weren't interrupted yet.
+fn Interruptions.charge(edit self, source: Source, span: Span) {
   proved require @timeline.spans.is_empty()
     or @timeline.spans[@timeline.spans.size - 1].start <= span.start
   claim @timeline.spans.size > 0 and @timeline.spans[@timeline.spans.size - 1].start <= span.start
@@ -165,10 +176,10 @@ fn Interruptions.charge(edit self, system: Str, span: Span) {
   }
 
   claim every minute in span.start..span.end {
-    covers((old @timeline).spans, minute) or @blames(system, minute)
+    covers((old @timeline).spans, minute) or @blames(source, minute)
   }
 
-  claim every other: Text {
+  claim every other: Source {
     every minute: Int {
       if (old self).blames(other, minute) { @blames(other, minute) }
     }
@@ -178,7 +189,19 @@ fn Interruptions.charge(edit self, system: Str, span: Span) {
   prove every earlier in @shares { covers(@timeline.spans, earlier.end - 1) }
   share = @timeline.add(span) else return
   @shares.push(share)
-  @systems.push(system)
+  @sources.push(source)
+}
+
+// The minutes that are blamed on the page at this position.
+pub fn Interruptions.blamed_on(self, page: Size) -> Timeline {
+  claim every minute: Int { covers(result.spans, minute) == @blames_page(page, minute) }
+
+  var own = List<Span>()
+  for at, source in @sources {
+    if source.page == page { own.push(@shares[at]) }
+  }
+
+  Timeline.union(own)
 }
 
 // How many of the window's minutes each system is blamed for, in the order that they paged.
@@ -207,7 +230,7 @@ pub fn Interruptions.blame_in(self, window: Span) -> Map<Text, Int> {
     inside = @shares[at].overlap(window) else panic("the share was found to overlap the window")
     proof quiet_minutes_add_nothing(self, window.start, done, inside.start)
     proof a_share_adds_to_its_system(self, at, window.start, inside.start, inside.end)
-    blame.get_or_insert(@systems[at], 0) += inside.minutes()
+    blame.get_or_insert(@sources[at].system, 0) += inside.minutes()
     spec done = inside.end
   }
 
@@ -216,7 +239,7 @@ pub fn Interruptions.blame_in(self, window: Span) -> Map<Text, Int> {
 }
 
 pub spec fn Interruptions.blamed_minutes(self, system: Str, start: Int, end: Int) -> Int {
-  range_list(start, end).count(minute => @blames(system, minute))
+  range_list(start, end).count(minute => @blames_system(system, minute))
 }
 
 proof fn quiet_minutes_add_nothing(all: Interruptions, start: Int, from: Int, to: Int) {
@@ -239,7 +262,7 @@ proof fn a_share_adds_to_its_system(all: Interruptions, at: Int, start: Int, fro
   claim every system: Text {
     all.blamed_minutes(system, start, to)
       == all.blamed_minutes(system, start, from)
-        + if system == all.systems[at] { to - from } else { 0 }
+        + if system == all.sources[at].system { to - from } else { 0 }
   }
 
   decreases to - from

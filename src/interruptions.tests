@@ -1,5 +1,5 @@
-fn call(system: Str, start: Int, end: Int, held_since: Int = 0) -> Call {
-  Call { system, span: Span { start, end }, held_since }
+fn call(system: Str, start: Int, end: Int, held_since: Int = 0, page: Size = 0) -> Call {
+  Call { source: Source { page, system }, span: Span { start, end }, held_since }
 }
 
 const all_day = Span { start: 0, end: 1440 }
@@ -42,4 +42,19 @@ test "a gap is blamed on the page that closed it" {
 test "a tie is blamed on the page that's listed first" {
   merged = Interruptions([call("db", 0, 5), call("api", 0, 5)], 15)
   expect merged.blame_in(all_day) == Map.of_pairs([("db", 5)])
+}
+
+test "pages of one system each have their own minutes, with the gaps that they closed" {
+  calls = [
+    call("db", 0, 30, page: 0),
+    call("db", 10, 40, page: 1),
+    call("db", 15, 20, page: 2),
+    call("db", 50, 60, page: 3),
+    call("db", 100, 110, page: 0),
+  ]
+  merged = Interruptions(calls, 15)
+  blamed =
+    List.filled_by(4, page => merged.blamed_on(page).spans.map(span => (span.start, span.end)))
+  expect blamed == [[(0, 30), (100, 110)], [(30, 40)], [], [(40, 60)]]
+  expect merged.blame_in(all_day) == Map.of_pairs([("db", 70)])
 }
