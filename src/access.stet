@@ -66,16 +66,18 @@ fn current_role(edit tx: Tx, caller: SignedIn<Identity>) -> Role {
 }
 
 // Anyone whose token works.
-pub check Teammate {}
+pub check Teammate { account: Text, is_lead: Bool }
 
 pub Teammate is verbs.Caller<Identity> {
   checks = ["teammate"]
 
   fn admit(take by: SignedIn<Identity>, _given: (), edit tx: Tx) -> Teammate {
     claim succeeds == (current_role(caller: by) returned _)
+    claim if succeeds { result.account == account_of((old by).id) }
+    claim if succeeds { result.is_lead == (current_role(caller: by) returned :lead) }
 
-    _ = current_role(edit tx, by)
-    Teammate {}
+    role = current_role(edit tx, by)
+    Teammate { account: account_of(by.id), is_lead: role == :lead }
   }
 }
 
@@ -149,6 +151,11 @@ pub fn routines(caller: SelfOrLead) -> sql.Writable<Routines, sql.Everyone> {
 }
 
 pub fn all_routines(_: Lead) -> sql.Rows<Routines> { Routines.rows().read_only() }
+
+// A lead sees everyone's, and anyone else just their own.
+pub fn visible_routines(caller: Teammate) -> sql.Rows<Routines> {
+  Routines.rows().where("{caller.is_lead} or engineer = {caller.account}").read_only()
+}
 
 pub type Closings {}
 Closings is tables.Shared { name = "closing" }

@@ -4,7 +4,7 @@ import server/db { Tx }
 import ./access
 import ./burden { Period }
 import ./calendar { Calendar, Day }
-import ./charges { Page }
+import ./charges { Page, Rosters }
 import ./interruptions { Gap }
 import ./pages
 import ./policy { Policy }
@@ -79,20 +79,27 @@ pub fn load(edit tx: Tx, period: Period, policy: Policy) -> History {
 }
 
 pub fn History.assign(self) -> Assigned {
+  workload.assign(@rosters(), @fired(), @elapsed, @policy.merge_gap_minutes)
+}
+
+pub fn History.rosters(self) -> Rosters {
   (shifts, swaps) = (by_rotation(@shifts), by_rotation(@swaps))
   var rosters = Map<Text, Roster>()
   for name in @rotations {
     rosters[name] = Roster(shifts.get(name) else [], swaps.get(name) else [])
   }
 
-  fired = @pages.map(page => Page {
+  rosters
+}
+
+// The pages, in the order that they fired.
+pub fn History.fired(self) -> List<Page> {
+  @pages.map(page => Page {
     rotation: page.rotation,
     id: page.id,
     system: page.system,
     span: minutes_touched(page.starts_at, page.ends_at),
   })
-
-  workload.assign(rosters, fired, @elapsed, @policy.merge_gap_minutes)
 }
 
 fn by_rotation(stored: [StoredTurn]) -> Map<Text, List<Turn>> {
@@ -107,7 +114,7 @@ fn by_rotation(stored: [StoredTurn]) -> Map<Text, List<Turn>> {
 
 // A minute that's begun counts in full. A page that ends as it fires still woke someone, so it has
 // the minute that it's in.
-fn minutes_touched(start: Moment, end: Moment) -> Span {
+pub fn minutes_touched(start: Moment, end: Moment) -> Span {
   claim every minute: Minute {
     begins = minute * 60_000_000
     result.has(minute)

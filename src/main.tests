@@ -1330,6 +1330,122 @@ test "an engineer can't lower their time off by racing two amounts" {
   })
 }
 
+// ## What a page cost
+
+fn cost_of(id: Str, rotation: Str = "primary", client: TestClient = admin()) -> Reply {
+  client.get("/rotations/{rotation}/pages/cost?id={id.percent_encode()}")
+}
+
+// Lists a page's engineers, each as in "ann 45 25", with interrupted minutes and then lost sleep.
+fn costs(reply: Reply) -> List<Text> {
+  List.filled_by(reply.int_at("engineers.size"), at => {
+    (interrupted, lost) = (
+      reply.int_at("engineers.{at}.interrupted_minutes"),
+      reply.json_at("engineers.{at}.sleep_lost_minutes"),
+    )
+    "{reply.text_at("engineers.{at}.name")} {interrupted} {lost}"
+  })
+}
+
+// Ann and Bo sleep from 23:00 to 07:00 in UTC, and Cy has no routine. Ann holds both rotations,
+// apart from a swap with each of them.
+fn with_incidents(scene: fn()) {
+  inserts: Sql = """
+    insert into engineer (name, role)
+    values ('ann', 'engineer'), ('bo', 'engineer'), ('cy', 'engineer');
+    insert into routine values
+      ('ann', '2026-01-01', '+00:00', '23:00', '07:00'),
+      ('bo', '2026-01-01', '+00:00', '23:00', '07:00');
+    insert into rotation values ('primary'), ('secondary');
+    insert into shift select name, 'ann', '2026-11-02 09:00Z', '2026-12-07 09:00Z' from rotation;
+    insert into swap values
+      ('primary', '1', 0, 'bo', '2026-11-09 03:10Z', '2026-11-09 03:20Z'),
+      ('primary', '2', 1, 'cy', '2026-11-19 09:00Z', '2026-11-20 09:00Z');
+    insert into page values
+      ('primary', 'night', 'db', '2026-11-03 03:00Z', '2026-11-03 03:20Z'),
+      ('primary', 'noon', 'db', '2026-11-03 12:00Z', '2026-11-03 12:30Z'),
+      ('primary', 'bedtime', 'db', '2026-11-04 22:40Z', '2026-11-04 23:25Z'),
+      ('primary', 'first', 'db', '2026-11-06 02:00Z', '2026-11-06 02:30Z'),
+      ('secondary', 'overlapping', 'db', '2026-11-06 02:10Z', '2026-11-06 02:40Z'),
+      ('primary', 'inside', 'db', '2026-11-06 02:15Z', '2026-11-06 02:20Z'),
+      ('primary', 'merged', 'db', '2026-11-06 02:50Z', '2026-11-06 03:00Z'),
+      ('primary', 'shared', 'db', '2026-11-09 03:00Z', '2026-11-09 03:30Z'),
+      ('primary', 'left open', 'db', '2026-11-13 16:00Z', '2026-11-17 09:00Z'),
+      ('primary', 'no routine', 'db', '2026-11-20 03:00Z', '2026-11-20 03:20Z'),
+      ('primary', 'uncovered', 'db', '2026-11-01 03:00Z', '2026-11-01 03:20Z')
+    """
+  test_db.run(main, database.Migrations.steps, inserts: [inserts], scene)
+}
+
+test "each page costs the minutes that are blamed on it, and they add up to the report" {
+  with_incidents(() => {
+    expect cost_of("night").body
+      == `{"id":"night","system":"db","start":"2026-11-03T03:00:00.000Z",`
+        + `"end":"2026-11-03T03:20:00.000Z",`
+        + `"engineers":[{"name":"ann","interrupted_minutes":20,"sleep_lost_minutes":20}]}`
+
+    expected: List<(Text, Text, List<Text>)> = [
+      ("primary", "night", ["ann 20 20"]),
+      ("primary", "noon", ["ann 30 0"]),
+      ("primary", "bedtime", ["ann 45 25"]),
+      ("primary", "first", ["ann 30 30"]),
+      ("secondary", "overlapping", ["ann 10 10"]),
+      ("primary", "inside", ["ann 0 0"]),
+      ("primary", "merged", ["ann 20 20"]),
+      ("primary", "shared", ["ann 20 20", "bo 10 10"]),
+      ("primary", "left open", ["ann 5340 1920"]),
+      ("primary", "no routine", ["cy 20 null"]),
+      ("primary", "uncovered", []),
+    ]
+    var interrupted = 0, lost = 0
+    for (rotation, id, engineers) in expected {
+      reply = cost_of(id, rotation)
+      expect costs(reply) == engineers
+      if not reply.contains("ann") { continue }
+      interrupted += reply.int_at("engineers.0.interrupted_minutes")
+      lost += reply.int_at("engineers.0.sleep_lost_minutes")
+    }
+
+    report = admin().get("/engineers/ann/report?from=2026-11-01&to=2026-11-30")
+    expect interrupted == 5515 and report.int_at("engineer.total.interrupted_minutes") == 5515
+    expect lost == 2045 and report.int_at("engineer.total.sleep_lost_minutes") == 2045
+  })
+}
+
+test "a page's cost goes by the present policy, even on a closed date" {
+  with_incidents(() => {
+    expect close("2026-11-01", "2026-11-10").status() == 200
+    expect admin().patch("/policy", `{"merge_gap_minutes":5}`).status() == 200
+    expect costs(cost_of("merged")) == ["ann 10 10"]
+  })
+}
+
+test "a page's cost needs a token, and an id that its rotation has" {
+  with_incidents(() => {
+    expect cost_of("night", "unknown").status() == 404 and cost_of("overlapping").status() == 404
+    expect admin().get("/rotations/primary/pages/cost").status() == 400
+    expect cost_of("").status() == 400
+    expect cost_of("night", client: anonymous()).status() == 401
+  })
+}
+
+test "only they and the leads see what sleep a page cost someone" {
+  with_incidents(() => {
+    (ann, bo, cy) = (sign_in_as("ann"), sign_in_as("bo"), sign_in_as("cy"))
+    expect cost_of("night", client: ann).body == cost_of("night").body
+    expect costs(cost_of("shared", client: ann)) == ["ann 20 20", "bo 10 null"]
+    expect costs(cost_of("shared", client: bo)) == ["ann 20 null", "bo 10 10"]
+    expect costs(cost_of("shared", client: cy)) == ["ann 20 null", "bo 10 null"]
+    expect costs(cost_of("noon", client: cy)) == ["ann 30 null"]
+
+    lee = add_engineer("lee", "lead")
+    expect costs(cost_of("shared", client: lee)) == ["ann 20 20", "bo 10 10"]
+    ask = lee.new_request("GET", "/rotations/primary/pages/cost?id=shared", "\{}")
+    demote = admin().new_request("PUT", "/engineers/lee", `{"role":"engineer"}`)
+    expect costs(send_across(ask, demote)) == ["ann 20 null", "bo 10 null"]
+  })
+}
+
 // ## Against the model
 
 fn on_clock(minutes: Int) -> Text { "{(minutes / 60).zero_pad(2)}:{(minutes % 60).zero_pad(2)}" }
@@ -1571,7 +1687,8 @@ fn requests_of_a_lead(lee: TestClient) -> List<Call> {
 fn requests_of_a_teammate(lee: TestClient) -> List<Call> {
   paths: List<Text> = [
     "/policy", "/rotations", "/rotations/primary", "/rotations/primary/swaps",
-    "/rotations/primary/pages", "/engineers/lee/routines", "/engineers/lee/balance",
+    "/rotations/primary/pages", "/rotations/primary/pages/cost?id=old", "/engineers/lee/routines",
+    "/engineers/lee/balance",
   ]
   paths.map(path => lee.new_request("GET", path, "\{}"))
 }
@@ -1649,6 +1766,7 @@ test "no reply to Ann depends on Bo's sleeping hours or balance, or on whether h
       "/engineers/ann/report{night}",
       "/engineers/bo/report{night}",
       "/report{night}",
+      "/rotations/primary/pages/cost?id=p",
     ])
   })
 }

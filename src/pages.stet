@@ -19,7 +19,7 @@ pub fn add_routes(edit router: access.Router) {
 pub const longest_page = 24h * 31
 
 // It starts when it fired, and ends when the engineer was done with it.
-data Page is Json { id: Label, system: Label, start: Moment, end: Moment }
+pub data Page is Json { id: Label, system: Label, start: Moment, end: Moment }
 
 Page is Row {
   start as "starts_at"
@@ -37,6 +37,10 @@ fn list_pages(
 ) -> db.Page<Page> {
   uploads.check_rotation(edit tx, rotation)
   tx.page<Page>(access.pages().where("rotation = {rotation}"), "starts_at, id", paging.page())
+}
+
+pub fn find(edit tx: Tx, rotation: Str, id: Str) -> Page? {
+  tx.one<Page>("select * from {access.pages()} where rotation = {rotation} and id = {id}")
 }
 
 // A page whose id is known is corrected, so exports that overlap add nothing twice.

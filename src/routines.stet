@@ -7,7 +7,7 @@ import time { Date }
 import server/db { Tx }
 import server/row
 import server/verbs { Verbs }
-import ./access { Lead, SelfOrLead }
+import ./access { Lead, SelfOrLead, Teammate }
 import ./calendar { Calendar, MinuteOfDay, Offset, Routine }
 
 pub fn add_routes(edit router: access.Router) {
@@ -90,7 +90,15 @@ data RoutineRow is Row { engineer: Text, recorded: Recorded }
 
 // By name, for those who have recorded a routine.
 pub fn all_calendars(edit tx: Tx, lead: Lead) -> Map<Text, Calendar> {
-  stored = tx.all<RoutineRow>("select * from {access.all_routines(lead)}")
+  by_engineer(tx.all<RoutineRow>("select * from {access.all_routines(lead)}"))
+}
+
+// The same, for those whose routines the caller may see.
+pub fn visible_calendars(edit tx: Tx, caller: Teammate) -> Map<Text, Calendar> {
+  by_engineer(tx.all<RoutineRow>("select * from {access.visible_routines(caller)}"))
+}
+
+fn by_engineer(stored: [RoutineRow]) -> Map<Text, Calendar> {
   var calendars = Map<Text, Calendar>()
   for engineer, theirs in stored.group_by(each => copy each.engineer) {
     calendars[engineer] =
