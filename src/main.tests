@@ -1412,6 +1412,44 @@ test "each page costs the minutes that are blamed on it, and they add up to the 
   })
 }
 
+test "pages with the same id and times are told apart, and the tie goes by rotation" {
+  with_incidents(() => {
+    id = "a+b&c/50% é"
+    twin = page_at(id, "db", in_2026("11-24T03:00"), in_2026("11-24T03:20"))
+    _ = (post_pages([twin], "secondary"), post_pages([twin]))
+    expect costs(cost_of(id)) == ["ann 20 20"] and costs(cost_of(id, "secondary")) == ["ann 0 0"]
+  })
+}
+
+test "a page's cost covers all of the longest page, and one that's over at once on any date" {
+  with_incidents(() => {
+    _ = put_shifts([
+      `{"engineer":"ann","start":"0000-01-01T00:00:00Z","end":"2027-03-01T00:00:00Z"}`,
+    ])
+    _ = post_pages([
+      page_at("longest", "db", "2026-12-20T03:00:00Z", "2027-01-20T03:00:00Z"),
+      page_at("inside it", "db", "2027-01-20T02:50:00Z", "2027-01-20T03:05:00Z"),
+      page_at("earliest", "db", "0000-01-01T00:00:00Z", "0000-01-01T00:00:00Z"),
+    ])
+    expect costs(cost_of("longest")) == ["ann {31 * 24 * 60} {31 * 8 * 60}"]
+    expect costs(cost_of("inside it")) == ["ann 5 5"] and costs(cost_of("earliest")) == ["ann 1 1"]
+  })
+}
+
+test "a page costs the sleep in its merged gap, even in a night two dates before it" {
+  with_incidents(() => {
+    // She sleeps from 03:00 to 11:00 in UTC, and that night has the date before.
+    hours = `{"utc_offset":"-12:00","bedtime":"15:00","wake_time":"23:00"}`
+    _ = admin().put("/engineers/ann/routines/2026-01-01", hours)
+    _ = admin().patch("/policy", `{"merge_gap_minutes":1440}`)
+    _ = post_pages([
+      page_at("1", "db", in_2026("11-24T01:00"), in_2026("11-24T01:10")),
+      page_at("2", "db", in_2026("11-25T01:10"), in_2026("11-25T01:20")),
+    ])
+    expect costs(cost_of("1")) == ["ann 10 0"] and costs(cost_of("2")) == ["ann 1450 480"]
+  })
+}
+
 test "a page's cost goes by the present policy, even on a closed date" {
   with_incidents(() => {
     expect close("2026-11-01", "2026-11-10").status() == 200
@@ -1529,6 +1567,47 @@ test "reports on random histories match the model, for any period" {
   lost = model.names.sum(name => whole.get("{name}.sleep_lost_minutes") else 0)
   expect lost > 0
     and lost == model.systems.sum(name => whole.get("{name}.sleep_lost_minutes") else 0)
+}
+
+test "each page's cost in random histories matches the model, and they add up to the reports" {
+  set_time_limit(5m)
+  seed = each(0..18)
+  world = model.random_world(seed)
+  outcome = world.outcome()
+  with_server(() => {
+    upload_world(world)
+    clients = model.names.map(sign_in_as)
+    var shown = List<Reply>()
+    for at, each in world.pages {
+      (id, rotation) = (model_reports.page_id(at), model.rotations[each.rotation])
+      reply = cost_of(id, rotation)
+      expect reply.body == model_reports.for_page(world, outcome, at, none)
+      shown.push(reply)
+
+      viewer = at % clients.size
+      expect cost_of(id, rotation, clients[viewer]).body
+        == model_reports.for_page(world, outcome, at, viewer)
+    }
+
+    for engineer, name in model.names {
+      if not world.has_routine(engineer) { continue }
+      report = admin().get("/engineers/{name}/report{dates(0, model.day_count - 1)}")
+      for field in ["interrupted_minutes", "sleep_lost_minutes"] {
+        expect shown.sum(reply => cost_to(name, reply, field))
+          == report.int_at("engineer.total.{field}")
+      }
+    }
+  })
+}
+
+fn cost_to(name: Str, reply: Reply, field: Str) -> Int {
+  for at in 0..reply.int_at("engineers.size") {
+    if reply.text_at("engineers.{at}.name") == name {
+      return reply.int_at("engineers.{at}.{field}")
+    }
+  }
+
+  0
 }
 
 // Puts a reply as the model does.

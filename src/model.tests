@@ -127,13 +127,19 @@ fn World.holders(self) -> List<List<Int?>> {
   holders
 }
 
-data Blame { system: Int, rotation: Int, reached_at: Int }
+data Blame { page: Int, system: Int, rotation: Int, reached_at: Int }
 
 // For each minute, what the engineer was interrupted by.
 fn World.blame(self, holders: [List<Int?>], engineer: Int) -> List<Blame?> {
   var blame = List<Blame?>.filled(minute_count, none), arrivals = List<Blame>()
-  for page in @pages {
-    var cause = Blame { system: page.system, rotation: page.rotation, reached_at: page.start() }
+  for position, page in @pages {
+    var cause = Blame {
+      page: position,
+      system: page.system,
+      rotation: page.rotation,
+      reached_at: page.start(),
+    }
+
     for minute in page.start()..page.end() {
       if holders[page.rotation][minute] != engineer {
         cause.reached_at = minute + 1
@@ -200,17 +206,23 @@ pub data Night {
 }
 
 pub data Outcome {
+  pages: List<Totals>,        // What each of the world's pages cost each engineer.
   days: List<Totals>,         // Day 0 is a Saturday.
   nights: List<Night> = [],   // Those for any part of which their engineer was on call.
   uncovered: List<Int> = [],  // These are positions in the world's pages.
 }
 
 pub fn World.outcome(self) -> Outcome {
-  var outcome = Outcome { days: List.filled(day_count, Totals()) }
+  var outcome = Outcome {
+    pages: List.filled(@pages.size, Totals()),
+    days: List.filled(day_count, Totals()),
+  }
+
   holders = @holders()
   for engineer in 0..names.size {
     blame = @blame(holders, engineer)
     @count_days(edit outcome.days, holders, blame, engineer)
+    @count_pages(edit outcome.pages, holders, blame, engineer)
     if @has_routine(engineer) { @count_nights(edit outcome, holders, blame, engineer) }
   }
 
@@ -222,6 +234,24 @@ pub fn World.outcome(self) -> Outcome {
   }
 
   outcome
+}
+
+fn World.count_pages(
+  self,
+  edit pages: [Totals],
+  holders: [List<Int?>],
+  blame: [Blame?],
+  engineer: Int,
+) {
+  for position, page in @pages {
+    held = holders[page.rotation][page.start()..page.end()].count(holder => holder == engineer)
+    count(edit pages[position], names[engineer], "held_minutes", held)
+  }
+
+  for minute in blame {
+    cause = minute else continue
+    count(edit pages[cause.page], names[engineer], "interrupted_minutes")
+  }
 }
 
 fn World.count_days(
@@ -291,6 +321,7 @@ fn World.count_nights(
         if holders.any(rotation => rotation[minute] == engineer) { was_on_call = true }
         if blame[minute] is some(cause) {
           night.lost_by_system.increment(systems[cause.system])
+          count(edit outcome.pages[cause.page], names[engineer], "sleep_lost_minutes")
           rest = 0
         }
 

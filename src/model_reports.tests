@@ -166,3 +166,26 @@ fn night_json(night: Night) -> Text {
     ("sleep_lost_by_system", json.encode(night.lost_by_system)),
   ])
 }
+
+// `viewer` is the engineer who asks, or none for a lead.
+pub fn for_page(world: World, outcome: Outcome, position: Int, viewer: Int?) -> Text {
+  (page, totals) = (world.pages[position], outcome.pages[position])
+  var engineers = List<Text>()
+  for engineer, name in model.names {
+    if amount(totals, name, "held_minutes") == 0 { continue }
+    is_shown = world.has_routine(engineer) and (viewer is none or viewer == engineer)
+    lost: Text = if is_shown { "{amount(totals, name, "sleep_lost_minutes")}" } else { "null" }
+    engineers.push(named(name, [
+      ("interrupted_minutes", "{amount(totals, name, "interrupted_minutes")}"),
+      ("sleep_lost_minutes", lost),
+    ]))
+  }
+
+  object([
+    ("id", json.quote(page_id(position))),
+    ("system", json.quote(model.systems[page.system])),
+    ("start", json.encode(model_time(0) + 1s * page.start_second)),
+    ("end", json.encode(model_time(0) + 1s * page.end_second)),
+    ("engineers", array(engineers)),
+  ])
+}
