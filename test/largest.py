@@ -1,5 +1,5 @@
 #!/usr/bin/env python3
-"""Sends the built server its largest uploads, and asks for its longest reports and closing."""
+"""Sends the built server its largest uploads, and asks for its longest reports, closing and page."""
 import json, os, subprocess, sys, time, urllib.error, urllib.request
 from datetime import datetime, timedelta, timezone
 
@@ -131,10 +131,34 @@ def check():
     print(f"{page_count} pages")
 
 
+def check_longest_page():
+    """It changes hands every minute, and has a full upload of other pages inside it."""
+    minutes = 31 * 24 * 60
+    shifts, count = fullest("shifts", lambda n: {"engineer": engineer(n), **stretch(n, 1)})
+    assert count >= minutes
+    call("PUT", "/rotations/busy", shifts, 204)
+    pages, _ = fullest(
+        "pages",
+        lambda n: {"id": str(n), "system": "db", **stretch(n % (minutes - 5), 5 if n else minutes)},
+    )
+    call("POST", "/rotations/busy/pages", pages, 204)
+
+    # It fired first, so it has all of the blame.
+    costs = call("GET", "/rotations/busy/pages/cost?id=0")["engineers"]
+    report = call("GET", f"/report?from={date(0)}&to={date(31)}")
+    fields = ["interrupted_minutes", "sleep_lost_minutes"]
+    assert costs == [
+        {"name": each["name"], **{field: each["total"][field] for field in fields}}
+        for each in sorted(report["engineers"], key=lambda each: each["name"])
+    ]
+    assert [sum(cost[field] for cost in costs) for field in fields] == [minutes, minutes // 3]
+
+
 server = subprocess.Popen([os.environ["PROGRAM"]], env={**os.environ, "ADMIN_TOKEN": TOKEN})
 try:
     wait_until_healthy()
     check()
+    check_longest_page()
 finally:
     server.terminate()
     server.wait()
