@@ -91,16 +91,18 @@ pub fn assign(rosters: Rosters, pages: [Page], elapsed: Span?, gap: Gap) -> Assi
 
   claim result.uncovered == pages.filter(page => is_uncovered(rosters, page))
 
-  charged = charges.by_engineer(rosters, pages, gap)
+  var charged = charges.by_engineer(rosters, pages, gap)
   on_call = on_call_by_engineer(rosters, elapsed)
   (fired, uncovered) = fired_by_engineer(rosters, pages)
 
   var workloads = Map<Text, Workload>()
   for engineer in charged.keys() + on_call.keys() {
     if workloads.has(engineer) { continue }
+
+    // The interruptions are moved, since a copy would lower how many pages a report has room for.
     workloads[engineer] = Workload {
       on_call: Timeline.union(on_call.get(engineer) else []),
-      interruptions: charged.get(engineer) else Interruptions([], gap),
+      interruptions: charged.swap_remove(engineer) else Interruptions([], gap),
       pages: fired.get(engineer) else [],
     }
   }
