@@ -48,10 +48,10 @@ pub data Night { day: Day, span: Span, rest: Rest }
 
 pub data Engineer { calendar: Calendar, workload: Workload, policy: Policy }
 
-spec fn Period.days(self) -> [Int] { range_list(@first, @end) }
+pub spec fn Period.days(self) -> [Int] { range_list(@first, @end) }
 
 // The night that ends on this day. If there's none, it costs nothing.
-spec fn Engineer.rest_on(self, day: Int) -> Rest {
+pub spec fn Engineer.rest_on(self, day: Int) -> Rest {
   no_night = Rest { longest_minutes: 0, lost_minutes: 0, recovery_minutes: 0 }
   date = Day.of(day) else return no_night
   span = @calendar.night(date) else return no_night

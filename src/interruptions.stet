@@ -269,3 +269,62 @@ proof fn a_share_adds_to_its_system(all: Interruptions, at: Int, start: Int, fro
 
   if from < to { a_share_adds_to_its_system(all, at, start, from, to - 1) }
 }
+
+pub spec fn Interruptions.page_minutes(self, page: Int, start: Int, end: Int) -> Int {
+  range_list(start, end).count(minute => @blames_page(page, minute))
+}
+
+// A minute is blamed on one page at most, and only if it was interrupted.
+pub proof fn blame_is_undivided(all: Interruptions) {
+  claim every page: Int {
+    every minute: Int {
+      if all.blames_page(page, minute) { covers(all.timeline.spans, minute) }
+    }
+  }
+
+  claim every source: Source {
+    every minute: Int {
+      if all.blames(source, minute) {
+        every page: Int { all.blames_page(page, minute) == (page == source.page) }
+      }
+    }
+  }
+}
+
+// Together, the pages are blamed for each interrupted minute once.
+pub proof fn pages_add_up(all: Interruptions, page_count: Int, start: Int, end: Int) {
+  require start <= end, page_count >= 0
+  require every page: Int {
+    every minute: Int {
+      if all.blames_page(page, minute) { 0 <= page < page_count }
+    }
+  }
+
+  claim range_list(0, page_count).sum(page => all.page_minutes(page, start, end))
+    == all.timeline.minutes_between(start, end)
+  decreases end - start
+
+  spec pages = range_list(0, page_count)
+  if start == end {
+    sum_bounds(pages, page => all.page_minutes(page, start, end), 0, 0)
+    return
+  }
+
+  pages_add_up(all, page_count, start, end - 1)
+  match all.shares.find_where(share => share.has(end - 1)) {
+    some(at) => {
+      prove all.blames_page(all.sources[at].page, end - 1)
+      sum_differs_at(
+        pages,
+        all.sources[at].page,
+        page => all.page_minutes(page, start, end),
+        page => all.page_minutes(page, start, end - 1),
+      )
+    }
+    none => sum_same(
+      pages,
+      page => all.page_minutes(page, start, end),
+      page => all.page_minutes(page, start, end - 1),
+    )
+  }
+}

@@ -69,6 +69,12 @@ pub fn assign(rosters: Rosters, pages: [Page], elapsed: Span?, gap: Gap) -> Assi
     are_fair(workload.interruptions, rosters, pages, gap, engineer)
   }
 
+  // A page's cost is worked out from these same interruptions.
+  spec all_charged = charges.by_engineer(rosters, pages, gap)
+  claim every engineer, workload in result.workloads {
+    workload.interruptions == (all_charged.get(engineer) else Interruptions([], gap))
+  }
+
   claim every engineer: Text {
     every minute: Int {
       if is_paged(rosters, pages, engineer, minute)
@@ -97,6 +103,14 @@ pub fn assign(rosters: Rosters, pages: [Page], elapsed: Span?, gap: Gap) -> Assi
 
   var workloads = Map<Text, Workload>()
   for engineer in charged.keys() + on_call.keys() {
+    invariant every name: Text {
+      if not workloads.has(name) { charged.get(name) == all_charged.get(name) }
+    }
+
+    invariant every name, workload in workloads {
+      workload.interruptions == (all_charged.get(name) else Interruptions([], gap))
+    }
+
     if workloads.has(engineer) { continue }
 
     // The interruptions are moved, since a copy would lower how many pages a report has room for.
