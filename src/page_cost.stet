@@ -4,7 +4,7 @@ import ./burden { Engineer, Period }
 import ./calendar { Calendar, Day }
 import ./charges { Page, Rosters, are_fair, holds }
 import ./interruptions { Gap, Interruptions }
-import ./spans { Span, covers, minutes_per_day }
+import ./spans { Span, minutes_per_day }
 import ./timeline { Timeline }
 
 pub data Cost { name: Text, interrupted_minutes: Int, sleep_lost_minutes: Int? }
@@ -23,16 +23,19 @@ spec fn was_reached(rosters: Rosters, page: Page, name: Str) -> Bool {
   any minute in page.span.start..page.span.end { holds(rosters, page, name, minute) }
 }
 
+// How many of someone's minutes are blamed on the page at this position.
 spec fn minutes_to(theirs: Interruptions, position: Int, page: Span, gap: Int) -> Int {
   theirs.page_minutes(position, page.start - gap, page.end)
 }
 
+// How many of those are in the night that ends on this day.
 spec fn night_to(theirs: Interruptions, position: Int, calendar: Calendar, day: Int) -> Int {
   date = Day.of(day) else return 0
   night = calendar.night(date) else return 0
   theirs.page_minutes(position, night.start, night.end)
 }
 
+// How many of those are in any night.
 spec fn sleep_to(theirs: Interruptions, position: Int, page: Span, calendar: Calendar) -> Int {
   range_list(page.start.floor_div(1440) - 2, page.end.floor_div(1440) + 3)
     .sum(day => night_to(theirs, position, calendar, day))
@@ -76,9 +79,7 @@ fn holders(rosters: Rosters, page: Page) -> Set<Text> {
   claim every name: Text { result.has(name) == was_reached(rosters, page, name) }
 
   rotation = rosters.get(page.rotation) else panic("every page's rotation has a roster")
-  parts = rotation.divide(page.span)
-  prove every part in parts { holds(rosters, page, part.engineer, part.span.start) }
-  Set.of(parts.map(part => copy part.engineer))
+  Set.of(rotation.divide(page.span).map(part => copy part.engineer))
 }
 
 spec fn is_right(
@@ -170,6 +171,7 @@ pub proof fn costs_add_up(
   sleep_adds_up(engineer, pages, gap, period)
 }
 
+// The period has the page's dates in UTC, and two more on either side.
 spec fn has_dates_of(period: Period, page: Span) -> Bool {
   period.first <= page.start.floor_div(1440) - 2 and page.end.floor_div(1440) + 3 <= period.end
 }
@@ -252,11 +254,6 @@ proof fn sleep_adds_up(engineer: Engineer, pages: [Page], gap: Gap, period: Peri
     a_night_adds_up(engineer, pages, gap, day)
   }
 
-  sum_same(
-    range_list(0, pages.size),
-    at => sleep_to(theirs, at, pages[at].span, own),
-    at => period.days().sum(day => night_to(theirs, at, own, day)),
-  )
   sum_by_rows_or_columns(
     range_list(0, pages.size),
     period.days(),
@@ -305,12 +302,7 @@ proof fn other_nights_cost_nothing(
 
   spec first = page.start.floor_div(1440) - 2
   spec end = page.end.floor_div(1440) + 3
-  prove every day in period.first..period.end {
-    first <= day < end or night_to(theirs, at, own, day) == 0
-  }
 
-  range_list_join(period.first, first, period.end)
-  range_list_join(first, end, period.end)
   sum_bounds(range_list(period.first, first), day => night_to(theirs, at, own, day), 0, 0)
   sum_bounds(range_list(end, period.end), day => night_to(theirs, at, own, day), 0, 0)
 }
