@@ -35,6 +35,7 @@ In another shell with the same ADMIN_TOKEN:
 
     api GET '/report?from=2026-11-01&to=2026-11-30'
     api GET '/engineers/ann/report?from=2026-11-01&to=2026-11-30'
+    api GET '/rotations/primary/pages/cost?id=p1'
 
 The first page left Ann a longest rest of four hours, so she has earned 120 minutes. The second fell
 to Bo, for whom it was seven in the evening, so only `db` cost any sleep.
@@ -72,6 +73,7 @@ Send a token as `Authorization: Bearer …`. ADMIN_TOKEN acts as a lead. "Team" 
 | `GET /rotations/:name/swaps`, `…/pages` | Team | Lists them |
 | `POST /rotations/:name/swaps`, `…/pages` | Leads | Adds them, and corrects those whose `id` is known |
 | `DELETE /rotations/:name/swaps?id=`, `…/pages?id=` | Leads | Deletes one |
+| `GET /rotations/:name/pages/cost?id=` | Team | Shows whom one page reached, and what it cost each of them |
 | `GET /report?from=&to=` | Leads | Ranks engineers by recovery time, and systems by lost sleep |
 | `GET /engineers/:name/report?from=&to=` | Self, leads | Their totals, each week, and each night on call |
 | `GET /closings` | Leads | Lists each closing's dates and policy, earliest first |
@@ -88,10 +90,11 @@ A list that has `items` comes 1,000 at a time. Send its `next` as `?after=` for 
 `{"error": …}`, with a `field` such as `pages[3].end` if one is at fault.
 
 An upload may be 4 MiB, and a report may cover 3,660 days. One over 200,000 pages takes about two
-seconds. With twice that many it gets 507, so ask for shorter periods, whose totals add up. An
+seconds. Past about 450,000 it gets 507, so ask for shorter periods, whose totals add up. An
 engineer's report reads the whole team's pages, so it has the same limit. A shorter period doesn't
 help if millions of handovers fall inside pages, as when 100 month-long pages cross one-minute shifts.
-Tens of thousands of swaps that all overlap make a report slow, too: 168,000 take 20 seconds.
+Tens of thousands of swaps that all overlap make a report slow, too: 168,000 take 20 seconds. A page's
+cost has the limits of a report on its dates and two more on either side.
 
 Closing, showing a closing and correcting one each work out its report, so they have the same limits,
 and a closing that outgrows them can't be shown or corrected. Close a month or a quarter at a time.
@@ -130,6 +133,10 @@ Closing and correcting also hold one of the server's cores meanwhile, so some ot
   `lost_weekend_minutes`. Both days go to the period that has the Saturday.
 - **Systems.** Each minute is blamed on the open page that reached the person first, and a merged
   gap on the first page that merges across it. A night counts for each system that's blamed for some of it.
+- **A page's cost** lists everyone who held its rotation for any minute of it, by name. Their
+  `interrupted_minutes` are those that are blamed on that page, which may be none, and
+  `sleep_lost_minutes` is how many of them fell in their nights. That's null if they have no routine,
+  or if it's asked for by anyone but them or a lead. It covers the whole page, under the present policy.
 - **Per week on call** is for each 168 hours. Holding two rotations at once counts once, and shifts
   that are yet to come don't count.
 - **Nothing is guessed.** The team's report lists `uncovered_pages`, which fired with nobody on call,
@@ -145,9 +152,9 @@ values, before those are saved or written as JSON. They don't say that a request
 
 - **Who is charged (1).** A minute of a rotation is held by the last swap that has it, or else by the
   shift. An engineer's interruptions have exactly the minutes of pages whose rotation they held then,
-  and those between two of their pages that merge. Each is blamed on the system of a page whose
-  rotation they held in that minute. A page is counted once, for whoever held the shift when it fired
-  or else as uncovered.
+  and those between two of their pages that merge. Each is blamed on a page whose rotation they held in
+  that minute, and on that page's system. A page is counted once, for whoever held the shift when it
+  fired or else as uncovered.
 - **No minute twice (2).** Interrupted minutes and minutes on call are each counted once in a night, a
   weekend or a period. No minute is in two of someone's nights, or two of their days.
 - **Local time (3).** A day starts at midnight by the engineer's clock, unless the offset has just gone
@@ -162,6 +169,10 @@ values, before those are saved or written as JSON. They don't say that a request
   everyone who has a routine and a burden. Lost weekends, and the other totals, are proved too.
 - **Blame adds up (5).** Each interrupted minute is blamed on one system. The systems' lost sleep adds
   up to the engineers' in the team's report, and to each night's in an engineer's.
+- **A page's cost (12).** It lists, once each, just those who held a minute of the page, with the minutes
+  and the sleep that are blamed on it. Over the same rosters and pages, someone's costs add up to their
+  interrupted minutes and lost sleep in any period that has the pages' dates in UTC, and two more on
+  either side. That a page costs the same when only the rows near it are read is only tested.
 - A page has the minutes that it touches, and the days that are read around a period are enough for
   any routine and merge gap.
 - **Balances (9).** An engineer's balance is the sum of the grants that it lists, less its time off.
@@ -173,7 +184,8 @@ values, before those are saved or written as JSON. They don't say that a request
   exactly when it would lower that balance and leave it below zero, or raise it without a lead.
 - **Access (7, 8, 11).** The check on an engineer's routes admits them, and nobody else but a lead, and
   the check on a lead's routes admits only a lead. Every check asks for the token's present role,
-  and admits nobody if that fails. The query that finds the role is only tested.
+  and admits nobody if that fails. The query that finds the role is only tested. A page's cost has no
+  lost sleep for anyone whose routines weren't read, but which are read for a caller is only tested.
 
 **Checked by the database** at each commit, whatever wrote the rows: a rotation's shifts don't overlap,
 shifts and swaps have whole minutes, and no page lasts over 31 days. No two closings share a date (10),
@@ -190,7 +202,9 @@ check in hand. Only src/balances.stet can write time off.
   the reports: each system's own figures, the list of weeks, which quiet nights are listed, a night's
   date, times and longest rest as they're shown, rates, ranks, and the lists of what couldn't be judged.
   Whole reports on random histories are compared, through HTTP and Postgres, with a model that goes
-  through every minute.
+  through every minute. So is each page's cost, with the order of its names, as a lead and an engineer
+  see it, and the costs are added up and compared with the reports. test/largest.py asks for that of
+  the longest page.
 - **Uploads (6).** Those of shifts, swaps and pages are each tried with crashes, lost replies and
   repeats. Those of shifts and swaps race each other in hundreds of orders, and a report races a
   deletion. test/largest.py sends the largest to the built server, and test/races.py finds no deadlock
