@@ -90,11 +90,12 @@ A list that has `items` comes 1,000 at a time. Send its `next` as `?after=` for 
 `{"error": …}`, with a `field` such as `pages[3].end` if one is at fault.
 
 An upload may be 4 MiB, and a report may cover 3,660 days. One over 200,000 pages takes about two
-seconds. Past about 450,000 it gets 507, so ask for shorter periods, whose totals add up. An
-engineer's report reads the whole team's pages, so it has the same limit. A shorter period doesn't
-help if millions of handovers fall inside pages, as when 100 month-long pages cross one-minute shifts.
-Tens of thousands of swaps that all overlap make a report slow, too: 168,000 take 20 seconds. A page's
-cost has the limits of a report on its dates and two more on either side.
+seconds. Past about 450,000 it gets 507, or past about 300,000 if ids and systems' names are as long as
+a UUID. Then ask for shorter periods, whose totals add up. An engineer's report reads the whole team's
+pages, so it has the same limit. A shorter period doesn't help if millions of handovers fall inside
+pages, as when 100 month-long pages cross one-minute shifts. Tens of thousands of swaps that all overlap
+make a report slow, too: 168,000 take 20 seconds. A page's cost has the limits of a report on its dates
+and two more on either side.
 
 Closing, showing a closing and correcting one each work out its report, so they have the same limits,
 and a closing that outgrows them can't be shown or corrected. Close a month or a quarter at a time.
@@ -128,7 +129,8 @@ Closing and correcting also hold one of the server's cores meanwhile, so some ot
   change is a move, and covers the whole night, so date it by the first morning in the new place.
 - **Nights.** A night is a person's sleeping hours, and has the date on which it ends. It's
   *disturbed* if any of it was interrupted, and *broken* if its longest rest was also below the
-  threshold. A broken night earns the shortfall as recovery time.
+  threshold. A broken night earns the shortfall as recovery time. A night that's shorter than the
+  threshold is measured against its own length.
 - **Weekends.** A local Saturday and Sunday are *lost* if their interruptions add up to
   `lost_weekend_minutes`. Both days go to the period that has the Saturday.
 - **Systems.** Each minute is blamed on the open page that reached the person first, and a merged
@@ -144,48 +146,52 @@ Closing and correcting also hold one of the server's cores meanwhile, so some ot
 
 ## What's proved, and what's tested
 
-The numbers are those of the rules in NOTES.md. The proofs hold for all inputs. They begin once the
-stored rows have been read into rosters, pages, routines, grants and days off, and end at a reply's
-values, before those are saved or written as JSON. They don't say that a request can't fail, as a huge report does.
+The numbers are those of the rules in NOTES.md.
+
+The proofs are about the calculations, and hold for any shifts, pages, routines and grants. **The code
+around them is only tested:** that a request reads the right rows, hands over the right page, balance
+and policy, and saves or sends the answer unchanged. Nor do the proofs say that a request can't fail, as
+a huge report does.
 
 **Proved**
 
-- **Who is charged (1).** A minute of a rotation is held by the last swap that has it, or else by the
-  shift. An engineer's interruptions have exactly the minutes of pages whose rotation they held then,
-  and those between two of their pages that merge. Each is blamed on a page whose rotation they held in
-  that minute, and on that page's system. A page is counted once, for whoever held the shift when it
-  fired or else as uncovered.
+- **Who is charged (1).** Each minute of a rotation is held by the last swap that has it, or else by the
+  shift. An engineer is charged for exactly the minutes of pages that they held, and the gaps between
+  their pages that merge. A page has each minute that it touches. It's counted once: for whoever held the
+  shift when it fired, or else as uncovered.
 - **No minute twice (2).** Interrupted minutes and minutes on call are each counted once in a night, a
   weekend or a period. No minute is in two of someone's nights, or two of their days.
-- **Local time (3).** A day starts at midnight by the engineer's clock, unless the offset has just gone
-  forward by over 24 hours. A night is that date's sleeping hours, less any that come before an earlier
-  night's end. When only the offset changes, by up to an hour and after four steady days, the night has
-  just the minutes in which the clock on the wall shows those hours, unless they begin or end between
-  01:00 and 03:00.
-- **Recovery time (4).** A night's longest rest is an uninterrupted stretch of it, and there's none
-  longer. It earns the shortfall exactly when it was interrupted and that rest is below the threshold.
-  A report's recovery time, lost sleep, and broken and disturbed nights are the totals over all of the
-  period's nights, by that engineer's own pages and routines. The team's report lists, just once,
-  everyone who has a routine and a burden. Lost weekends, and the other totals, are proved too.
-- **Blame adds up (5).** Each interrupted minute is blamed on one system. The systems' lost sleep adds
-  up to the engineers' in the team's report, and to each night's in an engineer's.
+- **Local time (3).** While someone's routine stays the same, their day starts at their own midnight, and
+  their night is their sleeping hours. So it is through daylight saving too, if nothing else has changed
+  for four days, and they don't go to bed or get up between 01:00 and 03:00. Around other changes of
+  routine, which offset applies is partly proved, so take it as only tested.
+- **Recovery time (4).** A night's longest rest is its longest uninterrupted stretch. A night earns time
+  exactly when it was interrupted and that rest is below the threshold. It earns what the rest lacks of
+  the threshold, or of the whole night if that's shorter.
+- **Each engineer's totals** in a report, from recovery time to lost weekends, are the sums over the
+  period's days and nights, by their own pages and routines. The team's report lists, just once, everyone
+  who has a routine and something to show.
+- **Blame adds up (5).** Each interrupted minute is blamed on one page that the person held, and on its
+  system. The systems' lost sleep adds up to the engineers' in the team's report, and to each night's in
+  an engineer's. Where pages overlap, that the first to reach them is blamed is only tested.
 - **A page's cost (12).** It lists, once each, just those who held a minute of the page, with the minutes
-  and the sleep that are blamed on it. Over the same rosters and pages, someone's costs add up to their
-  interrupted minutes and lost sleep in any period that has the pages' dates in UTC, and two more on
-  either side. That a page costs the same when only the rows near it are read is only tested.
-- A page has the minutes that it touches, and the days that are read around a period are enough for
-  any routine and merge gap.
+  and the sleep that are blamed on it. What all the pages cost someone adds up to the interrupted minutes
+  and lost sleep in their report. The proof needs a report that has the pages' dates in UTC and two more
+  on either side, which is more than rule 12 asks for.
+- **Reading enough days.** A report or a page's cost reads only the days near its own. Those days
+  cover all of its nights and weekends, with a merge gap to spare. That reading the other days would
+  change nothing is only tested.
 - **Balances (9).** An engineer's balance is the sum of the grants that it lists, less its time off.
-- **Grants (10).** What's worked out as someone's earnings is the recovery time of their own nights,
-  unless the report lists them as without a routine. A new closing's list of grants has just that, once
-  for each who earned any. A correction is accepted only for that number, and brings the grant to it.
-  A closing lists, once each, just those for whom granted or earned isn't 0.
-- **Time off (10).** Time off is saved only after it's been judged against a balance. It's refused
-  exactly when it would lower that balance and leave it below zero, or raise it without a lead.
-- **Access (7, 8, 11).** The check on an engineer's routes admits them, and nobody else but a lead, and
-  the check on a lead's routes admits only a lead. Every check asks for the token's present role,
-  and admits nobody if that fails. The query that finds the role is only tested. A page's cost has no
-  lost sleep for anyone whose routines weren't read, but which are read for a caller is only tested.
+- **Grants (10).** Someone's earnings are the recovery time of their own nights, unless the report lists
+  them as without a routine. A new closing works out one grant of that amount for each who earned any. A
+  correction is accepted only for that amount, and works out the difference from what was granted. A
+  closing lists, once each, just those for whom granted or earned isn't 0.
+- **Time off (10).** It's judged against a balance before it's saved, and is refused in just two cases:
+  taking more would leave the balance below zero, or someone who isn't a lead asks to take less.
+- **Access (7, 8, 11).** The check for "Self, leads" admits that engineer, and nobody else but a lead. The
+  check for "Leads" admits only a lead. Every check asks for the token's present role, and admits nobody
+  if that fails. Finding a token's owner and role is only tested. So are which check each route has, and
+  that a page's cost hides a person's lost sleep from their teammates.
 
 **Checked by the database** at each commit, whatever wrote the rows: a rotation's shifts don't overlap,
 shifts and swaps have whole minutes, and no page lasts over 31 days. No two closings share a date (10),
@@ -197,14 +203,12 @@ check in hand. Only src/balances.stet can write time off.
 
 **Only tested**
 
-- Reading the right rows into rosters and routines, which days a request's dates stand for, which are
-  Saturdays and Mondays, and that of several pages the one that reached the person first is blamed. In
-  the reports: each system's own figures, the list of weeks, which quiet nights are listed, a night's
-  date, times and longest rest as they're shown, rates, ranks, and the lists of what couldn't be judged.
-  Whole reports on random histories are compared, through HTTP and Postgres, with a model that goes
-  through every minute. So is each page's cost, with the order of its names, as a lead and an engineer
-  see it, and the costs are added up and compared with the reports. test/largest.py asks for that of
-  the longest page.
+- **Reports.** Which days a request's dates stand for, and which are Saturdays and Mondays. Each system's
+  own figures, the list of weeks, which quiet nights are listed, a night's date, times and longest rest
+  as they're shown, rates, ranks, and the lists of what couldn't be judged. Whole reports on random
+  histories are compared, through HTTP and Postgres, with a model that goes through every minute. So is
+  each page's cost, as a lead and an engineer see it, and the costs are added up and compared with the
+  reports. test/largest.py asks what the longest page cost.
 - **Uploads (6).** Those of shifts, swaps and pages are each tried with crashes, lost replies and
   repeats. Those of shifts and swaps race each other in hundreds of orders, and a report races a
   deletion. test/largest.py sends the largest to the built server, and test/races.py finds no deadlock
