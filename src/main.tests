@@ -1484,6 +1484,46 @@ test "only they and the leads see what sleep a page cost someone" {
   })
 }
 
+// ## Slips
+
+// Ann and Bo sleep from 23:00 to 07:00 in UTC. She holds the rotation all through 2026, and each of
+// her pages has earned her 120 minutes.
+const anns_year: Sql = """
+  insert into engineer (name, role) values ('ann', 'engineer'), ('bo', 'engineer');
+  insert into routine select name, '2026-01-01', '+00:00', '23:00', '07:00' from engineer;
+  insert into rotation values ('primary');
+  insert into shift values ('primary', 'ann', '2026-01-01 00:00Z', '2027-01-01 00:00Z');
+  insert into page values
+    ('primary', 'p1', 'db', '2026-06-03 03:00Z', '2026-06-03 03:20Z'),
+    ('primary', 'p2', 'db', '2026-11-03 03:00Z', '2026-11-03 03:20Z')
+  """
+
+fn with_anns_year(scene: fn()) {
+  test_db.run(main, database.Migrations.steps, inserts: [anns_year], scene)
+}
+
+fn recovery_in_2026(name: Str) -> Int {
+  admin()
+    .get("/engineers/{name}/report?from=2026-01-01&to=2026-12-31")
+    .int_at("engineer.total.recovery_minutes")
+}
+
+test "a request to delete a page that leaves out /pages doesn't delete the rotation" {
+  with_anns_year(() => {
+    ann = sign_in_as("ann")
+    expect admin().delete("/rotations/primary?id=p1").status() == 400
+    expect ann.delete("/rotations/primary?id=p1").status() == 403
+    expect admin().delete("/rotations/primary/pages?id=p1&system=api").status() == 400
+    expect admin().delete("/engineers/ann/routines/2026-01-01?id=x").status() == 400
+    expect admin().delete("/engineers/ann/token?id=x").status() == 400
+    expect ann.get("/policy").status() == 200 and recovery_in_2026("ann") == 240
+
+    expect admin().delete("/rotations/primary/pages?id=p1").status() == 204
+    expect recovery_in_2026("ann") == 120
+    expect admin().delete("/rotations/primary").status() == 204
+  })
+}
+
 // ## Against the model
 
 fn on_clock(minutes: Int) -> Text { "{(minutes / 60).zero_pad(2)}:{(minutes % 60).zero_pad(2)}" }
