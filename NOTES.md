@@ -27,12 +27,15 @@ Each has the answer that the service goes by until the owner gives another.
 11. Only I and the leads see my balance, and only leads grant time.
 12. What all the pages cost me adds up to the interrupted minutes and lost sleep in my report on all of
     their dates.
+13. A `DELETE` with a query parameter that its route doesn't take is refused, and changes nothing.
 
 ## Other rules
 
 - One database is one team, with any number of rotations.
 - A name is 1 to 100 of a-z, 0-9 and `.-_@+`, and begins with a letter or a digit. A path with any
   other name, or with a date that doesn't exist, gets 404.
+- A `DELETE`'s stray parameter is the `field` of its 400. That comes after 401 and 403, and before the
+  404 for something that isn't there. Other methods ignore stray parameters.
 - An id or a system's name has 1 to 200 characters, with no NUL, and is compared as it's spelled. An
   id belongs to its rotation, and may be in an upload only once.
 - Times are RFC 3339 with an offset. Shifts and swaps start and end on whole minutes.

@@ -87,7 +87,8 @@ Send a token as `Authorization: Bearer …`. ADMIN_TOKEN acts as a lead. "Team" 
 | `GET /healthz` | Anyone | Says that it's up, even if its database isn't |
 
 A list that has `items` comes 1,000 at a time. Send its `next` as `?after=` for more. An error is
-`{"error": …}`, with a `field` such as `pages[3].end` if one is at fault.
+`{"error": …}`, with a `field` such as `pages[3].end` if one is at fault. A `DELETE` with a query
+parameter that its route doesn't take gets 400, and deletes nothing.
 
 An upload may be 4 MiB, and a report may cover 3,660 days. One over 200,000 pages takes about two
 seconds. Past about 450,000 it gets 507, or past about 300,000 if ids and systems' names are as long as
@@ -188,10 +189,11 @@ a huge report does.
   closing lists, once each, just those for whom granted or earned isn't 0.
 - **Time off (10).** It's judged against a balance before it's saved, and is refused in just two cases:
   taking more would leave the balance below zero, or someone who isn't a lead asks to take less.
-- **Access (7, 8, 11).** The check for "Self, leads" admits that engineer, and nobody else but a lead. The
-  check for "Leads" admits only a lead. Every check asks for the token's present role, and admits nobody
-  if that fails. Finding a token's owner and role is only tested. So are which check each route has, and
-  that a page's cost hides a person's lost sleep from their teammates.
+- **Access (7, 8, 11).** The check for "Self, leads" admits that engineer, unless it refuses a `DELETE`'s
+  query, and nobody else but a lead. The check for "Leads" admits only a lead. Every check asks for the
+  token's present role, and admits nobody if that fails. Finding a token's owner and role is only tested.
+  So are which check each route has, which queries are refused, and that a page's cost hides a person's
+  lost sleep from their teammates.
 
 **Checked by the database** at each commit, whatever wrote the rows: a rotation's shifts don't overlap,
 shifts and swaps have whole minutes, and no page lasts over 31 days. No two closings share a date (10),
@@ -219,6 +221,8 @@ check in hand. Only src/balances.stet can write time off.
   and the policy are replaced. Closings, corrections and time off are each tried with crashes and lost
   replies, and each kind races itself, in scenes and in test/races.py. test/largest.py closes and
   corrects the longest period.
+- **Slips (13).** Each `DELETE` route is tried with stray parameters by each kind of caller, and no
+  stored row changes.
 - **Access (7, 8, 11).** Who may see and change what is tested on every route, and so is losing a role or
   a token partway through a request. Another test runs the server with and without one engineer's
   sleeping hours and balance, and finds that a teammate gets the same replies from every route. It

@@ -10,6 +10,7 @@ import server/db { Tx }
 import server/http { MaybeStaff, SignedIn, Staff }
 import server/tables
 import server/verbs
+import ./deletions
 import ./names { Name }
 
 // ## Callers
@@ -65,18 +66,24 @@ fn current_role(edit tx: Tx, caller: SignedIn<Identity>) -> Role {
     else fail error.new(401, "sign in to do this")
 }
 
+// Every route goes through one of the `admit`s below, so they check a DELETE's query too. They do
+// so after the caller's role, since 401 and 403 come before 400.
+data Asked { request: http.Request }
+
 // Anyone whose token works.
 pub check Teammate { account: Text, is_lead: Bool }
 
 pub Teammate is verbs.Caller<Identity> {
   checks = ["teammate"]
 
-  fn admit(take by: SignedIn<Identity>, _given: (), edit tx: Tx) -> Teammate {
-    claim succeeds == (current_role(caller: by) returned _)
+  fn admit(take by: SignedIn<Identity>, given: Asked, edit tx: Tx) -> Teammate {
+    claim succeeds == (current_role(caller: by) returned _ and deletions.check_query never failed)
+    claim if succeeds { deletions.check_query returned _ }
     claim if succeeds { result.account == account_of((old by).id) }
     claim if succeeds { result.is_lead == (current_role(caller: by) returned :lead) }
 
     role = current_role(edit tx, by)
+    deletions.check_query(given.request)
     Teammate { account: account_of(by.id), is_lead: role == :lead }
   }
 }
@@ -86,10 +93,12 @@ pub check Lead { staff: Staff<Identity> }
 pub Lead is verbs.Caller<Identity> {
   checks = ["lead"]
 
-  fn admit(take by: Staff<Identity>, _given: (), edit tx: Tx) -> Lead {
-    claim succeeds == (current_role returned :lead)
+  fn admit(take by: Staff<Identity>, given: Asked, edit tx: Tx) -> Lead {
+    claim succeeds == (current_role returned :lead and deletions.check_query never failed)
+    claim if succeeds { deletions.check_query returned _ }
 
     if current_role(edit tx, http.caller_of_staff(by)) != :lead { fail error.forbidden() }
+    deletions.check_query(given.request)
     Lead { staff: by }
   }
 }
@@ -97,16 +106,18 @@ pub Lead is verbs.Caller<Identity> {
 // The engineer whom the path names, or a lead who's acting on them.
 pub check SelfOrLead { pub readonly engineer: Name, pub readonly is_lead: Bool }
 
-data NamedInPath { name: Name }
+data NamedInPath { name: Name, request: http.Request }
 
 pub SelfOrLead is verbs.Caller<Identity> {
   checks = ["self or lead"]
 
   fn admit(take by: MaybeStaff<Identity>, given: NamedInPath, edit tx: Tx) -> SelfOrLead {
     spec is_self = (old by).caller.id is :engineer(token) and token.owner == given.name
+    claim if succeeds { deletions.check_query returned _ }
     claim if succeeds { result.engineer == given.name }
     claim if is_self {
-      succeeds == (current_role(caller: (old by).caller) returned _)
+      succeeds
+        == (current_role(caller: (old by).caller) returned _ and deletions.check_query never failed)
     }
 
     claim if succeeds and not is_self { current_role(caller: (old by).caller) returned :lead }
@@ -115,9 +126,12 @@ pub SelfOrLead is verbs.Caller<Identity> {
     }
 
     role = current_role(edit tx, by.caller)
-    if account_of(by.caller.id) != given.name {
+    if account_of(by.caller.id) == given.name {
+      deletions.check_query(given.request)
+    } else {
       staff = by.staff else fail error.forbidden()
       if role != :lead { fail error.forbidden() }
+      deletions.check_query(given.request)
       everyone = engineers(Lead { staff })
       _ = error.found(tx.one<Text>("select name from {everyone} where name = {given.name}"))
     }

@@ -1513,10 +1513,11 @@ test "a request to delete a page that leaves out /pages doesn't delete the rotat
     ann = sign_in_as("ann")
     expect admin().delete("/rotations/primary?id=p1").status() == 400
     expect ann.delete("/rotations/primary?id=p1").status() == 403
-    expect admin().delete("/rotations/primary/pages?id=p1&system=api").status() == 400
+    refused = admin().delete("/rotations/primary/pages?id=p1&system=api")
+    expect refused.status() == 400 and refused.text_at("field") == "system"
     expect admin().delete("/engineers/ann/routines/2026-01-01?id=x").status() == 400
     expect admin().delete("/engineers/ann/token?id=x").status() == 400
-    expect ann.get("/policy").status() == 200 and recovery_in_2026("ann") == 240
+    expect ann.get("/policy?id=x").status() == 200 and recovery_in_2026("ann") == 240
 
     expect admin().delete("/rotations/primary/pages?id=p1").status() == 204
     expect recovery_in_2026("ann") == 120
