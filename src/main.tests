@@ -1581,6 +1581,51 @@ test "no route deletes anything for a query that it doesn't take all of, whoever
   })
 }
 
+fn change_closing(from: Str, changes: Str, client: TestClient = admin()) -> Reply {
+  client.patch("/closings/{from}/policy", changes)
+}
+
+test "a closing under a mistyped policy is put right, and then its grants are" {
+  with_anns_year(() => {
+    (ann, june) = (sign_in_as("ann"), "2026-06-01")
+    set_threshold(6)
+    expect lines(close(june, "2026-06-30")).is_empty()
+    set_threshold(360)
+    expect lines(close_november()) == ["ann 120 120"]
+    expect is_conflict(correct("ann", 120, june), "stale")
+
+    mended = change_closing(june, `{"rest_threshold_minutes":360}`)
+    expect mended.status() == 200
+    expect mended.body
+      == `{"from":"2026-06-01","to":"2026-06-30","policy":`
+        + first_policy
+        + `,"engineers":[{"name":"ann","granted_minutes":0,"earned_minutes":120}]}`
+    expect balance("ann") == 120
+    expect correct("ann", 120, june).status() == 200 and balance("ann") == 240
+
+    // What's left out is the closing's, and not the team's.
+    expect admin().patch("/policy", `{"merge_gap_minutes":5}`).status() == 200
+    lowered = change_closing(june, `{"rest_threshold_minutes":300}`)
+    expect lowered.json_at("policy") == first_policy.replace("360", "300")
+    expect lines(lowered) == ["ann 120 60"]
+    expect admin().get("/closings").json_at("items.0.policy") == lowered.json_at("policy")
+    expect admin().get("/policy").int_at("rest_threshold_minutes") == 360
+    expect november().json_at("policy") == first_policy
+    expect close(june, "2026-06-30").body == lowered.body and balance("ann") == 240
+    expect is_conflict(correct("ann", 120, june), "stale")
+    expect correct("ann", 60, june).status() == 200 and balance("ann") == 180
+
+    good = `{"rest_threshold_minutes":360}`
+    expect change_closing(june, `{"rest_threshold_minutes":0}`).status() == 400
+    expect change_closing(june, good, ann).status() == 403
+    expect change_closing(june, good, anonymous()).status() == 401
+    expect change_closing("2026-06-02", good).status() == 404
+    kill()
+    start([])
+    expect admin().get("/closings/{june}").int_at("policy.rest_threshold_minutes") == 300
+  })
+}
+
 // ## Against the model
 
 fn on_clock(minutes: Int) -> Text { "{(minutes / 60).zero_pad(2)}:{(minutes % 60).zero_pad(2)}" }
