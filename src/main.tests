@@ -11,7 +11,7 @@ import server/scenarios { Call, Reply, TestClient, anonymous, as_user, kill, sta
 import server/test_db
 import server/two_worlds
 import ./model { Turn, World }
-import ./model_books { Books }
+import ./model_books { Books, Changes }
 import ./model_reports { model_date, model_time }
 import ./names { Label }
 
@@ -1761,13 +1761,19 @@ fn answer(reply: Reply) -> Text {
   }
 }
 
+// It's often left out, and sometimes just past a limit.
+fn some_setting(edit rng: random.Rng, least: Int, most: Int) -> Int? {
+  if rng.below(2) == 0 { return none }
+  [least - 1, least, 6, 300, 300, most, most, most + 1][rng.below(8)]
+}
+
 // Sends the server and the model the same random request, and returns their answers.
 fn send_to_both(edit books: Books, edit rng: random.Rng, clients: [TestClient]) -> (Text, Text) {
   who = rng.below(model.names.size)
   (name, day_off) = (model.names[who], rng.below(3))
   any_day = rng.below(model.day_count - 4)
   closed = rng.choice(books.closed_days()) else any_day
-  match rng.below(8) {
+  match rng.below(9) {
     0 | 1 => {
       first = if rng.below(4) == 0 { closed } else { any_day }
       last = first + rng.below(3)
@@ -1780,6 +1786,17 @@ fn send_to_both(edit books: Books, edit rng: random.Rng, clients: [TestClient]) 
     4 => {
       reply = admin().delete("/engineers/{name}/time-off/{model_date(day_off)}")
       (answer(reply), books.remove(name, day_off))
+    }
+    5 => {
+      first = if rng.below(8) == 0 { any_day } else { closed }
+      changes = Changes {
+        rest_threshold_minutes: some_setting(edit rng, 1, 1440),
+        merge_gap_minutes: some_setting(edit rng, 0, 1440),
+        lost_weekend_minutes: some_setting(edit rng, 1, 2880),
+      }
+
+      reply = change_closing(model_date(first), json.encode(changes))
+      (answer(reply), books.change_policy(first, changes))
     }
     else => {
       minutes = [1, 30, books.left(name), books.left(name) + 1][rng.below(4)].clamp(1, 1440)
@@ -1803,14 +1820,14 @@ test "random closings, corrections and time off match the model, as all the past
   seed = each(0..4)
   worlds = [world_to_close(5 * seed), world_to_close(5 * seed + 1)]
   with_server(() => {
-    var books = Books(), rng = random.new(u64(seed))
-    for at, world in worlds {
+    var books = Books(worlds[0]), rng = random.new(u64(seed))
+    for world in worlds {
       expect is_accepted("delete from routine") and is_accepted("delete from rotation")
       upload_world(world)
-      books.set_world(world, worlds[..at])
+      books.set_world(world)
 
       clients = model.names.map(sign_in_as)
-      for _ in 0..120 {
+      for _ in 0..135 {
         (sent, expected) = send_to_both(edit books, edit rng, clients)
         expect sent == expected and admin().get("/balances").body == books.balances()
       }
@@ -1832,6 +1849,36 @@ test "random closings, corrections and time off match the model, as all the past
 
     // Some time was granted, and some was taken back.
     expect stored_grants().any(grant => grant.contains(" -"))
+  })
+}
+
+test "whatever policy dates were closed under, a lead can grant what the report now gives" {
+  set_time_limit(5m)
+  seed = each(0..6)
+  var world = world_to_close(seed), rng = random.new(u64(seed))
+  world.swaps = world.swaps.filter(turn => world.has_routine(turn.engineer))
+  with_server(() => {
+    upload_world(world)
+    meant = admin().get("/policy").body
+    mistyped = json.object()
+      .put("rest_threshold_minutes", [1, 6, 1440][seed % 3])
+      .put("merge_gap_minutes", rng.below(1441))
+      .put("lost_weekend_minutes", 1 + rng.below(2880))
+    expect admin().patch("/policy", mistyped.finish()).status() == 200
+    (from, last) = (model_date(0), model.day_count - 1)
+    expect close(from, model_date(last)).status() == 200
+
+    expect admin().patch("/policy", meant).status() == 200
+    before = all_balances()
+    expect change_closing(from, meant).json_at("policy") == meant and all_balances() == before
+    for engineer, name in model.names {
+      if not world.has_routine(engineer) { continue }
+      report = admin().get("/engineers/{name}/report{dates(0, last)}")
+      due = report.int_at("engineer.total.recovery_minutes")
+      expect correct(name, due, from).status() == 200 and balance(name) == due
+    }
+
+    expect all_balances() != before
   })
 }
 

@@ -1,41 +1,64 @@
 // A plain version of closings and balances, written from the ticket. Each request returns the
 // reply that the server should send, or for a refusal, its code or status.
-import json
-import ./model { Outcome }
+import json { Json }
+import ./model { Outcome, World }
 import ./model_reports { amount, array, model_date, named, object }
 
-// Both days are closed. The policy is a position in the Books' `policies`.
-data Closing { first: Int, last: Int, policy: Int }
+pub data Policy { rest_threshold_minutes: Int, merge_gap_minutes: Int, lost_weekend_minutes: Int }
+Policy is Json
+
+// The fields of a policy that a request sends.
+pub data Changes is Json {
+  rest_threshold_minutes: Int?,
+  merge_gap_minutes: Int?,
+  lost_weekend_minutes: Int?,
+}
+
+// Both days are closed.
+data Closing { first: Int, last: Int, policy: Policy }
 data Grant { name: Text, closing: Closing, minutes: Int }
 data DayOff { name: Text, day: Int, minutes: Int }
 
 pub type Books {
-  policies: List<Text> = [],     // As JSON. The last is the present one.
-  outcomes: List<Outcome> = [],  // What's stored now, under each of those.
+  world: World,                            // What's stored now, with the team's policy.
+  outcomes: Map<Policy, Outcome> = Map(),  // That world, under each closing's policy and its own.
   closings: List<Closing> = [],
   grants: List<Grant> = [],
   days_off: List<DayOff> = [],
 }
 
-pub fn Books.new() -> Books { Books {} }
+pub fn Books.new(take world: World) -> Books { Books { world } }
 
-// Each policy so far is applied to this world, whose own becomes the present one.
-pub fn Books.set_world(edit self, world: model.World, earlier: [model.World]) {
-  all = earlier + [world]
-  @policies = all.map(model_reports.policy_json)
-  @outcomes =
-    all.map(each => model.World { ..world, threshold: each.threshold, gap: each.gap }.outcome())
+fn Books.team_policy(self) -> Policy {
+  Policy {
+    rest_threshold_minutes: @world.threshold,
+    merge_gap_minutes: @world.gap,
+    lost_weekend_minutes: @world.weekend_limit,
+  }
+}
+
+fn Books.work_out(edit self, policy: Policy) {
+  if @outcomes.has(policy) { return }
+  (threshold, gap) = (policy.rest_threshold_minutes, policy.merge_gap_minutes)
+  @outcomes[policy] = World { ..@world, threshold, gap }.outcome()
+}
+
+pub fn Books.set_world(edit self, take world: World) {
+  @world = world
+  @outcomes = Map()
+  for policy in @closings.map(each => each.policy) + [@team_policy()] { @work_out(policy) }
 }
 
 fn Books.earned(self, closing: Closing, name: Str) -> Int? {
-  totals = model.sum(@outcomes[closing.policy].days[closing.first..closing.last + 1])
+  outcome = @outcomes.get(closing.policy) else panic("it has been worked out")
+  totals = model.sum(outcome.days[closing.first..closing.last + 1])
   if name == "di" and amount(totals, name, "on_call_minutes") > 0 { return none }
   amount(totals, name, "recovery_minutes")
 }
 
 fn Books.granted(self, closing: Closing, name: Str) -> Int {
   @grants
-    .filter(grant => grant.closing == closing and grant.name == name)
+    .filter(grant => grant.closing.first == closing.first and grant.name == name)
     .sum(grant => grant.minutes)
 }
 
@@ -52,7 +75,7 @@ pub fn Books.show(self, first: Int) -> Text {
       ("earned_minutes", json.encode(@earned(closing, name))),
     ]))
   rest: List<(Text, Text)> = [
-    ("policy", @policies[closing.policy]),
+    ("policy", json.encode(closing.policy)),
     ("engineers", array(engineers)),
   ]
   object(dates(closing) + rest)
@@ -64,7 +87,7 @@ pub fn Books.close(edit self, first: Int, last: Int) -> Text {
     if @closings.any(each => each.first <= day <= each.last) { return "overlap" }
   }
 
-  closing = Closing { first, last, policy: @policies.size - 1 }
+  closing = Closing { first, last, policy: @team_policy() }
   if model.names.any(name => @earned(closing, name) is none) { return "no_routine" }
   @closings.push(closing)
   for name in model.names {
@@ -72,6 +95,26 @@ pub fn Books.close(edit self, first: Int, last: Int) -> Text {
     @grants.push(Grant { name, closing, minutes })
   }
 
+  @show(first)
+}
+
+pub fn Books.change_policy(edit self, first: Int, changes: Changes) -> Text {
+  at = @closings.find_where(each => each.first == first) else return "404"
+  kept = @closings[at].policy
+  policy = Policy {
+    rest_threshold_minutes: changes.rest_threshold_minutes else kept.rest_threshold_minutes,
+    merge_gap_minutes: changes.merge_gap_minutes else kept.merge_gap_minutes,
+    lost_weekend_minutes: changes.lost_weekend_minutes else kept.lost_weekend_minutes,
+  }
+
+  if not (1 <= policy.rest_threshold_minutes <= 1440
+      and 0 <= policy.merge_gap_minutes <= 1440
+      and 1 <= policy.lost_weekend_minutes <= 2880) {
+    return "400"
+  }
+
+  @closings[at].policy = policy
+  @work_out(policy)
   @show(first)
 }
 
