@@ -21,10 +21,10 @@ Each has the answer that the service goes by until the owner gives another.
 7. Only I and the leads see my sleeping hours and my report, and only leads change what's uploaded.
 8. A demotion, or a token's revocation, also stops the requests that its holder is still sending.
 9. My balance is exactly what I was granted less what I took. Only a closing, a correction or time off
-   changes it: no upload, deleted rotation, routine or policy does.
+   changes it: no upload, deleted rotation, routine or policy does, not even a closing's own policy.
 10. No date is granted to me twice, and taking time off never overdraws me, even when requests are
     repeated or arrive together.
-11. Only I and the leads see my balance, and only leads grant time.
+11. Only I and the leads see my balance, and only leads grant time or change a closing's policy.
 12. What all the pages cost me adds up to the interrupted minutes and lost sleep in my report on all of
     their dates.
 13. A `DELETE` with a query parameter that its route doesn't take is refused, and changes nothing.
@@ -76,8 +76,11 @@ Each has the answer that the service goes by until the owner gives another.
   routine, a date in the year 0 gets 404.
 - A closing isn't refused because the one beside it needs correcting. If a rewritten routine moves a
   granted night into the next closing, it stays granted in both until a lead corrects the earlier one.
-- Leads may act on their own balance: close dates that they worked, correct their own grant, and lower
-  or remove their own time off. Nothing records which lead did what.
+- Leads may act on their own balance: close dates that they worked, change that closing's policy,
+  correct their own grant, and lower or remove their own time off. Nothing records which lead did what,
+  or what a closing's policy was before.
+- Changing an unknown closing's policy gets 404 even if the body is bad. A missing routine doesn't stop
+  a change.
 - A page's dates, in rule 12, include those on which its nights end. One at 23:30 on 30 November has
   its interrupted minutes in November's report, and its lost sleep in December's.
 - Asking for a page's cost with an id that no page could have, such as an empty one, gets 400.

@@ -46,6 +46,13 @@ Once November is over, close it to grant Ann those minutes. She can then take th
     api PUT /engineers/ann/time-off/2026-12-10 '{"minutes": 90}'
     api GET /balances
 
+**If dates were closed under a wrong policy,** change that closing's own. Fields that you leave out keep
+its values, and the team's policy and other closings stay as they are. That moves no balance, so then
+correct each grant to the `earned_minutes` in the reply:
+
+    api PATCH /closings/2026-11-01/policy '{"rest_threshold_minutes": 420}'
+    api PUT /closings/2026-11-01/engineers/ann '{"minutes": 180}'
+
 **After a past routine is rewritten,** look at the earlier closings again, and correct any grant that
 differs from what's earned. A new offset or wake time can move a night from one closing's last date to
 the next one's first, and it then stays granted in both until you correct it.
@@ -79,6 +86,7 @@ Send a token as `Authorization: Bearer …`. ADMIN_TOKEN acts as a lead. "Team" 
 | `GET /closings` | Leads | Lists each closing's dates and policy, earliest first |
 | `PUT /closings/:from` | Leads | Closes the dates up to `to`, and grants their recovery time. **It can't be undone** |
 | `GET /closings/:from` | Leads | Shows what each engineer was granted, and has earned under its policy |
+| `PATCH /closings/:from/policy` | Leads | Changes its policy, with the body of `PATCH /policy`, and shows it. No grant changes |
 | `PUT /closings/:from/engineers/:name` | Leads | Corrects their grant to `minutes`, which has to be their `earned_minutes` |
 | `GET /engineers/:name/balance` | Self, leads | Shows their grants, their time off and what's left |
 | `PUT /engineers/:name/time-off/:date` | Self, leads | Sets the `minutes` that they take on a date. Only leads may lower them |
@@ -98,13 +106,13 @@ pages, as when 100 month-long pages cross one-minute shifts. Tens of thousands o
 make a report slow, too: 168,000 take 20 seconds. A page's cost has the limits of a report on its dates
 and two more on either side.
 
-Closing, showing a closing and correcting one each work out its report, so they have the same limits,
-and a closing that outgrows them can't be shown or corrected. Close a month or a quarter at a time.
-Closing and correcting also hold one of the server's cores meanwhile, so some other requests wait.
+Closing, showing a closing, changing its policy and correcting it each work out its report, so they have
+the same limits, and a closing that outgrows them can't be shown or changed. Close a month or a quarter
+at a time. All but showing also hold one of the server's cores meanwhile, so some other requests wait.
 
 ## Granting and taking recovery time
 
-- **Closing** keeps the present policy, and grants each engineer the recovery time in the team's report
+- **Closing** copies the team's policy, and grants each engineer the recovery time in the team's report
   for those dates. It gets 409 with the first `code` that applies: `overlap` if another closing has one
   of the dates, `not_over` unless `to` is at least two days before today in UTC, and `no_routine` if
   that report has engineers without one, who are listed in `engineers`. A repeat changes nothing.
@@ -183,6 +191,7 @@ a huge report does.
   cover all of its nights and weekends, with a merge gap to spare. That reading the other days would
   change nothing is only tested.
 - **Balances (9).** An engineer's balance is the sum of the grants that it lists, less its time off.
+  Changing a closing's policy never asks for write access to grants or time off.
 - **Grants (10).** Someone's earnings are the recovery time of their own nights, unless the report lists
   them as without a routine. A new closing works out one grant of that amount for each who earned any. A
   correction is accepted only for that amount, and works out the difference from what was granted. A
@@ -197,8 +206,9 @@ a huge report does.
 
 **Checked by the database** at each commit, whatever wrote the rows: a rotation's shifts don't overlap,
 shifts and swaps have whole minutes, and no page lasts over 31 days. No two closings share a date (10),
-no closing or grant is changed or deleted (9), and added or raised time off doesn't overdraw (10). That
-pages are read in the order that they fired is checked on every report.
+no closing is deleted or has its dates changed, no grant is changed or deleted (9), and added or raised
+time off doesn't overdraw (10). That pages are read in the order that they fired is checked on every
+report.
 
 **Checked by the compiler (9, 11):** only src/closings.stet can write grants, and only with a lead's
 check in hand. Only src/balances.stet can write time off.

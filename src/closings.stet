@@ -1,5 +1,5 @@
 // Leads close dates that are over, which grants the recovery time that was earned in them. A
-// closing keeps its policy, and its grants stay as they are when the past is rewritten.
+// closing has its own policy, and its grants stay as they are when that or the past is rewritten.
 import error
 import json { Json }
 import sql { Row }
@@ -23,11 +23,13 @@ pub fn add_routes(edit router: access.Router) {
   router.with(http.Options { cpu: 2s }, group => group.read("GET /closings/:from", show_closing))
   router.with(http.Options { cpu: 30s }, group => {
     group.change("PUT /closings/:from", close)
+    group.change("PATCH /closings/:from/policy", change_policy)
     group.change("PUT /closings/:from/engineers/:name", correct)
   })
 }
 
-data Closing is Row { first_day: Day, end_day: Day, policy: Policy }
+data Closing { first_day: Day, end_day: Day, policy: Policy }
+Closing is Row { keyed_by = ["first_day"] }
 
 fn Closing.period(self) -> Period { Period { first: @first_day, end: @end_day } }
 fn Closing.from(self) -> Date { Date.from_day_number(@first_day) }
@@ -138,6 +140,18 @@ fn no_routine(names: [Text]) -> http.Response {
 }
 
 // ## Correcting
+
+fn change_policy(lead: Lead, edit tx: Tx, from: Date, changes: http.Patch<Policy>) -> Shown {
+  // It moves no balance. A lead then corrects each grant.
+  claim access.editable_grants never called,
+    access.time_off never called,
+    access.all_time_off never called
+
+  known = error.found(find(edit tx, lead, from))
+  closing = Closing { ..known, policy: changes.applied_to(known.policy) }
+  tx.save(access.editable_closings(lead), known, closing)
+  closing.show(closing.earnings_to_grant(edit tx, lead), closing.granted(edit tx, lead))
+}
 
 data Agreed is Json { minutes: Int }
 

@@ -169,5 +169,12 @@ pub Migrations is db.Schema {
             <= (select coalesce(sum(minutes), 0) from recovery_grant where engineer = new.engineer)
         """,
     ),
+    // A lead may put a closing's policy right.
+    db_rules.on_update(
+      "closing_keeps_its_dates",
+      "closing",
+      "new.first_day = old.first_day and new.end_day = old.end_day",
+    ),
+    db_rules.drop("closing_is_never_changed"),
   ]
 }

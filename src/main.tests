@@ -1234,14 +1234,20 @@ fn with_november_closed(scene: fn()) {
   })
 }
 
-test "the database refuses to rewrite a grant or close a date twice, whatever writes it" {
+test "the database refuses to rewrite a grant, move a closing or close a date twice" {
   with_november_closed(() => {
     expect not is_accepted(
       "insert into closing select end_day - 1, end_day + 1, 1, 1, 1 from closing"
     )
-    expect is_accepted("insert into closing select end_day, end_day + 1, 1, 1, 1 from closing")
-    expect not is_accepted("update closing set rest_threshold_minutes = 330")
+    expect is_accepted("insert into closing select end_day, end_day + 2, 1, 1, 1 from closing")
+    expect not is_accepted(
+      "update closing set end_day = end_day - 1 where rest_threshold_minutes = 360"
+    )
+    expect not is_accepted(
+      "update closing set first_day = first_day + 1 where rest_threshold_minutes = 1"
+    )
     expect not is_accepted("delete from closing where rest_threshold_minutes = 1")
+    expect is_accepted("update closing set rest_threshold_minutes = 330")
     expect not is_accepted("update recovery_grant set minutes = 90")
     expect not is_accepted("delete from recovery_grant")
   })
@@ -1773,7 +1779,7 @@ fn send_to_both(edit books: Books, edit rng: random.Rng, clients: [TestClient]) 
   (name, day_off) = (model.names[who], rng.below(3))
   any_day = rng.below(model.day_count - 4)
   closed = rng.choice(books.closed_days()) else any_day
-  match rng.below(9) {
+  match rng.below(8) {
     0 | 1 => {
       first = if rng.below(4) == 0 { closed } else { any_day }
       last = first + rng.below(3)
@@ -1787,17 +1793,6 @@ fn send_to_both(edit books: Books, edit rng: random.Rng, clients: [TestClient]) 
       reply = admin().delete("/engineers/{name}/time-off/{model_date(day_off)}")
       (answer(reply), books.remove(name, day_off))
     }
-    5 => {
-      first = if rng.below(8) == 0 { any_day } else { closed }
-      changes = Changes {
-        rest_threshold_minutes: some_setting(edit rng, 1, 1440),
-        merge_gap_minutes: some_setting(edit rng, 0, 1440),
-        lost_weekend_minutes: some_setting(edit rng, 1, 2880),
-      }
-
-      reply = change_closing(model_date(first), json.encode(changes))
-      (answer(reply), books.change_policy(first, changes))
-    }
     else => {
       minutes = [1, 30, books.left(name), books.left(name) + 1][rng.below(4)].clamp(1, 1440)
       is_lead = rng.below(3) == 0
@@ -1806,6 +1801,19 @@ fn send_to_both(edit books: Books, edit rng: random.Rng, clients: [TestClient]) 
       (answer(reply), books.take_off(name, day_off, minutes, is_lead))
     }
   }
+}
+
+// Likewise for a change to a closing's policy.
+fn change_in_both(edit books: Books, edit rng: random.Rng) -> (Text, Text) {
+  first = rng.choice(books.closed_days() + [rng.below(model.day_count)]) else panic("there's one")
+  changes = Changes {
+    rest_threshold_minutes: some_setting(edit rng, 1, 1440),
+    merge_gap_minutes: some_setting(edit rng, 0, 1440),
+    lost_weekend_minutes: some_setting(edit rng, 1, 2880),
+  }
+
+  reply = change_closing(model_date(first), json.encode(changes))
+  (answer(reply), books.change_policy(first, changes))
 }
 
 // Di has no routine, so Di gets only swaps, or hardly any date could be closed.
@@ -1820,15 +1828,22 @@ test "random closings, corrections and time off match the model, as all the past
   seed = each(0..4)
   worlds = [world_to_close(5 * seed), world_to_close(5 * seed + 1)]
   with_server(() => {
-    var books = Books(worlds[0]), rng = random.new(u64(seed))
+    var books = Books(worlds[0])
+    var rng = random.new(u64(seed))
+    var policies = random.new(u64(100 + seed))
     for world in worlds {
       expect is_accepted("delete from routine") and is_accepted("delete from rotation")
       upload_world(world)
       books.set_world(world)
 
       clients = model.names.map(sign_in_as)
-      for _ in 0..135 {
-        (sent, expected) = send_to_both(edit books, edit rng, clients)
+      for step in 0..135 {
+        (sent, expected) = if step % 9 == 8 {
+          change_in_both(edit books, edit policies)
+        } else {
+          send_to_both(edit books, edit rng, clients)
+        }
+
         expect sent == expected and admin().get("/balances").body == books.balances()
       }
 
@@ -1934,6 +1949,7 @@ fn requests_of_a_lead(lee: TestClient) -> List<Call> {
     lee.new_request("PUT", "/closings/2027-02-01", `{"to":"2027-02-27"}`),
     lee.new_request("GET", "/closings/2027-02-01", "\{}"),
     lee.new_request("GET", "/closings", "\{}"),
+    lee.new_request("PATCH", "/closings/2027-02-01/policy", `{"merge_gap_minutes":0}`),
     lee.new_request("PUT", "/closings/2027-02-01/engineers/ann", minutes_json(120)),
     lee.new_request("PUT", "/engineers/ann/time-off/2027-03-05", minutes_json(10)),
     lee.new_request("GET", "/engineers/ann/balance", "\{}"),
