@@ -228,9 +228,10 @@ check in hand. Only src/balances.stet can write time off.
 - **Closings and balances (9, 10).** Reading and saving the right rows, which policy a closing goes by,
   who has no routine, a closing's refusals, that a repeat grants nothing, the order of each list, and
   the totals in `/balances`. Random requests are compared with a plain model, while all of the history
-  and the policy are replaced. Closings, corrections and time off are each tried with crashes and lost
-  replies, and each kind races itself, in scenes and in test/races.py. test/largest.py closes and
-  corrects the longest period.
+  and the policies are replaced. Closings, corrections and time off are each tried with crashes and lost
+  replies, and each kind races itself, in scenes and in test/races.py. A change to a closing's policy is
+  tried with crashes too, and races another and a correction in scenes. test/largest.py closes the
+  longest period, changes its policy and corrects it.
 - **Slips (13).** Each `DELETE` route is tried with stray parameters by each kind of caller, and no
   stored row changes.
 - **Access (7, 8, 11).** Who may see and change what is tested on every route, and so is losing a role or

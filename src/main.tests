@@ -1223,6 +1223,41 @@ test "a database from before closings opens with nothing closed" {
   })
 }
 
+test "a closing that was made when none could be changed can have its policy put right" {
+  closed: Sql = """
+    insert into closing select day, day + 30, 6, 15, 60
+    from (select date '2026-06-01' - date '1970-01-01' as day) as june
+    """
+  test_db.run(main, database.Migrations.steps[..19], inserts: [anns_year, closed], () => {
+    expect lines(change_closing("2026-06-01", first_policy)) == ["ann 0 120"]
+    expect not is_accepted("update closing set end_day = end_day + 1")
+  })
+}
+
+test "a closing's policy takes the same bodies as the team's" {
+  with_november_closed(() => {
+    bodies: List<Text> = [
+      `{}`,
+      "",
+      `[]`,
+      `{"to":"2026-11-29"}`,
+      `{"end_day":20800}`,
+      `{"merge_gap_minutes":null}`,
+      `{"merge_gap_minutes":"5"}`,
+      `{"merge_gap_minutes":5,"lost_weekend_minutes":2881}`,
+      `{"merge_gap_minutes":0,"lost_weekend_minutes":2880}`,
+    ]
+    for body in bodies {
+      (team, closing) = (admin().patch("/policy", body), change_closing("2026-11-01", body))
+      expect closing.status() == team.status()
+      expect closing.status() == 200 or closing.body == team.body
+      expect november().json_at("policy") == admin().get("/policy").body
+    }
+
+    expect change_closing("2026-11-02", "[]").status() == 404
+  })
+}
+
 // ## Grants and time off that fail or race
 
 // November is closed, with 210 minutes for Ann. A late swap has since left her 90 and Bo 120.
@@ -1303,6 +1338,52 @@ test "of closings that race for the same dates, one grants them" {
     expect replies.count(reply => is_conflict(reply, "overlap")) == refusals
     expect replies.count(reply => reply.status() == 200) == 2 - refusals
     expect stored_grants() == ["ann 210"]
+  })
+}
+
+fn lower_november() -> Reply {
+  change_closing("2026-11-01", `{"rest_threshold_minutes":330}`)
+}
+
+fn stored_policies() -> List<Text> {
+  stored("select rest_threshold_minutes || ' ' || merge_gap_minutes from closing")
+}
+
+test "whatever fails, changing a closing's policy changes no grant" {
+  set_time_limit(5m)
+  with_november_closed(() => {
+    reply = simulate(() => lower_november())
+    saved = stored_policies()
+    expect saved == ["330 15"] or (saved == ["360 15"] and reply.end is not :status(200))
+    expect lines(lower_november()) == ["ann 210 60", "bo 0 90"] and stored_grants() == ["ann 210"]
+  })
+}
+
+test "changes that race for different fields of a closing's policy are both kept" {
+  set_time_limit(5m)
+  lag = each_lag()
+  with_november_closed(() => {
+    replies = race(2, lag, i => {
+      if i == 0 {
+        lower_november()
+      } else {
+        change_closing("2026-11-01", `{"merge_gap_minutes":5}`)
+      }
+    })
+
+    expect replies.all(reply => reply.status() == 200) and stored_policies() == ["330 5"]
+    expect replies.any(reply => reply.body == november().body)
+  })
+}
+
+test "a correction that races a change of policy is shown by it, or else is stale" {
+  set_time_limit(5m)
+  (corrects, lag) = (each(0, 1), each_lag())
+  with_november_closed(() => {
+    replies = race(2, lag, i => if i == corrects { correct("ann", 90) } else { lower_november() })
+    granted = if is_conflict(replies[corrects], "stale") { 210 } else { 90 }
+    expect lines(replies[1 - corrects]) == ["ann {granted} 60", "bo 0 90"]
+    expect balance("ann") == granted
   })
 }
 

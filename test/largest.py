@@ -122,6 +122,10 @@ def check():
     name = worst["name"]
     correction = f"/closings/{first}/engineers/{name}"
     assert call("PUT", correction, encode({"minutes": earned[name]})) == closing
+    policy = f"/closings/{first}/policy"
+    lowered = call("PATCH", policy, encode({"rest_threshold_minutes": 1, "merge_gap_minutes": 0}))
+    assert lowered["engineers"] == [{**each, "earned_minutes": 0} for each in closing["engineers"]]
+    assert call("PATCH", policy, encode(closing["policy"])) == closing
 
     call("DELETE", "/rotations/primary", status=204)
     call("PUT", f"/engineers/{name}/time-off/{last}", encode({"minutes": 1440}))
