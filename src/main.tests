@@ -1713,6 +1713,28 @@ test "a closing under a mistyped policy is put right, and then its grants are" {
   })
 }
 
+fn swap_to_bo(id: Str, start: Str, end: Str) -> Text {
+  json.object().put("id", id).put("engineer", "bo").put("start", start).put("end", end).finish()
+}
+
+fn is_refused(reply: Reply, field: Str) -> Bool {
+  reply.status() == 400 and reply.text_at("field") == field
+}
+
+test "a swap with a mistyped year doesn't take over the rotation" {
+  with_anns_year(() => {
+    mistyped = swap_to_bo("s", "2025-11-04T18:00:00Z", in_2026("11-05T09:00"))
+    expect is_refused(post_swaps([mistyped]), "swaps[0].end")
+
+    night = swap_to_bo("1", in_2026("06-02T18:00"), in_2026("06-03T09:00"))
+    too_long = swap_to_bo("2", in_2026("10-04T18:00"), in_2026("11-04T18:01"))
+    expect is_refused(post_swaps([night, too_long]), "swaps[1].end") and stored_swaps().is_empty()
+
+    expect post_swaps([too_long.replace("18:01", "18:00")]).status() == 204
+    expect recovery_in_2026("ann") == 120 and recovery_in_2026("bo") == 120
+  })
+}
+
 // ## Against the model
 
 fn on_clock(minutes: Int) -> Text { "{(minutes / 60).zero_pad(2)}:{(minutes % 60).zero_pad(2)}" }
