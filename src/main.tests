@@ -1735,6 +1735,57 @@ test "a swap with a mistyped year doesn't take over the rotation" {
   })
 }
 
+type Dated = shifts | swaps | pages
+
+// Uploads a good item, and then one with these times. A page corrects one that's stored, and so
+// does a swap if one has been sent before.
+fn Dated.send(self, start: Str, end: Str) -> Reply {
+  match self {
+    :shifts => {
+      sent = json.object().put("engineer", "bo").put("start", start).put("end", end)
+      put_shifts([shift("ann", "01T09:00", "02T09:00"), sent.finish()])
+    }
+    :swaps => post_swaps([swap(start, "bo", "01T09:00", "02T09:00"), swap_to_bo("s", start, end)])
+    :pages =>
+      post_pages([page(start, "db", "01T09:00", "01T09:10"), page_at("p1", "db", start, end)])
+  }
+}
+
+test "only a shift lasts over 31 days, whichever part of a date is mistyped" {
+  set_time_limit(5m)
+  list = each(Dated.all)
+  (start, end) = ("2026-10-04T18:00:00Z", "2026-11-04T19:00:00+01:00")  // It's just 31 days.
+  slips: List<(Text, Text)> = [
+    ("2026-10", "2025-10"),
+    ("2026-10", "2016-10"),
+    ("2026-10", "0226-10"),
+    ("2026-10", "2026-01"),
+    ("10-04", "10-03"),
+    ("T18:00", "T17:59"),
+    ("Z", "+00:01"),
+    ("2026-11", "2026-12"),
+    ("11-04", "11-14"),
+    ("T19:00", "T19:01"),
+    ("+01:00", "-01:00"),
+  ]
+  with_anns_year(() => {
+    // Each slip is tried before the item has been sent right, and after.
+    for _ in 0..2 {
+      for (meant, typed) in slips {
+        before = test_db.read_rows()
+        reply = list.send(start.replace(meant, typed), end.replace(meant, typed))
+        if list == :shifts {
+          expect reply.status() == 204
+        } else {
+          expect is_refused(reply, "{list.name}[1].end") and test_db.read_rows() == before
+        }
+      }
+
+      expect list.send(start, end).status() == 204
+    }
+  })
+}
+
 // ## Against the model
 
 fn on_clock(minutes: Int) -> Text { "{(minutes / 60).zero_pad(2)}:{(minutes % 60).zero_pad(2)}" }

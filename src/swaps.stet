@@ -47,6 +47,11 @@ fn list_swaps(
 // A swap whose id is known is corrected, and keeps its position. So sending an old file again can't
 // undo a newer swap.
 fn add_swaps(lead: Lead, edit tx: Tx, rotation: Name, upload: Upload) {
+  // No one swap takes more than a month from the shifts.
+  claim if succeeds {
+    every swap in upload.swaps { swap.end - swap.start <= 24h * 31 }
+  }
+
   swaps = access.editable_swaps(access.lock_rotation(edit tx, lead, rotation))
   engineers = uploads.known_engineers(edit tx, lead)
   next = row.required(tx.one<Int>("select coalesce(max(position) + 1, 0) from {swaps}"))
