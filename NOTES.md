@@ -27,7 +27,8 @@ Each has the answer that the service goes by until the owner gives another.
 11. Only I and the leads see my balance, and only leads grant time or change a closing's policy.
 12. What all the pages cost me adds up to the interrupted minutes and lost sleep in my report on all of
     their dates.
-13. A `DELETE` with a query parameter that its route doesn't take is refused, and changes nothing.
+13. A `DELETE` with a query parameter that its route doesn't take is refused, and so is a swap of over
+    31 days. Such a request changes nothing, even if the rest of its upload is good.
 
 ## Other rules
 

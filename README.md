@@ -98,6 +98,11 @@ A list that has `items` comes 1,000 at a time. Send its `next` as `?after=` for 
 `{"error": …}`, with a `field` such as `pages[3].end` if one is at fault. A `DELETE` with a query
 parameter that its route doesn't take gets 400, and deletes nothing.
 
+These are taken for slips, and get 400. Nothing in that request is saved.
+
+- **A swap or a page of over 31 days,** naming its `end`. Send longer cover as several swaps. Shifts have
+  no such limit.
+
 An upload may be 4 MiB, and a report may cover 3,660 days. One over 200,000 pages takes about two
 seconds. Past about 450,000 it gets 507, or past about 300,000 if ids and systems' names are as long as
 a UUID. Then ask for shorter periods, whose totals add up. An engineer's report reads the whole team's

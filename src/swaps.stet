@@ -15,6 +15,10 @@ pub fn add_routes(edit router: access.Router) {
   router.with(uploads.options, group => group.change("POST /rotations/:rotation/swaps", add_swaps))
 }
 
+// A longer swap is taken for a mistyped date, which would take over the rotation. The table has no
+// such limit, and may have longer ones.
+const longest_swap = 24h * 31
+
 data Swap is Json { id: Label, engineer: Name, start: Moment, end: Moment }
 
 Swap is Row {
@@ -61,6 +65,10 @@ fn add_swaps(lead: Lead, edit tx: Tx, rotation: Name, upload: Upload) {
     place = Place { list: "swaps", index }
     uploads.check_new_id(place, edit ids, swap.id)
     uploads.check_turn(place, engineers, swap.engineer, swap.start, swap.end)
+    if swap.end - swap.start > longest_swap {
+      fail place.invalid("end", "must be within 31 days of start")
+    }
+
     rows.push(SwapRow { rotation, position: next + index, swap })
   }
 

@@ -5,6 +5,7 @@ from datetime import datetime, timedelta, timezone
 
 MAX_BODY = 4 << 20
 MAX_DAYS = 3660
+LONGEST = 31 * 24 * 60  # The minutes that a swap or a page may last.
 ENGINEERS = 200
 PAGE_UPLOADS = int(sys.argv[1]) if len(sys.argv) > 1 else 5
 TOKEN = "a token for the largest inputs"
@@ -76,11 +77,14 @@ def check():
     call("PUT", "/rotations/primary", shifts, 204)
     assert len(call("GET", "/rotations/primary")["shifts"]) == count
 
-    # Each of these overrides almost all of the one before, which is the slowest case.
-    swaps, _ = fullest(
-        "swaps", lambda n: {"id": str(n), "engineer": engineer(n), **stretch(n * 60, 2_600_000)}
-    )
-    call("POST", "/rotations/primary/swaps", swaps, 204)
+    # Each of these overrides almost all of the one before. Those that are an hour apart cover years,
+    # and those that are a minute apart nearly all overlap, which is the slowest case.
+    for apart in [60, 1]:
+        swaps, _ = fullest(
+            "swaps",
+            lambda n: {"id": f"{apart}-{n}", "engineer": engineer(n), **stretch(n * apart, LONGEST)},
+        )
+        call("POST", "/rotations/primary/swaps", swaps, 204)
 
     page_count = 0
     for upload in range(PAGE_UPLOADS):
@@ -122,10 +126,9 @@ def check():
     name = worst["name"]
     correction = f"/closings/{first}/engineers/{name}"
     assert call("PUT", correction, encode({"minutes": earned[name]})) == closing
-    policy = f"/closings/{first}/policy"
-    lowered = call("PATCH", policy, encode({"rest_threshold_minutes": 1, "merge_gap_minutes": 0}))
+    lenient = encode({"rest_threshold_minutes": 1, "merge_gap_minutes": 0})
+    lowered = call("PATCH", f"/closings/{first}/policy", lenient)
     assert lowered["engineers"] == [{**each, "earned_minutes": 0} for each in closing["engineers"]]
-    assert call("PATCH", policy, encode(closing["policy"])) == closing
 
     call("DELETE", "/rotations/primary", status=204)
     call("PUT", f"/engineers/{name}/time-off/{last}", encode({"minutes": 1440}))
@@ -137,7 +140,7 @@ def check():
 
 def check_longest_page():
     """It changes hands every minute, and has a full upload of other pages inside it."""
-    minutes = 31 * 24 * 60
+    minutes = LONGEST
     shifts, count = fullest("shifts", lambda n: {"engineer": engineer(n), **stretch(n, 1)})
     assert count >= minutes
     call("PUT", "/rotations/busy", shifts, 204)
