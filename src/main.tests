@@ -1786,6 +1786,24 @@ test "only a shift lasts over 31 days, whichever part of a date is mistyped" {
   })
 }
 
+fn set_anns_hours(bedtime: Str, wake_time: Str) -> Reply {
+  hours = json.object().put("utc_offset", "+00:00").put("bedtime", bedtime)
+  admin().put("/engineers/ann/routines/2026-01-01", hours.put("wake_time", wake_time).finish())
+}
+
+test "a bedtime of 11:00 isn't taken as 20 hours of sleep" {
+  with_anns_year(() => {
+    refused = set_anns_hours("11:00", "07:00")
+    expect is_refused(refused, "wake_time") and refused.text_at("error").contains("24-hour clock")
+    expect is_refused(set_anns_hours("07:00", "23:00"), "wake_time")
+    expect is_refused(set_anns_hours("17:59", "08:00"), "wake_time")
+    expect recovery_in_2026("ann") == 240
+
+    expect set_anns_hours("18:00", "08:00").status() == 200
+    expect set_anns_hours("11:00", "19:00").status() == 200
+  })
+}
+
 // ## Against the model
 
 fn on_clock(minutes: Int) -> Text { "{(minutes / 60).zero_pad(2)}:{(minutes % 60).zero_pad(2)}" }
