@@ -1804,6 +1804,29 @@ test "a bedtime of 11:00 isn't taken as 20 hours of sleep" {
   })
 }
 
+test "up to 14 hours of sleep can start at any time, but not with a.m. and p.m. mixed up" {
+  set_time_limit(5m)
+  length = each(121, 8 * 60, 12 * 60 - 1, 14 * 60)
+  with_anns_year(() => {
+    for bedtime in List.filled_by(24, hour => hour * 60) + [9 * 60 + 59, 23 * 60 + 59] {
+      (asleep, awake) = (on_clock(bedtime), on_clock((bedtime + length) % 1440))
+      expect set_anns_hours(asleep, awake).status() == 200
+
+      before = test_db.read_rows()
+      if length < 12 * 60 {
+        expect is_refused(set_anns_hours(on_clock((bedtime + 720) % 1440), awake), "wake_time")
+        expect is_refused(
+          set_anns_hours(asleep, on_clock((bedtime + length + 720) % 1440)),
+          "wake_time",
+        )
+      }
+
+      expect is_refused(set_anns_hours(asleep, on_clock((bedtime + 841) % 1440)), "wake_time")
+      expect test_db.read_rows() == before
+    }
+  })
+}
+
 // ## Against the model
 
 fn on_clock(minutes: Int) -> Text { "{(minutes / 60).zero_pad(2)}:{(minutes % 60).zero_pad(2)}" }

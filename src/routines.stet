@@ -120,6 +120,12 @@ fn list_routines(caller: SelfOrLead, edit tx: Tx) -> Routines {
 pub type StoredDate = Date where it.year >= 1
 
 fn put_routine(caller: SelfOrLead, edit tx: Tx, from: StoredDate, hours: Hours) -> Recorded {
+  // They're up for at least ten hours a day.
+  claim if succeeds {
+    (bedtime, wake_time) = (hours.bedtime.minute, hours.wake_time.minute)
+    wake_time + 10 * 60 <= if wake_time < bedtime { bedtime } else { bedtime + 24 * 60 }
+  }
+
   if hours.bedtime == hours.wake_time {
     fail error.with_field(error.bad_request("can't be the same as bedtime"), "wake_time")
   }
