@@ -28,7 +28,8 @@ Each has the answer that the service goes by until the owner gives another.
 12. What all the pages cost me adds up to the interrupted minutes and lost sleep in my report on all of
     their dates.
 13. A `DELETE` with a query parameter that its route doesn't take is refused, and so is a swap of over
-    31 days. Such a request changes nothing, even if the rest of its upload is good.
+    31 days or a routine with over 14 hours of sleep. Such a request changes nothing, even if the rest of
+    its upload is good.
 
 ## Other rules
 

@@ -1841,19 +1841,30 @@ fn turn_json(turn: Turn, id: Str?) -> Text {
     .finish()
 }
 
+// One of over 14 hours is refused, but still counts if it's stored. So that's written directly.
+fn upload_routine(routine: model.Routine) {
+  (name, from) = (model.names[routine.engineer], model_date(routine.from))
+  sign = if routine.offset < 0 { "-" } else { "+" }
+  offset = "{sign}{on_clock(routine.offset.abs())}"
+  (bedtime, wake_time) = (on_clock(routine.bedtime), on_clock(routine.wake_time))
+  hours =
+    json.object().put("utc_offset", offset).put("bedtime", bedtime).put("wake_time", wake_time)
+  reply = admin().put("/engineers/{name}/routines/{from}", hours.finish())
+  if (routine.wake_time - routine.bedtime).floor_mod(1440) <= 14 * 60 {
+    expect reply.status() == 200
+  } else {
+    expect is_refused(reply, "wake_time")
+    expect is_accepted(
+      "insert into routine values ({name}, {from}::text::date, {offset}, {bedtime}, {wake_time})"
+    )
+  }
+}
+
 fn upload_world(world: World) {
   expect admin().patch("/policy", model_reports.policy_json(world)).status() == 200
 
   for name in model.names { _ = add_engineer(name) }
-  for routine in world.routines {
-    sign = if routine.offset < 0 { "-" } else { "+" }
-    hours = json.object()
-      .put("utc_offset", "{sign}{on_clock(routine.offset.abs())}")
-      .put("bedtime", on_clock(routine.bedtime))
-      .put("wake_time", on_clock(routine.wake_time))
-    path = "/engineers/{model.names[routine.engineer]}/routines/{model_date(routine.from)}"
-    expect admin().put(path, hours.finish()).status() == 200
-  }
+  for routine in world.routines { upload_routine(routine) }
 
   for rotation, name in model.rotations {
     shifts = world.shifts.filter(turn => turn.rotation == rotation)

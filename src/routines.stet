@@ -9,6 +9,7 @@ import server/row
 import server/verbs { Verbs }
 import ./access { Lead, SelfOrLead, Teammate }
 import ./calendar { Calendar, MinuteOfDay, Offset, Routine }
+import ./spans { minutes_per_day }
 
 pub fn add_routes(edit router: access.Router) {
   router.query("GET /engineers/:name/routines", list_routines)
@@ -17,6 +18,10 @@ pub fn add_routes(edit router: access.Router) {
 }
 
 const max_routines_per_engineer = 1000
+
+// A longer night is taken for a time on the 12-hour clock. The table has no such limit, and may
+// have longer ones.
+const max_sleep_minutes = 14 * 60
 
 // Written as 23:30.
 data ClockTime { minute: MinuteOfDay }
@@ -128,6 +133,16 @@ fn put_routine(caller: SelfOrLead, edit tx: Tx, from: StoredDate, hours: Hours) 
 
   if hours.bedtime == hours.wake_time {
     fail error.with_field(error.bad_request("can't be the same as bedtime"), "wake_time")
+  }
+
+  sleep_minutes = (hours.wake_time.minute - hours.bedtime.minute).floor_mod(minutes_per_day)
+  if sleep_minutes > max_sleep_minutes {
+    fail error.with_field(
+      error.bad_request(
+        "must be within 14 hours after bedtime, and times are on the 24-hour clock"
+      ),
+      "wake_time",
+    )
   }
 
   routines = access.routines(caller)
