@@ -1827,6 +1827,28 @@ test "up to 14 hours of sleep can start at any time, but not with a.m. and p.m. 
   })
 }
 
+fn anns_shift(start: Str, end: Str) -> Text {
+  json.object().put("engineer", "ann").put("start", start).put("end", end).finish()
+}
+
+test "an offset can't take a time outside the years 0001 to 9999" {
+  with_anns_year(() => {
+    endless = anns_shift(in_2026("01-01T00:00"), "9999-12-31T23:59:00-12:00")
+    expect is_refused(put_shifts([endless]), "shifts[0].end")
+    expect put_shifts([endless.replace("-12:00", "Z")]).status() == 204
+    expect admin().get("/rotations/primary").text_at("shifts.0.end") == "9999-12-31T23:59:00.000Z"
+
+    late = swap_to_bo("s", "9999-12-31T12:00:00-08:00", "9999-12-31T20:00:00-08:00")
+    expect is_refused(post_swaps([late]), "swaps[0].end")
+
+    early = page_at("p", "db", "0001-01-01T13:50:00+14:00", "0001-01-01T14:10:00+14:00")
+    expect is_refused(post_pages([early]), "pages[0].start")
+    expect is_refused(post_pages([early.replace("0001-01-01T1", "0000-01-01T0")]), "pages[0].start")
+    expect post_pages([page_at("p", "db", "0001-01-01T00:00:00Z", "0001-01-01T00:10:00Z")]).status()
+      == 204
+  })
+}
+
 // ## Against the model
 
 fn on_clock(minutes: Int) -> Text { "{(minutes / 60).zero_pad(2)}:{(minutes % 60).zero_pad(2)}" }
