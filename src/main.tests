@@ -5,6 +5,7 @@ import keys { FakeKeys }
 import random
 import sql
 import tasks
+import time
 import server/access_test { Customer }
 import server/db { Schema }
 import server/scenarios { Call, Reply, TestClient, anonymous, as_user, kill, start }
@@ -1846,6 +1847,62 @@ test "an offset can't take a time outside the years 0001 to 9999" {
     expect is_refused(post_pages([early.replace("0001-01-01T1", "0000-01-01T0")]), "pages[0].start")
     expect post_pages([page_at("p", "db", "0001-01-01T00:00:00Z", "0001-01-01T00:10:00Z")]).status()
       == 204
+  })
+}
+
+fn moment(text: Str) -> Moment { time.parse(text) else panic("it's RFC 3339") }
+
+// As a clock that's this many minutes ahead of UTC shows it.
+fn at_offset(at: Moment, minutes: Int) -> Text {
+  sign = if minutes < 0 { "-" } else { "+" }
+  "{at + 1m * minutes}".replace("Z", "{sign}{on_clock(minutes.abs())}")
+}
+
+// Every start and end in the replies. Each has to be RFC 3339.
+fn times_in(paths: [Text]) -> List<Moment> {
+  pieces = paths.map(path => copy admin().get(path).body).join("").split('"').list()
+  var times = List<Moment>()
+  for at, piece in pieces {
+    if piece is "start" | "end" { times.push(moment(pieces[at + 2])) }
+  }
+
+  times
+}
+
+test "a time at either end of the calendar is refused by name, or comes back as RFC 3339" {
+  set_time_limit(5m)
+  (list, offset) = (each(Dated.all), each(-1439, -720, -1, 0, 1, 840, 1439))
+  (first, last) = (moment("0001-01-01T00:00:00Z"), moment("9999-12-31T23:59:00Z"))
+  (inside, outside) = ([first, last], [first - 24h * 366 - 1m, first - 1m, last + 1m, last + 12h])
+  with_anns_year(() => {
+    before = test_db.read_rows()
+    for at in outside {
+      bad = at_offset(at, offset)
+      expect is_refused(list.send(bad, at_offset(at + 1m, offset)), "{list.name}[1].start")
+      for good in inside.map(each => "{each}") {
+        expect is_refused(list.send(bad, good), "{list.name}[1].start")
+        expect is_refused(list.send(good, bad), "{list.name}[1].end")
+      }
+    }
+
+    expect test_db.read_rows() == before
+
+    // A page can't be in the future, and no time can be written with a year past 9999.
+    for start in [first, last - 24h] {
+      end = start + 24h
+      if start > first and (list == :pages or offset > 0) { continue }
+      expect list.send(at_offset(start, offset), at_offset(end, offset)).status() == 204
+
+      day = time.date(start)
+      shown = times_in([
+        "/rotations/primary",
+        "/rotations/primary/swaps",
+        "/rotations/primary/pages",
+        "/rotations/primary/pages/cost?id=p1",
+        "/engineers/bo/report?from={day}&to={time.date(end)}",
+      ])
+      expect shown.has(start) and shown.has(end)
+    }
   })
 }
 
