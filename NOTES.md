@@ -28,8 +28,8 @@ Each has the answer that the service goes by until the owner gives another.
 12. What all the pages cost me adds up to the interrupted minutes and lost sleep in my report on all of
     their dates.
 13. A `DELETE` with a query parameter that its route doesn't take is refused, and so is a swap of over
-    31 days or a routine with over 14 hours of sleep. Such a request changes nothing, even if the rest of
-    its upload is good.
+    31 days, a routine with over 14 hours of sleep, or a start or end outside the years 0001 to 9999 in
+    UTC. Such a request changes nothing, even if the rest of its upload is good.
 
 ## Other rules
 
@@ -40,7 +40,8 @@ Each has the answer that the service goes by until the owner gives another.
   404 for something that isn't there. Other methods ignore stray parameters.
 - An id or a system's name has 1 to 200 characters, with no NUL, and is compared as it's spelled. An
   id belongs to its rotation, and may be in an upload only once.
-- Times are RFC 3339 with an offset. Shifts and swaps start and end on whole minutes.
+- Times are RFC 3339 with an offset. Shifts and swaps start and end on whole minutes. A year that's
+  out of range is named before any other fault in an item's times, and `start` before `end`.
 - A rotation's shifts can't overlap, but may leave gaps. A swap holds even where there's no shift.
 - Writes to one rotation take turns. One that isn't done within 30 seconds gets 503.
 - A corrected swap keeps its place in the order. To make it the latest, delete it and add it again.

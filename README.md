@@ -104,6 +104,8 @@ These are taken for slips, and get 400. Nothing in that request is saved.
   no such limit.
 - **A routine with over 14 hours from `bedtime` to `wake_time`,** naming `wake_time`. Times are on the
   24-hour clock, so 11 at night is `23:00`. Sleeping by day is fine.
+- **A `start` or `end` outside the years 0001 to 9999, in UTC,** in a shift, a swap or a page, naming
+  that field. For a shift with no end, send `9999-12-31T23:59:00Z`.
 
 An upload may be 4 MiB, and a report may cover 3,660 days. One over 200,000 pages takes about two
 seconds. Past about 450,000 it gets 507, or past about 300,000 if ids and systems' names are as long as

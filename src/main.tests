@@ -241,12 +241,12 @@ test "one bad shift refuses the whole upload, and the error says which" {
   })
 }
 
-test "a shift may have an offset, and any date" {
+test "a shift may have an offset, and any date from the year 1 on" {
   with_server(() => {
     _ = add_engineer("ann")
-    forever = `{"engineer":"ann","start":"0000-01-01T05:30:00+05:30","end":"9999-12-31T23:59:00Z"}`
+    forever = `{"engineer":"ann","start":"0001-01-01T05:30:00+05:30","end":"9999-12-31T23:59:00Z"}`
     expect put_shifts([forever]).status() == 204
-    expect admin().get("/rotations/primary").text_at("shifts.0.start") == "0000-01-01T00:00:00.000Z"
+    expect admin().get("/rotations/primary").text_at("shifts.0.start") == "0001-01-01T00:00:00.000Z"
   })
 }
 
@@ -1512,15 +1512,26 @@ test "pages with the same id and times are told apart, and the tie goes by rotat
 test "a page's cost covers all of the longest page, and one that's over at once on any date" {
   with_incidents(() => {
     _ = put_shifts([
-      `{"engineer":"ann","start":"0000-01-01T00:00:00Z","end":"2027-03-01T00:00:00Z"}`,
+      `{"engineer":"ann","start":"0001-01-01T00:00:00Z","end":"2027-03-01T00:00:00Z"}`,
     ])
     _ = post_pages([
       page_at("longest", "db", "2026-12-20T03:00:00Z", "2027-01-20T03:00:00Z"),
       page_at("inside it", "db", "2027-01-20T02:50:00Z", "2027-01-20T03:05:00Z"),
-      page_at("earliest", "db", "0000-01-01T00:00:00Z", "0000-01-01T00:00:00Z"),
+      page_at("earliest", "db", "0001-01-01T00:00:00Z", "0001-01-01T00:00:00Z"),
     ])
     expect costs(cost_of("longest")) == ["ann {31 * 24 * 60} {31 * 8 * 60}"]
     expect costs(cost_of("inside it")) == ["ann 5 5"] and costs(cost_of("earliest")) == ["ann 1 1"]
+
+    // The year 0 can't be sent, but may be stored.
+    expect is_accepted(
+      "update shift set starts_at = '0001-01-01 00:00Z BC' where rotation = 'primary'"
+    )
+    expect is_accepted("""
+      update page set starts_at = '0001-01-01 00:00Z BC', ends_at = '0001-01-01 00:00Z BC'
+      where id = 'earliest'
+      """)
+    expect costs(cost_of("earliest")) == ["ann 1 1"]
+    expect admin().get("/rotations/primary").text_at("shifts.0.start") == "0000-01-01T00:00:00.000Z"
   })
 }
 
@@ -1845,6 +1856,8 @@ test "an offset can't take a time outside the years 0001 to 9999" {
     early = page_at("p", "db", "0001-01-01T13:50:00+14:00", "0001-01-01T14:10:00+14:00")
     expect is_refused(post_pages([early]), "pages[0].start")
     expect is_refused(post_pages([early.replace("0001-01-01T1", "0000-01-01T0")]), "pages[0].start")
+    just_before = page_at("p", "db", "0000-12-31T23:59:59.9999999Z", "0001-01-01T00:10:00Z")
+    expect is_refused(post_pages([just_before]), "pages[0].start")
     expect post_pages([page_at("p", "db", "0001-01-01T00:00:00Z", "0001-01-01T00:10:00Z")]).status()
       == 204
   })

@@ -51,6 +51,7 @@ fn add_pages(lead: Lead, edit tx: Tx, rotation: Name, upload: Upload) {
   for index, page in upload.pages {
     place = Place { list: "pages", index }
     uploads.check_new_id(place, edit ids, page.id)
+    uploads.check_years(place, page.start, page.end)
     if page.end < page.start { fail place.invalid("end", "can't be before start") }
     if page.end > now { fail place.invalid("end", "can't be in the future") }
     if page.end - page.start > longest_page {
