@@ -30,6 +30,7 @@ Each has the answer that the service goes by until the owner gives another.
 13. A `DELETE` with a query parameter that its route doesn't take is refused, and so is a swap of over
     31 days, a routine with over 14 hours of sleep, or a start or end outside the years 0001 to 9999 in
     UTC. Such a request changes nothing, even if the rest of its upload is good.
+14. What's already stored still opens and counts, even past those limits, and can be replaced or deleted.
 
 ## Other rules
 

@@ -98,7 +98,8 @@ A list that has `items` comes 1,000 at a time. Send its `next` as `?after=` for 
 `{"error": …}`, with a `field` such as `pages[3].end` if one is at fault. A `DELETE` with a query
 parameter that its route doesn't take gets 400, and deletes nothing.
 
-These are taken for slips, and get 400. Nothing in that request is saved.
+These are taken for slips, and get 400. Nothing in that request is saved. What's already stored still
+counts even if it's past one of these limits, and can be replaced or deleted.
 
 - **A swap or a page of over 31 days,** naming its `end`. Send longer cover as several swaps. Shifts have
   no such limit.
@@ -207,6 +208,8 @@ a huge report does.
   closing lists, once each, just those for whom granted or earned isn't 0.
 - **Time off (10).** It's judged against a balance before it's saved, and is refused in just two cases:
   taking more would leave the balance below zero, or someone who isn't a lead asks to take less.
+- **Slips (13).** An upload of swaps only succeeds if none lasts over 31 days, and a routine only if it
+  has at most 14 hours of sleep. That shorter ones are accepted is only tested.
 - **Access (7, 8, 11).** The check for "Self, leads" admits that engineer, unless it refuses a `DELETE`'s
   query, and nobody else but a lead. The check for "Leads" admits only a lead. Every check asks for the
   token's present role, and admits nobody if that fails. Finding a token's owner and role is only tested.
@@ -241,8 +244,9 @@ check in hand. Only src/balances.stet can write time off.
   replies, and each kind races itself, in scenes and in test/races.py. A change to a closing's policy is
   tried with crashes too, and races another and a correction in scenes. test/largest.py closes the
   longest period, changes its policy and corrects it.
-- **Slips (13).** Each `DELETE` route is tried with stray parameters by each kind of caller, and no
-  stored row changes.
+- **Slips (13, 14).** Each `DELETE` route is tried with stray parameters by each kind of caller. Swaps,
+  routines and the years of each kind of upload are tried on both sides of their limits. No refusal
+  changes a stored row. An older database with rows past each limit is opened, reported on and corrected.
 - **Access (7, 8, 11).** Who may see and change what is tested on every route, and so is losing a role or
   a token partway through a request. Another test runs the server with and without one engineer's
   sleeping hours and balance, and finds that a teammate gets the same replies from every route. It

@@ -1919,6 +1919,58 @@ test "a time at either end of the calendar is refused by name, or comes back as 
   })
 }
 
+// It's a database from before the limits, with something past each of them.
+fn with_old_slips(scene: fn()) {
+  slips: Sql = """
+    insert into swap values ('primary', 's', 0, 'bo', '2025-11-04 18:00Z', '2026-11-05 09:00Z');
+    update routine set bedtime = '11:00' where engineer = 'ann';
+    update shift set starts_at = '0002-12-31 10:00Z BC', ends_at = '10000-01-01 11:59Z';
+    insert into swap values ('primary', 'late', 1, 'bo', '9999-12-31 20:00Z', '10000-01-01 04:00Z');
+    insert into page values ('primary', 'early', 'db', '0002-12-31 10:00Z BC', '0002-12-31 10:10Z BC')
+    """
+  test_db.run(main, database.Migrations.steps[..19], inserts: [anns_year, slips], scene)
+}
+
+test "what was stored past the limits still counts, and can be replaced" {
+  with_old_slips(() => {
+    expect admin().get("/rotations/primary/swaps").text_at("items.0.start")
+      == "2025-11-04T18:00:00.000Z"
+    expect admin().get("/engineers/ann/routines").text_at("routines.0.bedtime") == "11:00"
+    expect admin().get("/rotations/primary").text_at("shifts.0.end")
+      == "+010000-01-01T11:59:00.000Z"
+    expect admin().get("/rotations/primary/pages").text_at("items.0.start")
+      == "-000001-12-31T10:00:00.000Z"
+    expect recovery_in_2026("bo") == 240 and recovery_in_2026("ann") == 0
+    expect costs(cost_of("early")) == ["ann 10 0"]
+
+    expect post_swaps([swap_to_bo("s", in_2026("11-04T18:00"), in_2026("11-05T09:00"))]).status()
+      == 204
+    expect recovery_in_2026("ann") == 0
+    expect set_anns_hours("23:00", "07:00").status() == 200
+    expect recovery_in_2026("ann") == 240 and recovery_in_2026("bo") == 0
+
+    expect put_shifts([anns_shift(in_2026("01-01T00:00"), "9999-12-31T23:59:00Z")]).status() == 204
+    expect post_swaps([swap("late", "bo", "02T00:00", "03T00:00")]).status() == 204
+    expect post_pages([page("early", "db", "02T03:00", "02T03:10")]).status() == 204
+    expect times_in([
+      "/rotations/primary", "/rotations/primary/swaps", "/rotations/primary/pages",
+    ]).size == 12
+  })
+}
+
+test "what was stored past the limits can be deleted" {
+  with_old_slips(() => {
+    targets: List<Text> = [
+      "/rotations/primary/swaps?id=s", "/rotations/primary/swaps?id=late",
+      "/rotations/primary/pages?id=early", "/engineers/ann/routines/2026-01-01",
+      "/rotations/primary",
+    ]
+    for target in targets {
+      expect admin().delete(target).status() == 204 and admin().delete(target).status() == 404
+    }
+  })
+}
+
 // ## Against the model
 
 fn on_clock(minutes: Int) -> Text { "{(minutes / 60).zero_pad(2)}:{(minutes % 60).zero_pad(2)}" }
