@@ -2,12 +2,7 @@
 
 ## Open questions about the spec
 
-Each has the answer that the service goes by until the owner gives another.
-
-- **May a teammate see how much sleep a page cost someone else?** No. Anyone on the team may ask what a
-  page cost, but a few such figures would give away a person's sleeping hours, against rule 7. So
-  `sleep_lost_minutes` is null unless that engineer or a lead asks, just as if they had no routine.
-  `interrupted_minutes` is shown to all, since it follows from what the team can already list.
+None.
 
 ## What must always hold
 
@@ -88,3 +83,6 @@ Each has the answer that the service goes by until the owner gives another.
 - A page's dates, in rule 12, include those on which its nights end. One at 23:30 on 30 November has
   its interrupted minutes in November's report, and its lost sleep in December's.
 - Asking for a page's cost with an id that no page could have, such as an empty one, gets 400.
+- A teammate doesn't see how much sleep a page cost someone else, since a few such figures would give
+  away their sleeping hours, against rule 7. Everyone sees `interrupted_minutes`, which follows from what
+  the team can already list.
