@@ -193,10 +193,10 @@ a huge report does.
 - **Blame adds up (5).** Each interrupted minute is blamed on one page that the person held, and on its
   system. The systems' lost sleep adds up to the engineers' in the team's report, and to each night's in
   an engineer's. Where pages overlap, that the first to reach them is blamed is only tested.
-- **A page's cost (12).** It lists, once each, just those who held a minute of the page, with the minutes
+- **A page's cost (5).** It lists, once each, just those who held a minute of the page, with the minutes
   and the sleep that are blamed on it. What all the pages cost someone adds up to the interrupted minutes
   and lost sleep in their report. The proof needs a report that has the pages' dates in UTC and two more
-  on either side, which is more than rule 12 asks for.
+  on either side, which is more than rule 5 asks for.
 - **Reading enough days.** A report or a page's cost reads only the days near its own. Those days
   cover all of its nights and weekends, with a merge gap to spare. That reading the other days would
   change nothing is only tested.
@@ -208,9 +208,9 @@ a huge report does.
   closing lists, once each, just those for whom granted or earned isn't 0.
 - **Time off (10).** It's judged against a balance before it's saved, and is refused in just two cases:
   taking more would leave the balance below zero, or someone who isn't a lead asks to take less.
-- **Slips (13).** An upload of swaps only succeeds if none lasts over 31 days, and a routine only if it
+- **Slips (11).** An upload of swaps only succeeds if none lasts over 31 days, and a routine only if it
   has at most 14 hours of sleep. That shorter ones are accepted is only tested.
-- **Access (7, 8, 11).** The check for "Self, leads" admits that engineer, unless it refuses a `DELETE`'s
+- **Access (7, 8).** The check for "Self, leads" admits that engineer, unless it refuses a `DELETE`'s
   query, and nobody else but a lead. The check for "Leads" admits only a lead. Every check asks for the
   token's present role, and admits nobody if that fails. Finding a token's owner and role is only tested.
   So are which check each route has, which queries are refused, and that a page's cost hides a person's
@@ -222,7 +222,7 @@ no closing is deleted or has its dates changed, no grant is changed or deleted (
 time off doesn't overdraw (10). That pages are read in the order that they fired is checked on every
 report.
 
-**Checked by the compiler (9, 11):** only src/closings.stet can write grants, and only with a lead's
+**Checked by the compiler (7, 9):** only src/closings.stet can write grants, and only with a lead's
 check in hand. Only src/balances.stet can write time off.
 
 **Only tested**
@@ -244,10 +244,10 @@ check in hand. Only src/balances.stet can write time off.
   replies, and each kind races itself, in scenes and in test/races.py. A change to a closing's policy is
   tried with crashes too, and races another and a correction in scenes. test/largest.py closes the
   longest period, changes its policy and corrects it.
-- **Slips (13, 14).** Each `DELETE` route is tried with stray parameters by each kind of caller. Swaps,
+- **Slips (11).** Each `DELETE` route is tried with stray parameters by each kind of caller. Swaps,
   routines and the years of each kind of upload are tried on both sides of their limits. No refusal
   changes a stored row. An older database with rows past each limit is opened, reported on and corrected.
-- **Access (7, 8, 11).** Who may see and change what is tested on every route, and so is losing a role or
+- **Access (7, 8).** Who may see and change what is tested on every route, and so is losing a role or
   a token partway through a request. Another test runs the server with and without one engineer's
   sleeping hours and balance, and finds that a teammate gets the same replies from every route. It
   doesn't compare how long they take.
