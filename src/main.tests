@@ -11,7 +11,7 @@ import server/db { Schema }
 import server/scenarios { Call, Reply, TestClient, anonymous, as_user, kill, start }
 import server/test_db
 import server/two_worlds
-import ./model { Turn, World }
+import ./model { World }
 import ./model_books { Books, Changes }
 import ./model_reports { model_date, model_time }
 import ./names { Label }
@@ -32,11 +32,16 @@ fn with_token(name: Str, token: Str) -> TestClient {
 
 fn admin() -> TestClient { with_token("admin", admin_token) }
 
+// Replaces any token that they had.
+fn sign_in_as(name: Str) -> TestClient {
+  with_token(name, admin().post("/engineers/{name}/token", "").text_at("token"))
+}
+
 // ## Engineers
 
 fn add_engineer(name: Str, role: Str = "engineer") -> TestClient {
   expect admin().put("/engineers/{name}", json.object().put("role", role).finish()).status() == 200
-  with_token(name, admin().post("/engineers/{name}/token", "").text_at("token"))
+  sign_in_as(name)
 }
 
 test "the admin adds an engineer, and a stranger can't" {
@@ -111,23 +116,30 @@ test "a lead changes part of the policy, and an engineer can only read it" {
 
 // ## Routines
 
-// Records that they sleep from 23:00 to 07:00.
-fn set_offset(client: TestClient, name: Str, offset: Str, from: Str = "2027-01-01") -> Reply {
-  hours = json.object().put("utc_offset", offset).put("bedtime", "23:00").put("wake_time", "07:00")
+fn put_routine(
+  client: TestClient,
+  name: Str,
+  offset: Str = "+00:00",
+  from: Str = "2026-01-01",
+  bedtime: Str = "23:00",
+  wake_time: Str = "07:00",
+) -> Reply {
+  hours =
+    json.object().put("utc_offset", offset).put("bedtime", bedtime).put("wake_time", wake_time)
   client.put("/engineers/{name}/routines/{from}", hours.finish())
 }
 
 test "an engineer records, corrects and deletes dated routines" {
   with_server(() => {
     ann = add_engineer("ann")
-    expect set_offset(ann, "ann", "+02:00", "2027-03-28").status() == 200
-    expect set_offset(ann, "ann", "-01:00").status() == 200
-    expect set_offset(ann, "ann", "+01:00").status() == 200
+    expect put_routine(ann, "ann", "+02:00", "2027-03-28").status() == 200
+    expect put_routine(ann, "ann", "-01:00").status() == 200
+    expect put_routine(ann, "ann", "+01:00").status() == 200
 
     listed = ann.get("/engineers/ann/routines")
     expect listed.int_at("routines.size") == 2
     expect listed.json_at("routines.0")
-      == `{"from":"2027-01-01","utc_offset":"+01:00","bedtime":"23:00","wake_time":"07:00"}`
+      == `{"from":"2026-01-01","utc_offset":"+01:00","bedtime":"23:00","wake_time":"07:00"}`
 
     expect ann.delete("/engineers/ann/routines/2027-03-28").status() == 204
     expect ann.delete("/engineers/ann/routines/2027-03-28").status() == 404
@@ -137,26 +149,25 @@ test "an engineer records, corrects and deletes dated routines" {
 test "a routine that makes no sense is refused" {
   with_server(() => {
     ann = add_engineer("ann")
-    expect set_offset(ann, "ann", "+15:00").text_at("field") == "utc_offset"
-    expect set_offset(ann, "ann", "+01:00", "2027-02-30").status() == 404
-    expect set_offset(ann, "ann", "+01:00", "0000-01-01").status() == 404
+    expect put_routine(ann, "ann", "+15:00").text_at("field") == "utc_offset"
+    expect put_routine(ann, "ann", "+01:00", "2027-02-30").status() == 404
+    expect put_routine(ann, "ann", "+01:00", "0000-01-01").status() == 404
 
-    no_sleep = `{"utc_offset":"+00:00","bedtime":"07:00","wake_time":"07:00"}`
-    expect ann.put("/engineers/ann/routines/2027-01-01", no_sleep).text_at("field") == "wake_time"
+    expect put_routine(ann, "ann", bedtime: "07:00").text_at("field") == "wake_time"
   })
 }
 
 test "routines are only for their engineer and the leads" {
   with_server(() => {
     (ann, bo, lee) = (add_engineer("ann"), add_engineer("bo"), add_engineer("lee", "lead"))
-    expect set_offset(lee, "ann", "+01:00").status() == 200
-    expect set_offset(lee, "nobody", "+01:00").status() == 404
-    expect set_offset(bo, "ann", "+09:00").status() == 403
+    expect put_routine(lee, "ann", "+01:00").status() == 200
+    expect put_routine(lee, "nobody", "+01:00").status() == 404
+    expect put_routine(bo, "ann", "+09:00").status() == 403
     expect bo.get("/engineers/ann/routines").status() == 403
-    expect bo.delete("/engineers/ann/routines/2027-01-01").status() == 403
+    expect bo.delete("/engineers/ann/routines/2026-01-01").status() == 403
 
     expect bo.get("/engineers/bo/routines").int_at("routines.size") == 0
-    expect set_offset(bo, "bo", "+09:00").status() == 200
+    expect put_routine(bo, "bo", "+09:00").status() == 200
     expect ann.get("/engineers/ann/routines").text_at("routines.0.utc_offset") == "+01:00"
   })
 }
@@ -168,22 +179,37 @@ test "at the quota, a routine can be corrected but not added" {
     select 'ann', date '2020-01-01' + n, '+00:00', '23:00', '07:00' from generate_series(0, 999) n
     """
   test_db.run(main, database.Migrations.steps, inserts: [inserts], () => {
-    expect set_offset(admin(), "ann", "+01:00").text_at("code") == "too_many_routines"
-    expect set_offset(admin(), "ann", "+01:00", "2020-01-01").status() == 200
+    expect put_routine(admin(), "ann", "+01:00").text_at("code") == "too_many_routines"
+    expect put_routine(admin(), "ann", "+01:00", "2020-01-01").status() == 200
   })
 }
 
 // ## Rotations
 
-// Takes a time in February 2027 in UTC, such as "01T09:00". The 1st is a Monday.
-fn february(day_and_time: Str) -> Text { "2027-02-{day_and_time}:00Z" }
+// A test may write a time in UTC in two short ways. "01T09:00" is in February 2027, whose 1st is a
+// Monday, and "11-02T09:00" is in 2026. Any other is sent as it's written.
+fn in_full(time: Str) -> Text {
+  match time.find('T') {
+    some(2) => "2027-02-{time}:00Z"
+    some(5) => "2026-{time}:00Z"
+    else => copy time
+  }
+}
+
+fn with_times(take item: json.Writer, start: Str, end: Str) -> Text {
+  item.put("start", in_full(start)).put("end", in_full(end)).finish()
+}
 
 fn shift(engineer: Str, start: Str, end: Str) -> Text {
-  json.object()
-    .put("engineer", engineer)
-    .put("start", february(start))
-    .put("end", february(end))
-    .finish()
+  with_times(json.object().put("engineer", engineer), start, end)
+}
+
+fn swap(id: Str, engineer: Str, start: Str, end: Str) -> Text {
+  with_times(json.object().put("id", id).put("engineer", engineer), start, end)
+}
+
+fn page(id: Str, system: Str, start: Str, end: Str) -> Text {
+  with_times(json.object().put("id", id).put("system", system), start, end)
 }
 
 fn upload(list: Str, items: [Text]) -> Text { "\{\"{list}\":[{items.join(",")}]}" }
@@ -244,22 +270,13 @@ test "one bad shift refuses the whole upload, and the error says which" {
 test "a shift may have an offset, and any date from the year 1 on" {
   with_server(() => {
     _ = add_engineer("ann")
-    forever = `{"engineer":"ann","start":"0001-01-01T05:30:00+05:30","end":"9999-12-31T23:59:00Z"}`
+    forever = shift("ann", "0001-01-01T05:30:00+05:30", "9999-12-31T23:59:00Z")
     expect put_shifts([forever]).status() == 204
     expect admin().get("/rotations/primary").text_at("shifts.0.start") == "0001-01-01T00:00:00.000Z"
   })
 }
 
 // ## Swaps
-
-fn swap(id: Str, engineer: Str, start: Str, end: Str) -> Text {
-  json.object()
-    .put("id", id)
-    .put("engineer", engineer)
-    .put("start", february(start))
-    .put("end", february(end))
-    .finish()
-}
 
 fn post_swaps(swaps: [Text], rotation: Str = "primary") -> Reply {
   admin().post("/rotations/{rotation}/swaps", upload("swaps", swaps))
@@ -296,14 +313,6 @@ test "one bad swap refuses the whole upload" {
 }
 
 // ## Pages
-
-fn page_at(id: Str, system: Str, start: Str, end: Str) -> Text {
-  json.object().put("id", id).put("system", system).put("start", start).put("end", end).finish()
-}
-
-fn page(id: Str, system: Str, start: Str, end: Str) -> Text {
-  page_at(id, system, february(start), february(end))
-}
 
 fn post_pages(pages: [Text], rotation: Str = "primary") -> Reply {
   admin().post("/rotations/{rotation}/pages", upload("pages", pages))
@@ -365,9 +374,9 @@ test "one bad page refuses the whole upload" {
       (page("2", "", "02T03:00", "02T03:10"), "pages[1].system"),
       (page("2", "db\u{0}", "02T03:00", "02T03:10"), "pages[1].system"),
       (page("2", "db", "02T03:00", "02T02:59"), "pages[1].end"),
-      (page_at("2", "db", "2027-03-01T08:00:00Z", "2027-03-01T10:00:00Z"), "pages[1].end"),
-      (page_at("2", "db", "2026-02-02T03:00:00Z", "2027-02-02T03:10:00Z"), "pages[1].end"),
-      (page_at("2", "db", "2027-02-02T03:00:00", "2027-02-02T03:10:00Z"), "pages[1].start"),
+      (page("2", "db", "2027-03-01T08:00:00Z", "2027-03-01T10:00:00Z"), "pages[1].end"),
+      (page("2", "db", "2026-02-02T03:00:00Z", "2027-02-02T03:10:00Z"), "pages[1].end"),
+      (page("2", "db", "2027-02-02T03:00:00", "2027-02-02T03:10:00Z"), "pages[1].start"),
     ]
     for (bad, field) in bad_pages {
       reply = post_pages([good, bad])
@@ -569,8 +578,7 @@ test "the database refuses part of a minute in a turn, and a page of over 31 day
     expect not is_accepted("update swap set ends_at = ends_at + interval '1 ms'")
     expect is_accepted("update swap set ends_at = ends_at + interval '1 minute'")
 
-    expect post_pages([page_at("1", "db", "2027-01-02T03:00:00Z", february("02T03:00"))]).status()
-      == 204
+    expect post_pages([page("1", "db", "2027-01-02T03:00:00Z", "02T03:00")]).status() == 204
     expect not is_accepted("update page set ends_at = ends_at + interval '1 ms'")
     expect is_accepted("update page set ends_at = ends_at - interval '1 ms'")
   })
@@ -599,8 +607,8 @@ const in_february: Str = "?from=2027-02-01&to=2027-02-28"
 // Ann is in London, and has the first week. Bo is in San Francisco, and has the second.
 fn set_up_team() -> (TestClient, TestClient) {
   (ann, bo) = (add_engineer("ann"), add_engineer("bo"))
-  expect set_offset(ann, "ann", "+00:00").status() == 200
-  expect set_offset(bo, "bo", "-08:00").status() == 200
+  expect put_routine(ann, "ann", "+00:00").status() == 200
+  expect put_routine(bo, "bo", "-08:00").status() == 200
   expect put_shifts([shift("ann", "01T09:00", "08T09:00"), shift("bo", "08T09:00", "15T09:00")])
       .status()
     == 204
@@ -648,7 +656,7 @@ test "a swap moves a page to its taker, who is judged by their own clock" {
 
 test "minutes that were swapped away aren't charged, however short the swap" {
   with_server(() => {
-    _ = (set_up_team(), set_offset(admin(), "bo", "+00:00"))
+    _ = (set_up_team(), put_routine(admin(), "bo", "+00:00"))
     _ = post_swaps([swap("1", "bo", "02T03:10", "02T03:20")])
     _ = post_pages([page("1", "db", "02T03:00", "02T03:30")])
     expect total("ann", "sleep_lost_minutes") == 20 and total("bo", "sleep_lost_minutes") == 10
@@ -664,7 +672,7 @@ test "a move leaves earlier nights alone, and a new threshold doesn't" {
       page("2", "db", "05T03:00", "05T03:20"),
     ])
     expect total("ann", "broken_nights") == 2
-    _ = set_offset(ann, "ann", "+09:00", "2027-02-04")
+    _ = put_routine(ann, "ann", "+09:00", "2027-02-04")
     expect total("ann", "broken_nights") == 1
 
     _ = admin().patch("/policy", `{"rest_threshold_minutes":240}`)
@@ -675,15 +683,15 @@ test "a move leaves earlier nights alone, and a new threshold doesn't" {
 test "a night is an hour shorter when the clocks go forward, and longer when they go back" {
   with_server(() => {
     (ann, _) = set_up_team()
-    _ = set_offset(ann, "ann", "+01:00", "2027-02-03")
-    _ = set_offset(ann, "ann", "+00:00", "2027-02-07")
+    _ = put_routine(ann, "ann", "+01:00", "2027-02-03")
+    _ = put_routine(ann, "ann", "+00:00", "2027-02-07")
 
     // She went to bed at 23:00, lost an hour, and was woken at 05:00.
-    _ = post_pages([page_at("1", "db", "2027-02-03T05:00:00+01:00", "2027-02-03T05:10:00+01:00")])
+    _ = post_pages([page("1", "db", "2027-02-03T05:00:00+01:00", "2027-02-03T05:10:00+01:00")])
     expect total("ann", "recovery_minutes") == 60
 
     // This is after her bedtime, and before the clocks went back.
-    _ = post_pages([page_at("2", "db", "2027-02-06T23:10:00+01:00", "2027-02-06T23:50:00+01:00")])
+    _ = post_pages([page("2", "db", "2027-02-06T23:10:00+01:00", "2027-02-06T23:50:00+01:00")])
     expect total("ann", "sleep_lost_minutes") == 10 + 40
   })
 }
@@ -691,9 +699,7 @@ test "a night is an hour shorter when the clocks go forward, and longer when the
 test "a shift counts only as far as now" {
   with_server(() => {
     (ann, _) = set_up_team()
-    _ = put_shifts([
-      `{"engineer":"ann","start":"2027-03-01T00:00:00Z","end":"2027-03-08T00:00:00Z"}`,
-    ])
+    _ = put_shifts([shift("ann", "2027-03-01T00:00:00Z", "2027-03-08T00:00:00Z")])
     report = ann.get("/engineers/ann/report?from=2027-03-01&to=2027-03-31")
     expect report.int_at("engineer.total.on_call_minutes") == 9 * 60 + 1
     expect report.int_at("nights.size") == 1
@@ -780,10 +786,8 @@ test "the page that reached someone first keeps the blame, however late the peri
 test "the longest page still counts in a report on its last night alone" {
   with_server(() => {
     _ = set_up_team()
-    _ = put_shifts([
-      `{"engineer":"ann","start":"2027-01-01T00:00:00Z","end":"2027-03-01T00:00:00Z"}`,
-    ])
-    _ = post_pages([page_at("1", "db", "2027-01-02T03:00:00Z", february("02T03:00"))])
+    _ = put_shifts([shift("ann", "2027-01-01T00:00:00Z", "2027-03-01T00:00:00Z")])
+    _ = post_pages([page("1", "db", "2027-01-02T03:00:00Z", "02T03:00")])
     report = admin().get("/engineers/ann/report?from=2027-02-02&to=2027-02-02")
     expect report.int_at("engineer.total.sleep_lost_minutes") == 240
   })
@@ -821,9 +825,6 @@ test "a report is the same after a restart, and after every upload is sent again
 }
 
 // ## Closings
-
-// Takes a time in 2026 in UTC, such as "11-02T09:00".
-fn in_2026(date_and_time: Str) -> Text { "2026-{date_and_time}:00Z" }
 
 // Ann and Bo sleep from 23:00 to 07:00 in UTC, and Cy has no routine. Ann's pages earn her 120 and
 // 90 minutes in November, and 60 in December's first night.
@@ -867,12 +868,7 @@ fn is_conflict(reply: Reply, code: Str) -> Bool {
 }
 
 fn hand_over(engineer: Str, start: Str, end: Str) {
-  late = json.object()
-    .put("id", start)
-    .put("engineer", engineer)
-    .put("start", in_2026(start))
-    .put("end", in_2026(end))
-  expect post_swaps([late.finish()]).status() == 204
+  expect post_swaps([swap(start, engineer, start, end)]).status() == 204
 }
 
 fn set_threshold(minutes: Int) {
@@ -969,8 +965,8 @@ test "a closing shows what's earned now, under its own policy" {
 
     // These merge under the closing's gap, so she loses her only ten minutes of rest that night.
     _ = post_pages([
-      page_at("4", "db", in_2026("11-08T23:00"), in_2026("11-09T03:00")),
-      page_at("5", "db", in_2026("11-09T03:10"), in_2026("11-09T07:00")),
+      page("4", "db", "11-08T23:00", "11-09T03:00"),
+      page("5", "db", "11-09T03:10", "11-09T07:00"),
     ])
     expect lines(november()) == ["ann 210 570"]
 
@@ -1050,7 +1046,7 @@ test "a lead can't lower their own time off by a request that began before their
 
 test "time off needs a known engineer, a date, and 1 to 1,440 minutes" {
   with_november(() => {
-    _ = post_pages([page_at("4", "db", in_2026("11-10T12:00"), in_2026("11-15T12:00"))])
+    _ = post_pages([page("4", "db", "11-10T12:00", "11-15T12:00")])
     _ = close_november()
     for minutes in [-1, 0, 1441] {
       expect take_off(admin(), "ann", "2026-12-10", minutes).text_at("field") == "minutes"
@@ -1116,12 +1112,11 @@ test "a correction needs a closing, an engineer, and nights that are known" {
 test "a night that moves into the next closing stays granted in both until it's corrected" {
   with_november(() => {
     ann = add_engineer("ann", "lead")
-    hours = `{"utc_offset":"-08:00","bedtime":"15:00","wake_time":"23:00"}`
-    expect ann.put("/engineers/ann/routines/2026-01-01", hours).status() == 200
+    expect put_routine(ann, "ann", "-08:00", bedtime: "15:00", wake_time: "23:00").status() == 200
     expect lines(close_november()) == ["ann 270 270"]
 
     // She slept at the same times in UTC, but by this clock each night ends a date later.
-    expect set_offset(ann, "ann", "+00:00", "2026-01-01").status() == 200
+    expect put_routine(ann, "ann", "+00:00").status() == 200
     expect lines(close("2026-12-01", "2026-12-31")) == ["ann 60 60"]
     expect lines(november()) == ["ann 270 210"] and balance("ann") == 330
 
@@ -1198,7 +1193,7 @@ test "a winter of closings, late swaps, corrections and time off" {
     hand_over("cy", "12-05T09:00", "12-06T09:00")
     refused = close("2026-12-01", "2026-12-31")
     expect is_conflict(refused, "no_routine") and refused.json_at("engineers") == `["cy"]`
-    expect balance("ann") == -10 and set_offset(admin(), "cy", "+00:00").status() == 200
+    expect balance("ann") == -10 and put_routine(admin(), "cy", from: "2027-01-01").status() == 200
     december = close("2026-12-01", "2026-12-31")
     expect december.int_at("policy.rest_threshold_minutes") == 330
       and lines(december) == ["ann 30 30"]
@@ -1503,7 +1498,7 @@ test "each page costs the minutes that are blamed on it, and they add up to the 
 test "pages with the same id and times are told apart, and the tie goes by rotation" {
   with_incidents(() => {
     id = "a+b&c/50% é"
-    twin = page_at(id, "db", in_2026("11-24T03:00"), in_2026("11-24T03:20"))
+    twin = page(id, "db", "11-24T03:00", "11-24T03:20")
     _ = (post_pages([twin], "secondary"), post_pages([twin]))
     expect costs(cost_of(id)) == ["ann 20 20"] and costs(cost_of(id, "secondary")) == ["ann 0 0"]
   })
@@ -1511,13 +1506,11 @@ test "pages with the same id and times are told apart, and the tie goes by rotat
 
 test "a page's cost covers all of the longest page, and one that's over at once on any date" {
   with_incidents(() => {
-    _ = put_shifts([
-      `{"engineer":"ann","start":"0001-01-01T00:00:00Z","end":"2027-03-01T00:00:00Z"}`,
-    ])
+    _ = put_shifts([shift("ann", "0001-01-01T00:00:00Z", "2027-03-01T00:00:00Z")])
     _ = post_pages([
-      page_at("longest", "db", "2026-12-20T03:00:00Z", "2027-01-20T03:00:00Z"),
-      page_at("inside it", "db", "2027-01-20T02:50:00Z", "2027-01-20T03:05:00Z"),
-      page_at("earliest", "db", "0001-01-01T00:00:00Z", "0001-01-01T00:00:00Z"),
+      page("longest", "db", "2026-12-20T03:00:00Z", "2027-01-20T03:00:00Z"),
+      page("inside it", "db", "2027-01-20T02:50:00Z", "2027-01-20T03:05:00Z"),
+      page("earliest", "db", "0001-01-01T00:00:00Z", "0001-01-01T00:00:00Z"),
     ])
     expect costs(cost_of("longest")) == ["ann {31 * 24 * 60} {31 * 8 * 60}"]
     expect costs(cost_of("inside it")) == ["ann 5 5"] and costs(cost_of("earliest")) == ["ann 1 1"]
@@ -1538,12 +1531,11 @@ test "a page's cost covers all of the longest page, and one that's over at once 
 test "a page costs the sleep in its merged gap, even in a night two dates before it" {
   with_incidents(() => {
     // She sleeps from 03:00 to 11:00 in UTC, and that night has the date before.
-    hours = `{"utc_offset":"-12:00","bedtime":"15:00","wake_time":"23:00"}`
-    _ = admin().put("/engineers/ann/routines/2026-01-01", hours)
+    _ = put_routine(admin(), "ann", "-12:00", bedtime: "15:00", wake_time: "23:00")
     _ = admin().patch("/policy", `{"merge_gap_minutes":1440}`)
     _ = post_pages([
-      page_at("1", "db", in_2026("11-24T01:00"), in_2026("11-24T01:10")),
-      page_at("2", "db", in_2026("11-25T01:10"), in_2026("11-25T01:20")),
+      page("1", "db", "11-24T01:00", "11-24T01:10"),
+      page("2", "db", "11-25T01:10", "11-25T01:20"),
     ])
     expect costs(cost_of("1")) == ["ann 10 0"] and costs(cost_of("2")) == ["ann 1450 480"]
   })
@@ -1725,21 +1717,17 @@ test "a closing under a mistyped policy is put right, and then its grants are" {
   })
 }
 
-fn swap_to_bo(id: Str, start: Str, end: Str) -> Text {
-  json.object().put("id", id).put("engineer", "bo").put("start", start).put("end", end).finish()
-}
-
 fn is_refused(reply: Reply, field: Str) -> Bool {
   reply.status() == 400 and reply.text_at("field") == field
 }
 
 test "a swap with a mistyped year doesn't take over the rotation" {
   with_anns_year(() => {
-    mistyped = swap_to_bo("s", "2025-11-04T18:00:00Z", in_2026("11-05T09:00"))
+    mistyped = swap("s", "bo", "2025-11-04T18:00:00Z", "11-05T09:00")
     expect is_refused(post_swaps([mistyped]), "swaps[0].end")
 
-    night = swap_to_bo("1", in_2026("06-02T18:00"), in_2026("06-03T09:00"))
-    too_long = swap_to_bo("2", in_2026("10-04T18:00"), in_2026("11-04T18:01"))
+    night = swap("1", "bo", "06-02T18:00", "06-03T09:00")
+    too_long = swap("2", "bo", "10-04T18:00", "11-04T18:01")
     expect is_refused(post_swaps([night, too_long]), "swaps[1].end") and stored_swaps().is_empty()
 
     expect post_swaps([too_long.replace("18:01", "18:00")]).status() == 204
@@ -1753,13 +1741,9 @@ type Dated = shifts | swaps | pages
 // does a swap if one has been sent before.
 fn Dated.send(self, start: Str, end: Str) -> Reply {
   match self {
-    :shifts => {
-      sent = json.object().put("engineer", "bo").put("start", start).put("end", end)
-      put_shifts([shift("ann", "01T09:00", "02T09:00"), sent.finish()])
-    }
-    :swaps => post_swaps([swap(start, "bo", "01T09:00", "02T09:00"), swap_to_bo("s", start, end)])
-    :pages =>
-      post_pages([page(start, "db", "01T09:00", "01T09:10"), page_at("p1", "db", start, end)])
+    :shifts => put_shifts([shift("ann", "01T09:00", "02T09:00"), shift("bo", start, end)])
+    :swaps => post_swaps([swap(start, "bo", "01T09:00", "02T09:00"), swap("s", "bo", start, end)])
+    :pages => post_pages([page(start, "db", "01T09:00", "01T09:10"), page("p1", "db", start, end)])
   }
 }
 
@@ -1798,21 +1782,18 @@ test "only a shift lasts over 31 days, whichever part of a date is mistyped" {
   })
 }
 
-fn set_anns_hours(bedtime: Str, wake_time: Str) -> Reply {
-  hours = json.object().put("utc_offset", "+00:00").put("bedtime", bedtime)
-  admin().put("/engineers/ann/routines/2026-01-01", hours.put("wake_time", wake_time).finish())
-}
-
 test "a bedtime of 11:00 isn't taken as 20 hours of sleep" {
   with_anns_year(() => {
-    refused = set_anns_hours("11:00", "07:00")
+    refused = put_routine(admin(), "ann", bedtime: "11:00", wake_time: "07:00")
     expect is_refused(refused, "wake_time") and refused.text_at("error").contains("24-hour clock")
-    expect is_refused(set_anns_hours("07:00", "23:00"), "wake_time")
-    expect is_refused(set_anns_hours("17:59", "08:00"), "wake_time")
+    for (asleep, awake) in [("07:00", "23:00"), ("17:59", "08:00")] {
+      expect is_refused(put_routine(admin(), "ann", bedtime: asleep, wake_time: awake), "wake_time")
+    }
+
     expect recovery_in_2026("ann") == 240
 
-    expect set_anns_hours("18:00", "08:00").status() == 200
-    expect set_anns_hours("11:00", "19:00").status() == 200
+    expect put_routine(admin(), "ann", bedtime: "18:00", wake_time: "08:00").status() == 200
+    expect put_routine(admin(), "ann", bedtime: "11:00", wake_time: "19:00").status() == 200
   })
 }
 
@@ -1820,45 +1801,42 @@ test "up to 14 hours of sleep can start at any time, but not with a.m. and p.m. 
   set_time_limit(5m)
   length = each(121, 8 * 60, 12 * 60 - 1, 14 * 60)
   with_anns_year(() => {
-    for bedtime in List.filled_by(24, hour => hour * 60) + [9 * 60 + 59, 23 * 60 + 59] {
-      (asleep, awake) = (on_clock(bedtime), on_clock((bedtime + length) % 1440))
-      expect set_anns_hours(asleep, awake).status() == 200
+    for meant in List.filled_by(24, hour => hour * 60) + [9 * 60 + 59, 23 * 60 + 59] {
+      (bedtime, wake_time) = (on_clock(meant), on_clock(meant + length))
+      expect put_routine(admin(), "ann", bedtime: bedtime, wake_time: wake_time).status() == 200
 
-      before = test_db.read_rows()
+      var slips: List<(Int, Int)> = [(meant, meant + 14 * 60 + 1)]
       if length < 12 * 60 {
-        expect is_refused(set_anns_hours(on_clock((bedtime + 720) % 1440), awake), "wake_time")
-        expect is_refused(
-          set_anns_hours(asleep, on_clock((bedtime + length + 720) % 1440)),
-          "wake_time",
-        )
+        slips += [(meant + 12 * 60, meant + length), (meant, meant + length + 12 * 60)]
       }
 
-      expect is_refused(set_anns_hours(asleep, on_clock((bedtime + 841) % 1440)), "wake_time")
+      before = test_db.read_rows()
+      for (asleep, awake) in slips {
+        reply = put_routine(admin(), "ann", bedtime: on_clock(asleep), wake_time: on_clock(awake))
+        expect is_refused(reply, "wake_time")
+      }
+
       expect test_db.read_rows() == before
     }
   })
 }
 
-fn anns_shift(start: Str, end: Str) -> Text {
-  json.object().put("engineer", "ann").put("start", start).put("end", end).finish()
-}
-
 test "an offset can't take a time outside the years 0001 to 9999" {
   with_anns_year(() => {
-    endless = anns_shift(in_2026("01-01T00:00"), "9999-12-31T23:59:00-12:00")
+    endless = shift("ann", "01-01T00:00", "9999-12-31T23:59:00-12:00")
     expect is_refused(put_shifts([endless]), "shifts[0].end")
     expect put_shifts([endless.replace("-12:00", "Z")]).status() == 204
     expect admin().get("/rotations/primary").text_at("shifts.0.end") == "9999-12-31T23:59:00.000Z"
 
-    late = swap_to_bo("s", "9999-12-31T12:00:00-08:00", "9999-12-31T20:00:00-08:00")
+    late = swap("s", "bo", "9999-12-31T12:00:00-08:00", "9999-12-31T20:00:00-08:00")
     expect is_refused(post_swaps([late]), "swaps[0].end")
 
-    early = page_at("p", "db", "0001-01-01T13:50:00+14:00", "0001-01-01T14:10:00+14:00")
+    early = page("p", "db", "0001-01-01T13:50:00+14:00", "0001-01-01T14:10:00+14:00")
     expect is_refused(post_pages([early]), "pages[0].start")
     expect is_refused(post_pages([early.replace("0001-01-01T1", "0000-01-01T0")]), "pages[0].start")
-    just_before = page_at("p", "db", "0000-12-31T23:59:59.9999999Z", "0001-01-01T00:10:00Z")
+    just_before = page("p", "db", "0000-12-31T23:59:59.9999999Z", "0001-01-01T00:10:00Z")
     expect is_refused(post_pages([just_before]), "pages[0].start")
-    expect post_pages([page_at("p", "db", "0001-01-01T00:00:00Z", "0001-01-01T00:10:00Z")]).status()
+    expect post_pages([page("p", "db", "0001-01-01T00:00:00Z", "0001-01-01T00:10:00Z")]).status()
       == 204
   })
 }
@@ -1867,8 +1845,7 @@ fn moment(text: Str) -> Moment { time.parse(text) else panic("it's RFC 3339") }
 
 // As a clock that's this many minutes ahead of UTC shows it.
 fn at_offset(at: Moment, minutes: Int) -> Text {
-  sign = if minutes < 0 { "-" } else { "+" }
-  "{at + 1m * minutes}".replace("Z", "{sign}{on_clock(minutes.abs())}")
+  "{at + 1m * minutes}".replace("Z", as_offset(minutes))
 }
 
 // Every start and end in the replies. Each has to be RFC 3339.
@@ -1943,13 +1920,12 @@ test "what was stored past the limits still counts, and can be replaced" {
     expect recovery_in_2026("bo") == 240 and recovery_in_2026("ann") == 0
     expect costs(cost_of("early")) == ["ann 10 0"]
 
-    expect post_swaps([swap_to_bo("s", in_2026("11-04T18:00"), in_2026("11-05T09:00"))]).status()
-      == 204
+    expect post_swaps([swap("s", "bo", "11-04T18:00", "11-05T09:00")]).status() == 204
     expect recovery_in_2026("ann") == 0
-    expect set_anns_hours("23:00", "07:00").status() == 200
+    expect put_routine(admin(), "ann").status() == 200
     expect recovery_in_2026("ann") == 240 and recovery_in_2026("bo") == 0
 
-    expect put_shifts([anns_shift(in_2026("01-01T00:00"), "9999-12-31T23:59:00Z")]).status() == 204
+    expect put_shifts([shift("ann", "01-01T00:00", "9999-12-31T23:59:00Z")]).status() == 204
     expect post_swaps([swap("late", "bo", "02T00:00", "03T00:00")]).status() == 204
     expect post_pages([page("early", "db", "02T03:00", "02T03:10")]).status() == 204
     expect times_in([
@@ -1973,27 +1949,23 @@ test "what was stored past the limits can be deleted" {
 
 // ## Against the model
 
-fn on_clock(minutes: Int) -> Text { "{(minutes / 60).zero_pad(2)}:{(minutes % 60).zero_pad(2)}" }
-
-fn turn_json(turn: Turn, id: Str?) -> Text {
-  var written = json.object()
-  if id is some(text) { written = written.put("id", text) }
-  written
-    .put("engineer", model.names[turn.engineer])
-    .put("start", model_time(turn.start))
-    .put("end", model_time(turn.end))
-    .finish()
+fn on_clock(minutes: Int) -> Text {
+  "{(minutes / 60 % 24).zero_pad(2)}:{(minutes % 60).zero_pad(2)}"
 }
+
+fn as_offset(minutes: Int) -> Text {
+  sign = if minutes < 0 { "-" } else { "+" }
+  "{sign}{on_clock(minutes.abs())}"
+}
+
+fn at_minute(minute: Int) -> Text { "{model_time(minute)}" }
 
 // One of over 14 hours is refused, but still counts if it's stored. So that's written directly.
 fn upload_routine(routine: model.Routine) {
   (name, from) = (model.names[routine.engineer], model_date(routine.from))
-  sign = if routine.offset < 0 { "-" } else { "+" }
-  offset = "{sign}{on_clock(routine.offset.abs())}"
+  offset = as_offset(routine.offset)
   (bedtime, wake_time) = (on_clock(routine.bedtime), on_clock(routine.wake_time))
-  hours =
-    json.object().put("utc_offset", offset).put("bedtime", bedtime).put("wake_time", wake_time)
-  reply = admin().put("/engineers/{name}/routines/{from}", hours.finish())
+  reply = put_routine(admin(), name, offset, from, bedtime, wake_time)
   if (routine.wake_time - routine.bedtime).floor_mod(1440) <= 14 * 60 {
     expect reply.status() == 200
   } else {
@@ -2011,19 +1983,25 @@ fn upload_world(world: World) {
   for routine in world.routines { upload_routine(routine) }
 
   for rotation, name in model.rotations {
-    shifts = world.shifts.filter(turn => turn.rotation == rotation)
-    expect put_shifts(shifts.map(turn => turn_json(turn, none)), name).status() == 204
+    shifts = world.shifts
+      .filter(turn => turn.rotation == rotation)
+      .map(turn => shift(model.names[turn.engineer], at_minute(turn.start), at_minute(turn.end)))
+    expect put_shifts(shifts, name).status() == 204
 
-    swaps = world.swaps.filter(turn => turn.rotation == rotation)
-    expect post_swaps(List.filled_by(swaps.size, i => turn_json(swaps[i], "{99 - i}")), name)
-        .status()
-      == 204
+    var swaps = List<Text>()
+    for turn in world.swaps {
+      if turn.rotation != rotation { continue }
+      id = "{99 - swaps.size}"
+      swaps.push(swap(id, model.names[turn.engineer], at_minute(turn.start), at_minute(turn.end)))
+    }
+
+    expect post_swaps(swaps, name).status() == 204
 
     var pages = List<Text>()
     for i, each in world.pages {
       if each.rotation != rotation { continue }
       pages.push(
-        page_at(
+        page(
           model_reports.page_id(i),
           model.systems[each.system],
           "{model_time(0) + 1s * each.start_second}",
@@ -2251,7 +2229,7 @@ test "whatever policy dates were closed under, a lead can grant what the report 
 
 fn set_up_engineer(name: Str) -> Customer {
   (engineer, lead) = (add_engineer(name), add_engineer("{name}-lead", "lead"))
-  _ = set_offset(engineer, name, "+01:00")
+  _ = put_routine(engineer, name, "+01:00", "2027-01-01")
   _ = put_shifts([shift(name, "01T09:00", "08T09:00")], name)
   _ = post_swaps([swap("s1", name, "09T00:00", "10T00:00")], name)
   _ = post_pages([page("p1", "{name} db", "02T03:00", "02T03:10")], name)
@@ -2373,10 +2351,6 @@ fn with_handover(scene: fn()) {
   test_db.run(main, database.Migrations.steps, inserts: [inserts], scene)
 }
 
-fn sign_in_as(name: Str) -> TestClient {
-  with_token(name, admin().post("/engineers/{name}/token", "").text_at("token"))
-}
-
 // In one world Bo is asleep for his part of the page, and is granted time for it and takes some. In
 // the other he has recorded no hours.
 test "no reply to Ann depends on Bo's sleeping hours or balance, or on whether he has any" {
@@ -2384,7 +2358,7 @@ test "no reply to Ann depends on Bo's sleeping hours or balance, or on whether h
   two_worlds.run(with_handover, worlds => {
     (ann, bo) = (sign_in_as("ann"), sign_in_as("bo"))
     _ = worlds.secretly(owner: bo, outsiders: [ann], () => {
-      expect set_offset(bo, "bo", "+00:00").status() == 200
+      expect put_routine(bo, "bo", from: "2027-01-01").status() == 200
       expect correct("bo", 110, "2027-02-02").status() == 200
       take_off(bo, "bo", "2027-02-02", 100)
     })
