@@ -24,7 +24,33 @@ const admin_token: Str = "the admin's token for tests"
 with Keys, KeyChecks =
   FakeKeys.with_keys([("DATABASE_URL", "".bytes), ("ADMIN_TOKEN", admin_token.bytes)])
 
-fn with_server(scene: fn()) { test_db.run(main, database.Migrations.steps, scene) }
+fn with_server(scene: fn()) { with_rows([], scene) }
+
+// The server starts on a database that has these rows.
+fn with_rows(rows: [Sql], scene: fn()) {
+  test_db.run(main, database.Migrations.steps, inserts: rows, scene)
+}
+
+// The databases that earlier releases made, by how many of today's migrations they had run.
+table OldDatabase        | steps: Size {
+  before_its_own_rules   | 7   // It took shifts that overlap, and pages of any length.
+  before_closings        | 11  // It had no closings, grants or time off.
+  before_limits_on_slips | 19  // No closing could be changed, and swaps and routines had no limits.
+}
+
+// The server has to bring that database up to date as it starts.
+fn with_old_database(database_then: OldDatabase, rows: [Sql], scene: fn()) {
+  test_db.run(main, database.Migrations.steps[..database_then.steps], inserts: rows, scene)
+}
+
+// Ann, Bo and Lee sleep from 23:00 to 07:00 in UTC, and Cy has no routine. Nobody is on call yet.
+const the_team: Sql = """
+  insert into engineer (name, role)
+  values ('ann', 'engineer'), ('bo', 'engineer'), ('cy', 'engineer'), ('lee', 'engineer');
+  insert into routine
+  select name, '2026-01-01', '+00:00', '23:00', '07:00' from engineer where name <> 'cy';
+  insert into rotation values ('primary')
+  """
 
 fn with_token(name: Str, token: Str) -> TestClient {
   as_user(name).with_header("authorization", "Bearer {token}")
@@ -178,7 +204,7 @@ test "at the quota, a routine can be corrected but not added" {
     insert into routine
     select 'ann', date '2020-01-01' + n, '+00:00', '23:00', '07:00' from generate_series(0, 999) n
     """
-  test_db.run(main, database.Migrations.steps, inserts: [inserts], () => {
+  with_rows([inserts], () => {
     expect put_routine(admin(), "ann", "+01:00").text_at("code") == "too_many_routines"
     expect put_routine(admin(), "ann", "+01:00", "2020-01-01").status() == 200
   })
@@ -414,7 +440,7 @@ fn with_history(scene: fn()) {
     insert into swap values ('primary', 'old', 0, 'ann', '2027-02-02 00:00Z', '2027-02-03 00:00Z');
     insert into page values ('primary', 'old', 'db', '2027-02-02 03:00Z', '2027-02-02 03:10Z')
     """
-  test_db.run(main, database.Migrations.steps, inserts: [inserts], scene)
+  with_rows([inserts], scene)
 }
 
 fn stored(query: Sql) -> List<Text> { test_db.rows(query).map(row => row[0] else "null") }
@@ -594,7 +620,7 @@ test "the rules are added to a database that's in use" {
     insert into swap values ('primary', '1', 0, 'ann', '2027-02-01 09:00Z', '2027-02-02 09:00Z');
     insert into page values ('primary', '1', 'db', '2027-01-02 03:00Z', '2027-02-02 03:00Z')
     """
-  test_db.run(main, database.Migrations.steps[..7], inserts: [inserts], () => {
+  with_old_database(:before_its_own_rules, [inserts], () => {
     expect admin().get("/rotations/primary").int_at("shifts.size") == 2
     expect not is_accepted("update shift set ends_at = '2027-02-09 09:00Z'")
   })
@@ -826,23 +852,16 @@ test "a report is the same after a restart, and after every upload is sent again
 
 // ## Closings
 
-// Ann and Bo sleep from 23:00 to 07:00 in UTC, and Cy has no routine. Ann's pages earn her 120 and
-// 90 minutes in November, and 60 in December's first night.
+// Ann's pages earn her 120 and 90 minutes in November, and 60 in December's first night.
 fn with_november(scene: fn()) {
   inserts: Sql = """
-    insert into engineer (name, role)
-    values ('ann', 'engineer'), ('bo', 'engineer'), ('cy', 'engineer');
-    insert into routine values
-      ('ann', '2026-01-01', '+00:00', '23:00', '07:00'),
-      ('bo', '2026-01-01', '+00:00', '23:00', '07:00');
-    insert into rotation values ('primary');
     insert into shift values ('primary', 'ann', '2026-11-02 09:00Z', '2026-12-07 09:00Z');
     insert into page values
       ('primary', '1', 'db', '2026-11-03 03:00Z', '2026-11-03 03:20Z'),
       ('primary', '2', 'db', '2026-11-05 02:00Z', '2026-11-05 02:30Z'),
       ('primary', '3', 'db', '2026-11-30 23:30Z', '2026-12-01 02:00Z')
     """
-  test_db.run(main, database.Migrations.steps, inserts: [inserts], scene)
+  with_rows([the_team, inserts], scene)
 }
 
 fn close(from: Str, to: Str) -> Reply {
@@ -1213,7 +1232,7 @@ test "a winter of closings, late swaps, corrections and time off" {
 
 test "a database from before closings opens with nothing closed" {
   inserts: Sql = "insert into engineer (name, role) values ('ann', 'engineer')"
-  test_db.run(main, database.Migrations.steps[..11], inserts: [inserts], () => {
+  with_old_database(:before_closings, [inserts], () => {
     expect admin().get("/closings").int_at("items.size") == 0
     expect all_balances().is_empty() and balance("ann") == 0
   })
@@ -1224,7 +1243,7 @@ test "a closing that was made when none could be changed can have its policy put
     insert into closing select day, day + 30, 6, 15, 60
     from (select date '2026-06-01' - date '1970-01-01' as day) as june
     """
-  test_db.run(main, database.Migrations.steps[..19], inserts: [anns_year, closed], () => {
+  with_old_database(:before_limits_on_slips, [the_team, anns_year, closed], () => {
     expect lines(change_closing("2026-06-01", first_policy)) == ["ann 0 120"]
     expect not is_accepted("update closing set end_day = end_day + 1")
   })
@@ -1430,16 +1449,10 @@ fn costs(reply: Reply) -> List<Text> {
   })
 }
 
-// Ann and Bo sleep from 23:00 to 07:00 in UTC, and Cy has no routine. Ann holds both rotations,
-// apart from a swap with each of them.
+// Ann holds both rotations, apart from a swap with Bo and one with Cy.
 fn with_incidents(scene: fn()) {
   inserts: Sql = """
-    insert into engineer (name, role)
-    values ('ann', 'engineer'), ('bo', 'engineer'), ('cy', 'engineer');
-    insert into routine values
-      ('ann', '2026-01-01', '+00:00', '23:00', '07:00'),
-      ('bo', '2026-01-01', '+00:00', '23:00', '07:00');
-    insert into rotation values ('primary'), ('secondary');
+    insert into rotation values ('secondary');
     insert into shift select name, 'ann', '2026-11-02 09:00Z', '2026-12-07 09:00Z' from rotation;
     insert into swap values
       ('primary', '1', 0, 'bo', '2026-11-09 03:10Z', '2026-11-09 03:20Z'),
@@ -1457,7 +1470,7 @@ fn with_incidents(scene: fn()) {
       ('primary', 'no routine', 'db', '2026-11-20 03:00Z', '2026-11-20 03:20Z'),
       ('primary', 'uncovered', 'db', '2026-11-01 03:00Z', '2026-11-01 03:20Z')
     """
-  test_db.run(main, database.Migrations.steps, inserts: [inserts], scene)
+  with_rows([the_team, inserts], scene)
 }
 
 test "each page costs the minutes that are blamed on it, and they add up to the report" {
@@ -1577,21 +1590,15 @@ test "only they and the leads see what sleep a page cost someone" {
 
 // ## Slips
 
-// Ann and Bo sleep from 23:00 to 07:00 in UTC. She holds the rotation all through 2026, and each of
-// her pages has earned her 120 minutes.
+// Ann holds the rotation all through 2026, and each of her pages has earned her 120 minutes.
 const anns_year: Sql = """
-  insert into engineer (name, role) values ('ann', 'engineer'), ('bo', 'engineer');
-  insert into routine select name, '2026-01-01', '+00:00', '23:00', '07:00' from engineer;
-  insert into rotation values ('primary');
   insert into shift values ('primary', 'ann', '2026-01-01 00:00Z', '2027-01-01 00:00Z');
   insert into page values
     ('primary', 'p1', 'db', '2026-06-03 03:00Z', '2026-06-03 03:20Z'),
     ('primary', 'p2', 'db', '2026-11-03 03:00Z', '2026-11-03 03:20Z')
   """
 
-fn with_anns_year(scene: fn()) {
-  test_db.run(main, database.Migrations.steps, inserts: [anns_year], scene)
-}
+fn with_anns_year(scene: fn()) { with_rows([the_team, anns_year], scene) }
 
 fn recovery_in_2026(name: Str) -> Int {
   admin()
@@ -1905,7 +1912,7 @@ fn with_old_slips(scene: fn()) {
     insert into swap values ('primary', 'late', 1, 'bo', '9999-12-31 20:00Z', '10000-01-01 04:00Z');
     insert into page values ('primary', 'early', 'db', '0002-12-31 10:00Z BC', '0002-12-31 10:10Z BC')
     """
-  test_db.run(main, database.Migrations.steps[..19], inserts: [anns_year, slips], scene)
+  with_old_database(:before_limits_on_slips, [the_team, anns_year, slips], scene)
 }
 
 test "what was stored past the limits still counts, and can be replaced" {
@@ -2348,7 +2355,7 @@ fn with_handover(scene: fn()) {
     from (select date '2027-02-02' - date '1970-01-01' as day) as night;
     insert into recovery_grant (closing, engineer, minutes) select first_day, 'ann', 120 from closing
     """
-  test_db.run(main, database.Migrations.steps, inserts: [inserts], scene)
+  with_rows([inserts], scene)
 }
 
 // In one world Bo is asleep for his part of the page, and is granted time for it and takes some. In
