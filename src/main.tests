@@ -2361,7 +2361,7 @@ fn with_handover(scene: fn()) {
 // In one world Bo is asleep for his part of the page, and is granted time for it and takes some. In
 // the other he has recorded no hours.
 test "no reply to Ann depends on Bo's sleeping hours or balance, or on whether he has any" {
-  set_time_limit(5m)
+  set_time_limit(30m)  // It tries every route with every word, which takes many minutes.
   two_worlds.run(with_handover, worlds => {
     (ann, bo) = (sign_in_as("ann"), sign_in_as("bo"))
     _ = worlds.secretly(owner: bo, outsiders: [ann], () => {
