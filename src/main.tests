@@ -1,74 +1,63 @@
-// These tests run the real server beside an empty database, on a simulated network and clock. The
-// clock starts on Monday 2027-03-01, just after 09:00 UTC.
+// These helpers run the real server beside a database of its own, on a simulated network and clock.
+// The clock starts on Monday 2027-03-01, just after 09:00 UTC. The scenes that use them are in
+// scenes/, with a file for each subject.
 import json
-import keys { FakeKeys }
 import random
 import sql
 import tasks
 import time
 import server/access_test { Customer }
 import server/db { Schema }
-import server/scenarios { Call, Reply, TestClient, anonymous, as_user, kill, start }
+import server/scenarios { Call, Reply, TestClient, anonymous, kill, start }
 import server/test_db
 import server/two_worlds
-import ./model { World }
+import ./model
 import ./model_books { Books, Changes }
-import ./model_reports { model_date, model_time }
+import ./model_reports { model_date }
 import ./names { Label }
+import ./scenes/helpers/fixtures {
+  anns_year, set_up_team, the_team, with_anns_year, with_history, with_november,
+  with_november_closed,
+}
+import ./scenes/helpers/races { each_lag, race, racers, send_across }
+import ./scenes/helpers/random_worlds { dates, upload_world, world_to_close }
+import ./scenes/helpers/replies {
+  all_balances, balance, costs, first_policy, is_conflict, is_refused, lines, november,
+  recovery_in_2026,
+}
+import ./scenes/helpers/requests {
+  add_engineer, admin, as_offset, change_closing, close, close_november, correct, cost_of,
+  hand_over, in_february, minutes_json, on_clock, page, post_pages, post_swaps, put_routine,
+  put_shifts, set_threshold, shift, sign_in_as, swap, take_off, upload, with_token,
+}
+import ./scenes/helpers/tables { is_accepted, stored, stored_grants, stored_swaps }
 
 with scenarios
 
-const admin_token: Str = "the admin's token for tests"
+pub const admin_token: Str = "the admin's token for tests"
 
-// The test database accepts any client, so its password is empty.
-with Keys, KeyChecks =
-  FakeKeys.with_keys([("DATABASE_URL", "".bytes), ("ADMIN_TOKEN", admin_token.bytes)])
-
-fn with_server(scene: fn()) { with_rows([], scene) }
-
-// The server starts on a database that has these rows.
-fn with_rows(rows: [Sql], scene: fn()) {
-  test_db.run(main, database.Migrations.steps, inserts: rows, scene)
+fn run_on(migrations: [db.Step], rows: [Sql], scene: fn()) {
+  test_db.run(main, migrations, settings: ["ADMIN_TOKEN={admin_token}"], inserts: rows, scene)
 }
 
+pub fn with_server(scene: fn()) { with_rows([], scene) }
+
+// The server starts on a database that has these rows.
+pub fn with_rows(rows: [Sql], scene: fn()) { run_on(database.Migrations.steps, rows, scene) }
+
 // The databases that earlier releases made, by how many of today's migrations they had run.
-table OldDatabase        | steps: Size {
+pub table OldDatabase    | steps: Size {
   before_its_own_rules   | 7   // It took shifts that overlap, and pages of any length.
   before_closings        | 11  // It had no closings, grants or time off.
   before_limits_on_slips | 19  // No closing could be changed, and swaps and routines had no limits.
 }
 
 // The server has to bring that database up to date as it starts.
-fn with_old_database(database_then: OldDatabase, rows: [Sql], scene: fn()) {
-  test_db.run(main, database.Migrations.steps[..database_then.steps], inserts: rows, scene)
-}
-
-// Ann, Bo and Lee sleep from 23:00 to 07:00 in UTC, and Cy has no routine. Nobody is on call yet.
-const the_team: Sql = """
-  insert into engineer (name, role)
-  values ('ann', 'engineer'), ('bo', 'engineer'), ('cy', 'engineer'), ('lee', 'engineer');
-  insert into routine
-  select name, '2026-01-01', '+00:00', '23:00', '07:00' from engineer where name <> 'cy';
-  insert into rotation values ('primary')
-  """
-
-fn with_token(name: Str, token: Str) -> TestClient {
-  as_user(name).with_header("authorization", "Bearer {token}")
-}
-
-fn admin() -> TestClient { with_token("admin", admin_token) }
-
-// Replaces any token that they had.
-fn sign_in_as(name: Str) -> TestClient {
-  with_token(name, admin().post("/engineers/{name}/token", "").text_at("token"))
+pub fn with_old_database(old_database: OldDatabase, rows: [Sql], scene: fn()) {
+  run_on(database.Migrations.steps[..old_database.steps], rows, scene)
 }
 
 // ## Engineers
-
-fn add_engineer(name: Str, role: Str = "engineer") -> TestClient {
-  expect admin().put("/engineers/{name}", json.object().put("role", role).finish()).status() == 200
-  sign_in_as(name)
-}
 
 test "the admin adds an engineer, and a stranger can't" {
   with_server(() => {
@@ -103,20 +92,6 @@ test "a token stops working once it's replaced or revoked" {
   })
 }
 
-// The call has begun, but is still sending its body when `meanwhile` is answered.
-fn send_across(call: Call, meanwhile: Call) -> Reply {
-  slow = Call { ..call, send_duration: 1s }
-  (reply, _) = tasks.all(
-    () => slow.send(),
-    () => {
-      _ = tasks.sleep(300ms)
-      expect meanwhile.send().status() < 300
-    },
-  )
-
-  reply
-}
-
 test "a lead can't undo their demotion by a request that they had begun" {
   with_server(() => {
     lee = add_engineer("lee", "lead")
@@ -141,19 +116,6 @@ test "a lead changes part of the policy, and an engineer can only read it" {
 }
 
 // ## Routines
-
-fn put_routine(
-  client: TestClient,
-  name: Str,
-  offset: Str = "+00:00",
-  from: Str = "2026-01-01",
-  bedtime: Str = "23:00",
-  wake_time: Str = "07:00",
-) -> Reply {
-  hours =
-    json.object().put("utc_offset", offset).put("bedtime", bedtime).put("wake_time", wake_time)
-  client.put("/engineers/{name}/routines/{from}", hours.finish())
-}
 
 test "an engineer records, corrects and deletes dated routines" {
   with_server(() => {
@@ -211,38 +173,6 @@ test "at the quota, a routine can be corrected but not added" {
 }
 
 // ## Rotations
-
-// A test may write a time in UTC in two short ways. "01T09:00" is in February 2027, whose 1st is a
-// Monday, and "11-02T09:00" is in 2026. Any other is sent as it's written.
-fn in_full(time: Str) -> Text {
-  match time.find('T') {
-    some(2) => "2027-02-{time}:00Z"
-    some(5) => "2026-{time}:00Z"
-    else => copy time
-  }
-}
-
-fn with_times(take item: json.Writer, start: Str, end: Str) -> Text {
-  item.put("start", in_full(start)).put("end", in_full(end)).finish()
-}
-
-fn shift(engineer: Str, start: Str, end: Str) -> Text {
-  with_times(json.object().put("engineer", engineer), start, end)
-}
-
-fn swap(id: Str, engineer: Str, start: Str, end: Str) -> Text {
-  with_times(json.object().put("id", id).put("engineer", engineer), start, end)
-}
-
-fn page(id: Str, system: Str, start: Str, end: Str) -> Text {
-  with_times(json.object().put("id", id).put("system", system), start, end)
-}
-
-fn upload(list: Str, items: [Text]) -> Text { "\{\"{list}\":[{items.join(",")}]}" }
-
-fn put_shifts(shifts: [Text], rotation: Str = "primary") -> Reply {
-  admin().put("/rotations/{rotation}", upload("shifts", shifts))
-}
 
 test "an upload replaces a rotation's shifts, and no other's" {
   with_server(() => {
@@ -304,10 +234,6 @@ test "a shift may have an offset, and any date from the year 1 on" {
 
 // ## Swaps
 
-fn post_swaps(swaps: [Text], rotation: Str = "primary") -> Reply {
-  admin().post("/rotations/{rotation}/swaps", upload("swaps", swaps))
-}
-
 test "a swap that's sent again is corrected, and keeps its place" {
   with_server(() => {
     (ann, _, _) = (add_engineer("ann"), add_engineer("bo"), put_shifts([]))
@@ -339,10 +265,6 @@ test "one bad swap refuses the whole upload" {
 }
 
 // ## Pages
-
-fn post_pages(pages: [Text], rotation: Str = "primary") -> Reply {
-  admin().post("/rotations/{rotation}/pages", upload("pages", pages))
-}
 
 test "a page that's sent again is corrected, and not added twice" {
   with_server(() => {
@@ -431,26 +353,8 @@ test "whatever fails, an upload is saved whole or not at all, and a retry adds n
 
 // ## Uploads that fail or race
 
-// Starts with a shift, a swap and a page that are already stored, so that each run is short.
-fn with_history(scene: fn()) {
-  inserts: Sql = """
-    insert into engineer (name, role) values ('ann', 'engineer'), ('bo', 'engineer');
-    insert into rotation values ('primary');
-    insert into shift values ('primary', 'ann', '2027-02-01 00:00Z', '2027-02-08 00:00Z');
-    insert into swap values ('primary', 'old', 0, 'ann', '2027-02-02 00:00Z', '2027-02-03 00:00Z');
-    insert into page values ('primary', 'old', 'db', '2027-02-02 03:00Z', '2027-02-02 03:10Z')
-    """
-  with_rows([inserts], scene)
-}
-
-fn stored(query: Sql) -> List<Text> { test_db.rows(query).map(row => row[0] else "null") }
-
 fn stored_shifts() -> List<Text> {
   stored("select rotation || ' ' || engineer from shift order by rotation, starts_at")
-}
-
-fn stored_swaps() -> List<Text> {
-  stored("select id || ' ' || engineer from swap order by position")
 }
 
 fn two_shifts(engineer: Str, hour: Int = 0) -> List<Text> {
@@ -494,19 +398,6 @@ test "whatever fails, swaps are added and corrected together, and a retry keeps 
     expect stored_swaps() == ["old bo", "new ann"]
   })
 }
-
-// Each caller starts this long after the one before. A request takes some tens of simulated
-// milliseconds, so these go from starting together to barely overlapping.
-fn each_lag() -> Duration { 4ms * each(0..16) }
-
-fn race(callers: Int, lag: Duration, send: concurrent fn(Int) -> Reply) -> List<Reply> {
-  simulate(only: [], () => tasks.map_index(callers, i => {
-    _ = tasks.sleep(lag * i)
-    send(i)
-  }))
-}
-
-const racers: List<Text> = ["ann", "bo"]
 
 test "when two uploads of a rotation race, one of them is kept whole" {
   set_time_limit(5m)
@@ -565,15 +456,6 @@ test "a report that races with a rotation's deletion sees all of it or none" {
 
 // ## The database's own rules
 
-// Sends a statement as another program, or a route with no checks, would.
-fn is_accepted(statement: sql.Statement) -> Bool {
-  with db.Pool = db.new_pool(), db.Db = test_db.of_scene() {
-    db.transaction(tx => tx.execute(statement)) catch _ { return false }
-  }
-
-  true
-}
-
 test "the database refuses shifts that overlap, whatever writes them" {
   with_server(() => {
     _ = (set_up_team(), put_shifts([], "backup"))
@@ -627,19 +509,6 @@ test "the rules are added to a database that's in use" {
 }
 
 // ## Reports
-
-const in_february: Str = "?from=2027-02-01&to=2027-02-28"
-
-// Ann is in London, and has the first week. Bo is in San Francisco, and has the second.
-fn set_up_team() -> (TestClient, TestClient) {
-  (ann, bo) = (add_engineer("ann"), add_engineer("bo"))
-  expect put_routine(ann, "ann", "+00:00").status() == 200
-  expect put_routine(bo, "bo", "-08:00").status() == 200
-  expect put_shifts([shift("ann", "01T09:00", "08T09:00"), shift("bo", "08T09:00", "15T09:00")])
-      .status()
-    == 204
-  (ann, bo)
-}
 
 test "an engineer's report has their weeks and nights" {
   with_server(() => {
@@ -852,56 +721,6 @@ test "a report is the same after a restart, and after every upload is sent again
 
 // ## Closings
 
-// Ann's pages earn her 120 and 90 minutes in November, and 60 in December's first night.
-fn with_november(scene: fn()) {
-  inserts: Sql = """
-    insert into shift values ('primary', 'ann', '2026-11-02 09:00Z', '2026-12-07 09:00Z');
-    insert into page values
-      ('primary', '1', 'db', '2026-11-03 03:00Z', '2026-11-03 03:20Z'),
-      ('primary', '2', 'db', '2026-11-05 02:00Z', '2026-11-05 02:30Z'),
-      ('primary', '3', 'db', '2026-11-30 23:30Z', '2026-12-01 02:00Z')
-    """
-  with_rows([the_team, inserts], scene)
-}
-
-fn close(from: Str, to: Str) -> Reply {
-  admin().put("/closings/{from}", json.object().put("to", to).finish())
-}
-
-fn close_november() -> Reply { close("2026-11-01", "2026-11-30") }
-fn november() -> Reply { admin().get("/closings/2026-11-01") }
-
-// Lists a closing's engineers, each as in "ann 210 90", with what's granted and then what's earned.
-fn lines(closing: Reply) -> List<Text> {
-  List.filled_by(closing.int_at("engineers.size"), at => {
-    (granted, earned) = (
-      closing.int_at("engineers.{at}.granted_minutes"),
-      closing.json_at("engineers.{at}.earned_minutes"),
-    )
-    "{closing.text_at("engineers.{at}.name")} {granted} {earned}"
-  })
-}
-
-fn is_conflict(reply: Reply, code: Str) -> Bool {
-  reply.status() == 409 and reply.text_at("code") == code
-}
-
-fn hand_over(engineer: Str, start: Str, end: Str) {
-  expect post_swaps([swap(start, engineer, start, end)]).status() == 204
-}
-
-fn set_threshold(minutes: Int) {
-  change = json.object().put("rest_threshold_minutes", minutes)
-  expect admin().patch("/policy", change.finish()).status() == 200
-}
-
-fn stored_grants() -> List<Text> {
-  stored("select engineer || ' ' || minutes from recovery_grant order by position")
-}
-
-const first_policy: Str =
-  `{"rest_threshold_minutes":360,"merge_gap_minutes":15,"lost_weekend_minutes":60}`
-
 test "a closing grants what the report gives, and a repeat grants nothing" {
   with_november(() => {
     expect november().status() == 404
@@ -1000,16 +819,6 @@ test "a closing shows what's earned now, under its own policy" {
 
 // ## Time off
 
-fn minutes_json(minutes: Int) -> Text { json.object().put("minutes", minutes).finish() }
-
-fn take_off(client: TestClient, name: Str, date: Str, minutes: Int) -> Reply {
-  client.put("/engineers/{name}/time-off/{date}", minutes_json(minutes))
-}
-
-fn balance(name: Str) -> Int {
-  admin().get("/engineers/{name}/balance").int_at("balance_minutes")
-}
-
 test "time off is taken from what was granted, down to nothing" {
   with_november(() => {
     ann = sign_in_as("ann")
@@ -1083,10 +892,6 @@ test "time off needs a known engineer, a date, and 1 to 1,440 minutes" {
 
 // ## Corrections
 
-fn correct(name: Str, minutes: Int, from: Str = "2026-11-01") -> Reply {
-  admin().put("/closings/{from}/engineers/{name}", minutes_json(minutes))
-}
-
 test "a correction records the difference, in its own closing and under that one's policy" {
   with_november(() => {
     _ = (close_november(), close("2026-12-01", "2026-12-31"))
@@ -1145,17 +950,6 @@ test "a night that moves into the next closing stays granted in both until it's 
 }
 
 // ## Balances
-
-// Lists them as in "ann 120 100 20", with what's granted, taken and left.
-fn all_balances() -> List<Text> {
-  listed = admin().get("/balances")
-  List.filled_by(listed.int_at("engineers.size"), at => {
-    totals = ["granted", "taken", "balance"].map(
-      field => "{listed.int_at("engineers.{at}.{field}_minutes")}"
-    )
-    "{listed.text_at("engineers.{at}.name")} {totals.join(" ")}"
-  })
-}
 
 test "balances are ranked by what's left and then by name, even if they come to nothing" {
   with_november(() => {
@@ -1274,15 +1068,6 @@ test "a closing's policy takes the same bodies as the team's" {
 }
 
 // ## Grants and time off that fail or race
-
-// November is closed, with 210 minutes for Ann. A late swap has since left her 90 and Bo 120.
-fn with_november_closed(scene: fn()) {
-  with_november(() => {
-    expect close_november().status() == 200
-    hand_over("bo", "11-02T18:00", "11-03T09:00")
-    scene()
-  })
-}
 
 test "the database refuses to rewrite a grant, move a closing or close a date twice" {
   with_november_closed(() => {
@@ -1434,21 +1219,6 @@ test "an engineer can't lower their time off by racing two amounts" {
 
 // ## What a page cost
 
-fn cost_of(id: Str, rotation: Str = "primary", client: TestClient = admin()) -> Reply {
-  client.get("/rotations/{rotation}/pages/cost?id={id.percent_encode()}")
-}
-
-// Lists a page's engineers, each as in "ann 45 25", with interrupted minutes and then lost sleep.
-fn costs(reply: Reply) -> List<Text> {
-  List.filled_by(reply.int_at("engineers.size"), at => {
-    (interrupted, lost) = (
-      reply.int_at("engineers.{at}.interrupted_minutes"),
-      reply.json_at("engineers.{at}.sleep_lost_minutes"),
-    )
-    "{reply.text_at("engineers.{at}.name")} {interrupted} {lost}"
-  })
-}
-
 // Ann holds both rotations, apart from a swap with Bo and one with Cy.
 fn with_incidents(scene: fn()) {
   inserts: Sql = """
@@ -1590,22 +1360,6 @@ test "only they and the leads see what sleep a page cost someone" {
 
 // ## Slips
 
-// Ann holds the rotation all through 2026, and each of her pages has earned her 120 minutes.
-const anns_year: Sql = """
-  insert into shift values ('primary', 'ann', '2026-01-01 00:00Z', '2027-01-01 00:00Z');
-  insert into page values
-    ('primary', 'p1', 'db', '2026-06-03 03:00Z', '2026-06-03 03:20Z'),
-    ('primary', 'p2', 'db', '2026-11-03 03:00Z', '2026-11-03 03:20Z')
-  """
-
-fn with_anns_year(scene: fn()) { with_rows([the_team, anns_year], scene) }
-
-fn recovery_in_2026(name: Str) -> Int {
-  admin()
-    .get("/engineers/{name}/report?from=2026-01-01&to=2026-12-31")
-    .int_at("engineer.total.recovery_minutes")
-}
-
 test "a request to delete a page that leaves out /pages doesn't delete the rotation" {
   with_anns_year(() => {
     ann = sign_in_as("ann")
@@ -1679,10 +1433,6 @@ test "no route deletes anything for a query that it doesn't take all of, whoever
   })
 }
 
-fn change_closing(from: Str, changes: Str, client: TestClient = admin()) -> Reply {
-  client.patch("/closings/{from}/policy", changes)
-}
-
 test "a closing under a mistyped policy is put right, and then its grants are" {
   with_anns_year(() => {
     (ann, june) = (sign_in_as("ann"), "2026-06-01")
@@ -1722,10 +1472,6 @@ test "a closing under a mistyped policy is put right, and then its grants are" {
     start([])
     expect admin().get("/closings/{june}").int_at("policy.rest_threshold_minutes") == 300
   })
-}
-
-fn is_refused(reply: Reply, field: Str) -> Bool {
-  reply.status() == 400 and reply.text_at("field") == field
 }
 
 test "a swap with a mistyped year doesn't take over the rotation" {
@@ -1956,73 +1702,6 @@ test "what was stored past the limits can be deleted" {
 
 // ## Against the model
 
-fn on_clock(minutes: Int) -> Text {
-  "{(minutes / 60 % 24).zero_pad(2)}:{(minutes % 60).zero_pad(2)}"
-}
-
-fn as_offset(minutes: Int) -> Text {
-  sign = if minutes < 0 { "-" } else { "+" }
-  "{sign}{on_clock(minutes.abs())}"
-}
-
-fn at_minute(minute: Int) -> Text { "{model_time(minute)}" }
-
-// One of over 14 hours is refused, but still counts if it's stored. So that's written directly.
-fn upload_routine(routine: model.Routine) {
-  (name, from) = (model.names[routine.engineer], model_date(routine.from))
-  offset = as_offset(routine.offset)
-  (bedtime, wake_time) = (on_clock(routine.bedtime), on_clock(routine.wake_time))
-  reply = put_routine(admin(), name, offset, from, bedtime, wake_time)
-  if (routine.wake_time - routine.bedtime).floor_mod(1440) <= 14 * 60 {
-    expect reply.status() == 200
-  } else {
-    expect is_refused(reply, "wake_time")
-    expect is_accepted(
-      "insert into routine values ({name}, {from}::text::date, {offset}, {bedtime}, {wake_time})"
-    )
-  }
-}
-
-fn upload_world(world: World) {
-  expect admin().patch("/policy", model_reports.policy_json(world)).status() == 200
-
-  for name in model.names { _ = add_engineer(name) }
-  for routine in world.routines { upload_routine(routine) }
-
-  for rotation, name in model.rotations {
-    shifts = world.shifts
-      .filter(turn => turn.rotation == rotation)
-      .map(turn => shift(model.names[turn.engineer], at_minute(turn.start), at_minute(turn.end)))
-    expect put_shifts(shifts, name).status() == 204
-
-    var swaps = List<Text>()
-    for turn in world.swaps {
-      if turn.rotation != rotation { continue }
-      id = "{99 - swaps.size}"
-      swaps.push(swap(id, model.names[turn.engineer], at_minute(turn.start), at_minute(turn.end)))
-    }
-
-    expect post_swaps(swaps, name).status() == 204
-
-    var pages = List<Text>()
-    for i, each in world.pages {
-      if each.rotation != rotation { continue }
-      pages.push(
-        page(
-          model_reports.page_id(i),
-          model.systems[each.system],
-          "{model_time(0) + 1s * each.start_second}",
-          "{model_time(0) + 1s * each.end_second}",
-        )
-      )
-    }
-
-    expect post_pages(pages.reversed(), name).status() == 204
-  }
-}
-
-fn dates(first: Int, last: Int) -> Text { "?from={model_date(first)}&to={model_date(last)}" }
-
 test "reports on random histories match the model, for any period" {
   set_time_limit(5m)
   seed = each(0..18)
@@ -2149,13 +1828,6 @@ fn change_in_both(edit books: Books, edit rng: random.Rng) -> (Text, Text) {
 
   reply = change_closing(model_date(first), json.encode(changes))
   (answer(reply), books.change_policy(first, changes))
-}
-
-// Di has no routine, so Di gets only swaps, or hardly any date could be closed.
-fn world_to_close(seed: Int) -> World {
-  var world = model.random_world(seed)
-  for edit turn in world.shifts { turn.engineer = turn.engineer % 3 }
-  world
 }
 
 test "random closings, corrections and time off match the model, as all the past is rewritten" {
