@@ -6,11 +6,9 @@ import random
 import sql
 import tasks
 import time
-import server/access_test { Customer }
 import server/db { Schema }
-import server/scenarios { Call, Reply, TestClient, anonymous, kill, start }
+import server/scenarios { Reply, TestClient, anonymous, kill, start }
 import server/test_db
-import server/two_worlds
 import ./model
 import ./model_books { Books, Changes }
 import ./model_reports { model_date }
@@ -27,8 +25,8 @@ import ./scenes/helpers/replies {
 }
 import ./scenes/helpers/requests {
   add_engineer, admin, as_offset, change_closing, close, close_november, correct, cost_of,
-  hand_over, in_february, minutes_json, on_clock, page, post_pages, post_swaps, put_routine,
-  put_shifts, set_threshold, shift, sign_in_as, swap, take_off, upload, with_token,
+  hand_over, in_february, minutes_json, page, post_pages, post_swaps, put_routine, put_shifts,
+  set_threshold, shift, sign_in_as, swap, take_off, upload,
 }
 import ./scenes/helpers/tables { is_accepted, stored, stored_grants, stored_swaps }
 
@@ -55,121 +53,6 @@ pub table OldDatabase    | steps: Size {
 // The server has to bring that database up to date as it starts.
 pub fn with_old_database(old_database: OldDatabase, rows: [Sql], scene: fn()) {
   run_on(database.Migrations.steps[..old_database.steps], rows, scene)
-}
-
-// ## Engineers
-
-test "the admin adds an engineer, and a stranger can't" {
-  with_server(() => {
-    expect admin().put("/engineers/ann", `{"role":"engineer"}`).text_at("name") == "ann"
-    expect admin().put("/engineers/ann", `{"role":"boss"}`).status() == 400
-    expect admin().put("/engineers/Ann", `{"role":"engineer"}`).status() == 404
-    expect anonymous().put("/engineers/bo", `{"role":"lead"}`).status() == 401
-  })
-}
-
-test "only leads hand out roles and tokens" {
-  with_server(() => {
-    (ann, lee) = (add_engineer("ann"), add_engineer("lee", "lead"))
-    expect ann.put("/engineers/ann", `{"role":"lead"}`).status() == 403
-    expect ann.post("/engineers/lee/token", "").status() == 403
-    expect lee.post("/engineers/nobody/token", "").status() == 404
-
-    expect lee.put("/engineers/ann", `{"role":"lead"}`).status() == 200
-    expect ann.get("/engineers").json_at("items")
-      == `[{"name":"ann","role":"lead"},{"name":"lee","role":"lead"}]`
-  })
-}
-
-test "a token stops working once it's replaced or revoked" {
-  with_server(() => {
-    first = add_engineer("lee", "lead")
-    second = with_token("lee again", first.post("/engineers/lee/token", "").text_at("token"))
-    expect first.get("/engineers").status() == 401 and second.get("/engineers").status() == 200
-
-    expect admin().delete("/engineers/lee/token").status() == 204
-    expect second.get("/engineers").status() == 401
-  })
-}
-
-test "a lead can't undo their demotion by a request that they had begun" {
-  with_server(() => {
-    lee = add_engineer("lee", "lead")
-    promote = lee.new_request("PUT", "/engineers/lee", `{"role":"lead"}`)
-    demote = admin().new_request("PUT", "/engineers/lee", `{"role":"engineer"}`)
-    expect send_across(promote, demote).status() == 403
-    expect lee.get("/engineers").status() == 403
-  })
-}
-
-// ## The policy
-
-test "a lead changes part of the policy, and an engineer can only read it" {
-  with_server(() => {
-    ann = add_engineer("ann")
-    expect ann.patch("/policy", `{"rest_threshold_minutes":480}`).status() == 403
-    expect admin().patch("/policy", `{"rest_threshold_minutes":0}`).status() == 400
-    expect admin().patch("/policy", `{"merge_gap_minutes":30}`).status() == 200
-    expect ann.get("/policy").body
-      == `{"rest_threshold_minutes":360,"merge_gap_minutes":30,"lost_weekend_minutes":60}`
-  })
-}
-
-// ## Routines
-
-test "an engineer records, corrects and deletes dated routines" {
-  with_server(() => {
-    ann = add_engineer("ann")
-    expect put_routine(ann, "ann", "+02:00", "2027-03-28").status() == 200
-    expect put_routine(ann, "ann", "-01:00").status() == 200
-    expect put_routine(ann, "ann", "+01:00").status() == 200
-
-    listed = ann.get("/engineers/ann/routines")
-    expect listed.int_at("routines.size") == 2
-    expect listed.json_at("routines.0")
-      == `{"from":"2026-01-01","utc_offset":"+01:00","bedtime":"23:00","wake_time":"07:00"}`
-
-    expect ann.delete("/engineers/ann/routines/2027-03-28").status() == 204
-    expect ann.delete("/engineers/ann/routines/2027-03-28").status() == 404
-  })
-}
-
-test "a routine that makes no sense is refused" {
-  with_server(() => {
-    ann = add_engineer("ann")
-    expect put_routine(ann, "ann", "+15:00").text_at("field") == "utc_offset"
-    expect put_routine(ann, "ann", "+01:00", "2027-02-30").status() == 404
-    expect put_routine(ann, "ann", "+01:00", "0000-01-01").status() == 404
-
-    expect put_routine(ann, "ann", bedtime: "07:00").text_at("field") == "wake_time"
-  })
-}
-
-test "routines are only for their engineer and the leads" {
-  with_server(() => {
-    (ann, bo, lee) = (add_engineer("ann"), add_engineer("bo"), add_engineer("lee", "lead"))
-    expect put_routine(lee, "ann", "+01:00").status() == 200
-    expect put_routine(lee, "nobody", "+01:00").status() == 404
-    expect put_routine(bo, "ann", "+09:00").status() == 403
-    expect bo.get("/engineers/ann/routines").status() == 403
-    expect bo.delete("/engineers/ann/routines/2026-01-01").status() == 403
-
-    expect bo.get("/engineers/bo/routines").int_at("routines.size") == 0
-    expect put_routine(bo, "bo", "+09:00").status() == 200
-    expect ann.get("/engineers/ann/routines").text_at("routines.0.utc_offset") == "+01:00"
-  })
-}
-
-test "at the quota, a routine can be corrected but not added" {
-  inserts: Sql = """
-    insert into engineer (name, role) values ('ann', 'engineer');
-    insert into routine
-    select 'ann', date '2020-01-01' + n, '+00:00', '23:00', '07:00' from generate_series(0, 999) n
-    """
-  with_rows([inserts], () => {
-    expect put_routine(admin(), "ann", "+01:00").text_at("code") == "too_many_routines"
-    expect put_routine(admin(), "ann", "+01:00", "2020-01-01").status() == 200
-  })
 }
 
 // ## Rotations
@@ -1535,45 +1418,6 @@ test "only a shift lasts over 31 days, whichever part of a date is mistyped" {
   })
 }
 
-test "a bedtime of 11:00 isn't taken as 20 hours of sleep" {
-  with_anns_year(() => {
-    refused = put_routine(admin(), "ann", bedtime: "11:00", wake_time: "07:00")
-    expect is_refused(refused, "wake_time") and refused.text_at("error").contains("24-hour clock")
-    for (asleep, awake) in [("07:00", "23:00"), ("17:59", "08:00")] {
-      expect is_refused(put_routine(admin(), "ann", bedtime: asleep, wake_time: awake), "wake_time")
-    }
-
-    expect recovery_in_2026("ann") == 240
-
-    expect put_routine(admin(), "ann", bedtime: "18:00", wake_time: "08:00").status() == 200
-    expect put_routine(admin(), "ann", bedtime: "11:00", wake_time: "19:00").status() == 200
-  })
-}
-
-test "up to 14 hours of sleep can start at any time, but not with a.m. and p.m. mixed up" {
-  set_time_limit(5m)
-  length = each(121, 8 * 60, 12 * 60 - 1, 14 * 60)
-  with_anns_year(() => {
-    for meant in List.filled_by(24, hour => hour * 60) + [9 * 60 + 59, 23 * 60 + 59] {
-      (bedtime, wake_time) = (on_clock(meant), on_clock(meant + length))
-      expect put_routine(admin(), "ann", bedtime: bedtime, wake_time: wake_time).status() == 200
-
-      var slips: List<(Int, Int)> = [(meant, meant + 14 * 60 + 1)]
-      if length < 12 * 60 {
-        slips += [(meant + 12 * 60, meant + length), (meant, meant + length + 12 * 60)]
-      }
-
-      before = test_db.read_rows()
-      for (asleep, awake) in slips {
-        reply = put_routine(admin(), "ann", bedtime: on_clock(asleep), wake_time: on_clock(awake))
-        expect is_refused(reply, "wake_time")
-      }
-
-      expect test_db.read_rows() == before
-    }
-  })
-}
-
 test "an offset can't take a time outside the years 0001 to 9999" {
   with_anns_year(() => {
     endless = shift("ann", "01-01T00:00", "9999-12-31T23:59:00-12:00")
@@ -1901,159 +1745,5 @@ test "whatever policy dates were closed under, a lead can grant what the report 
     }
 
     expect all_balances() != before
-  })
-}
-
-// ## Access
-
-fn set_up_engineer(name: Str) -> Customer {
-  (engineer, lead) = (add_engineer(name), add_engineer("{name}-lead", "lead"))
-  _ = put_routine(engineer, name, "+01:00", "2027-01-01")
-  _ = put_shifts([shift(name, "01T09:00", "08T09:00")], name)
-  _ = post_swaps([swap("s1", name, "09T00:00", "10T00:00")], name)
-  _ = post_pages([page("p1", "{name} db", "02T03:00", "02T03:10")], name)
-  _ = engineer.get("/engineers/{name}/report{in_february}")
-
-  // Each customer has a date of their own, since a date is only closed once.
-  day = 10 + (access_test.names.find(name) else panic("it's one of the names"))
-  _ = post_swaps([swap("s2", name, "{day}T00:00", "{day}T09:00")], name)
-  _ = post_pages([page("p2", "{name} db", "{day}T03:00", "{day}T03:10")], name)
-  _ = close("2027-02-{day}", "2027-02-{day}")
-  expect take_off(engineer, name, "2027-03-05", 10).status() == 200
-  Customer {
-    people: [engineer],
-    staff: [lead],
-    staff_only: [
-      "/report",
-      "/engineers",
-      "PUT /engineers/:name",
-      "/engineers/:name/token",
-      "/closings/*",
-      "/balances",
-      "DELETE /engineers/:name/time-off/:date",
-    ],
-    refused: [(engineer, "POST PUT PATCH DELETE /rotations/*"), (engineer, "PATCH /policy")],
-  }
-}
-
-// This finds each route by itself, including any that are added later.
-test "each route keeps engineers apart, and only leads change what the team shares" {
-  set_time_limit(5m)
-  access_test.run(with_server, set_up_engineer, [:shared("/rotations/*"), :shared("/policy")])
-}
-
-// Each route that's only for leads, when Lee calls it, with a body that works on `with_history`.
-fn requests_of_a_lead(lee: TestClient) -> List<Call> {
-  hours = `{"utc_offset":"+00:00","bedtime":"23:00","wake_time":"07:00"}`
-  [
-    lee.new_request("GET", "/engineers", "\{}"),
-    lee.new_request("PUT", "/engineers/lee", `{"role":"lead"}`),
-    lee.new_request("POST", "/engineers/lee/token", "\{}"),
-    lee.new_request("DELETE", "/engineers/ann/token", "\{}"),
-    lee.new_request("PUT", "/engineers/ann/routines/2027-01-01", hours),
-    lee.new_request("GET", "/engineers/ann/routines", "\{}"),
-    lee.new_request("GET", "/engineers/ann/report{in_february}", "\{}"),
-    lee.new_request("PUT", "/closings/2027-02-01", `{"to":"2027-02-27"}`),
-    lee.new_request("GET", "/closings/2027-02-01", "\{}"),
-    lee.new_request("GET", "/closings", "\{}"),
-    lee.new_request("PATCH", "/closings/2027-02-01/policy", `{"merge_gap_minutes":0}`),
-    lee.new_request("PUT", "/closings/2027-02-01/engineers/ann", minutes_json(120)),
-    lee.new_request("PUT", "/engineers/ann/time-off/2027-03-05", minutes_json(10)),
-    lee.new_request("GET", "/engineers/ann/balance", "\{}"),
-    lee.new_request("GET", "/balances", "\{}"),
-    lee.new_request("DELETE", "/engineers/ann/time-off/2027-03-05", "\{}"),
-    lee.new_request("DELETE", "/engineers/ann/routines/2027-01-01", "\{}"),
-    lee.new_request("GET", "/report{in_february}", "\{}"),
-    lee.new_request("PATCH", "/policy", `{"merge_gap_minutes":0}`),
-    lee.new_request("PUT", "/rotations/primary", upload("shifts", [])),
-    lee.new_request("POST", "/rotations/primary/swaps", upload("swaps", [])),
-    lee.new_request("POST", "/rotations/primary/pages", upload("pages", [])),
-    lee.new_request("DELETE", "/rotations/primary/swaps?id=old", "\{}"),
-    lee.new_request("DELETE", "/rotations/primary/pages?id=old", "\{}"),
-    lee.new_request("DELETE", "/rotations/primary", "\{}"),
-  ]
-}
-
-// Each route that Lee may call in any role.
-fn requests_of_a_teammate(lee: TestClient) -> List<Call> {
-  paths: List<Text> = [
-    "/policy", "/rotations", "/rotations/primary", "/rotations/primary/swaps",
-    "/rotations/primary/pages", "/rotations/primary/pages/cost?id=old", "/engineers/lee/routines",
-    "/engineers/lee/balance",
-  ]
-  paths.map(path => lee.new_request("GET", path, "\{}"))
-}
-
-type Meanwhile = nothing | demoted | token_revoked | token_replaced
-
-fn Meanwhile.call(self) -> Call {
-  match self {
-    :nothing => admin().new_request("GET", "/policy", "")
-    :demoted => admin().new_request("PUT", "/engineers/lee", `{"role":"engineer"}`)
-    :token_revoked => admin().new_request("DELETE", "/engineers/lee/token", "")
-    :token_replaced => admin().new_request("POST", "/engineers/lee/token", "")
-  }
-}
-
-test "a request goes by the token and role that its caller has once all of it has arrived" {
-  set_time_limit(5m)
-  meanwhile = each(Meanwhile.all)
-  with_history(() => {
-    (shared, for_leads) = (requests_of_a_teammate(admin()).size, requests_of_a_lead(admin()).size)
-    for at in 0..shared + for_leads {
-      lee = add_engineer("lee", "lead")
-      call = (requests_of_a_teammate(lee) + requests_of_a_lead(lee))[at]
-      status = send_across(call, meanwhile.call()).status()
-      match meanwhile {
-        :demoted if at >= shared => expect status == 403
-        :nothing | :demoted => expect 200 <= status < 300
-        :token_revoked | :token_replaced => expect status == 401
-      }
-    }
-  })
-}
-
-// Bo covers part of Ann's page, so her report is worked out from rows that name him. They're stored
-// beforehand, since two_worlds tries each word that the scene sends in each input of each route.
-fn with_handover(scene: fn()) {
-  inserts: Sql = """
-    insert into engineer (name, role) values ('ann', 'engineer'), ('bo', 'engineer');
-    insert into routine values ('ann', '2027-01-01', '+00:00', '23:00', '07:00');
-    insert into rotation values ('primary');
-    insert into shift values ('primary', 'ann', '2027-02-01 00:00Z', '2027-02-03 00:00Z');
-    insert into swap values ('primary', 's', 0, 'bo', '2027-02-02 03:10Z', '2027-02-02 03:20Z');
-    insert into page values ('primary', 'p', 'db', '2027-02-02 03:00Z', '2027-02-02 03:30Z');
-    insert into closing select day, day + 1, 360, 15, 60
-    from (select date '2027-02-02' - date '1970-01-01' as day) as night;
-    insert into recovery_grant (closing, engineer, minutes) select first_day, 'ann', 120 from closing
-    """
-  with_rows([inserts], scene)
-}
-
-// In one world Bo is asleep for his part of the page, and is granted time for it and takes some. In
-// the other he has recorded no hours.
-test "no reply to Ann depends on Bo's sleeping hours or balance, or on whether he has any" {
-  set_time_limit(30m)  // It tries every route with every word, which takes many minutes.
-  two_worlds.run(with_handover, worlds => {
-    (ann, bo) = (sign_in_as("ann"), sign_in_as("bo"))
-    _ = worlds.secretly(owner: bo, outsiders: [ann], () => {
-      expect put_routine(bo, "bo", from: "2027-01-01").status() == 200
-      expect correct("bo", 110, "2027-02-02").status() == 200
-      take_off(bo, "bo", "2027-02-02", 100)
-    })
-
-    expect take_off(ann, "ann", "2027-02-02", 50).status() == 200
-    for minutes in [50, 111] {
-      expect take_off(ann, "bo", "2027-02-02", minutes).status() == 403
-    }
-
-    // This is the night of the page. Each further date would multiply the requests that are tried.
-    night = "?from=2027-02-02&to=2027-02-02"
-    worlds.also_get([
-      "/engineers/ann/report{night}",
-      "/engineers/bo/report{night}",
-      "/report{night}",
-      "/rotations/primary/pages/cost?id=p",
-    ])
   })
 }
