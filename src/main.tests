@@ -5,30 +5,28 @@ import json
 import random
 import sql
 import tasks
-import time
 import server/db { Schema }
 import server/scenarios { Reply, TestClient, anonymous, kill, start }
 import server/test_db
 import ./model
 import ./model_books { Books, Changes }
 import ./model_reports { model_date }
-import ./names { Label }
 import ./scenes/helpers/fixtures {
   anns_year, set_up_team, the_team, with_anns_year, with_history, with_november,
   with_november_closed,
 }
-import ./scenes/helpers/races { each_lag, race, racers, send_across }
+import ./scenes/helpers/races { each_lag, race, send_across }
 import ./scenes/helpers/random_worlds { dates, upload_world, world_to_close }
 import ./scenes/helpers/replies {
-  all_balances, balance, costs, first_policy, is_conflict, is_refused, lines, november,
-  recovery_in_2026,
+  all_balances, balance, costs, first_policy, is_conflict, lines, november, recovery_in_2026,
+  times_in,
 }
 import ./scenes/helpers/requests {
-  add_engineer, admin, as_offset, change_closing, close, close_november, correct, cost_of,
-  hand_over, in_february, minutes_json, page, post_pages, post_swaps, put_routine, put_shifts,
-  set_threshold, shift, sign_in_as, swap, take_off, upload,
+  add_engineer, admin, change_closing, close, close_november, correct, cost_of, hand_over,
+  in_february, minutes_json, page, post_pages, post_swaps, put_routine, put_shifts, set_threshold,
+  shift, sign_in_as, swap, take_off,
 }
-import ./scenes/helpers/tables { is_accepted, stored, stored_grants, stored_swaps }
+import ./scenes/helpers/tables { is_accepted, stored, stored_grants }
 
 with scenarios
 
@@ -55,269 +53,7 @@ pub fn with_old_database(old_database: OldDatabase, rows: [Sql], scene: fn()) {
   run_on(database.Migrations.steps[..old_database.steps], rows, scene)
 }
 
-// ## Rotations
-
-test "an upload replaces a rotation's shifts, and no other's" {
-  with_server(() => {
-    (ann, _) = (add_engineer("ann"), add_engineer("bo"))
-    expect put_shifts([shift("ann", "01T09:00", "15T09:00")]).status() == 204
-    expect put_shifts([shift("bo", "01T09:00", "15T09:00")], "backup").status() == 204
-    expect put_shifts([shift("bo", "08T09:00", "15T09:00"), shift("ann", "01T09:00", "08T09:00")])
-        .status()
-      == 204
-
-    shown = ann.get("/rotations/primary")
-    expect shown.int_at("shifts.size") == 2 and shown.text_at("shifts.1.engineer") == "bo"
-    expect ann.get("/rotations/backup").int_at("shifts.size") == 1
-    expect ann.put("/rotations/primary", shown.body).status() == 403
-    expect admin().put("/rotations/primary", shown.body).status() == 204
-
-    expect ann.delete("/rotations/backup").status() == 403
-    expect admin().delete("/rotations/backup").status() == 204
-    expect ann.get("/rotations/backup").status() == 404
-    expect ann.get("/rotations").json_at("items") == `[{"name":"primary"}]`
-  })
-}
-
-test "one bad shift refuses the whole upload, and the error says which" {
-  with_server(() => {
-    ann = add_engineer("ann")
-    good = shift("ann", "08T09:00", "15T09:00")
-    expect put_shifts([shift("ann", "01T00:00", "02T00:00")]).status() == 204
-    before = ann.get("/rotations/primary").body
-
-    bad_shifts: List<(Text, Text)> = [
-      (shift("nobody", "01T09:00", "08T09:00"), "shifts[1].engineer"),
-      (shift("ann", "01T09:00", "01T09:00"), "shifts[1].end"),
-      (shift("ann", "01T09:00", "08T09:01"), "shifts[0].start"),
-      (shift("ann", "08T09:00", "09T09:00"), "shifts[1].start"),
-      (
-        shift("ann", "01T09:00", "08T09:00").replace("01T09:00:00", "01T09:00:30"),
-        "shifts[1].start",
-      ),
-      (shift("ann", "01T09:00", "07T09:00").replace("07T09:00:00", "07T09:00:30"), "shifts[1].end"),
-    ]
-    for (bad, field) in bad_shifts {
-      reply = put_shifts([good, bad])
-      expect reply.status() == 400 and reply.text_at("field") == field
-    }
-
-    expect ann.get("/rotations/primary").body == before
-  })
-}
-
-test "a shift may have an offset, and any date from the year 1 on" {
-  with_server(() => {
-    _ = add_engineer("ann")
-    forever = shift("ann", "0001-01-01T05:30:00+05:30", "9999-12-31T23:59:00Z")
-    expect put_shifts([forever]).status() == 204
-    expect admin().get("/rotations/primary").text_at("shifts.0.start") == "0001-01-01T00:00:00.000Z"
-  })
-}
-
-// ## Swaps
-
-test "a swap that's sent again is corrected, and keeps its place" {
-  with_server(() => {
-    (ann, _, _) = (add_engineer("ann"), add_engineer("bo"), put_shifts([]))
-    expect post_swaps([swap("z/1", "ann", "02T00:00", "03T00:00")]).status() == 204
-    expect post_swaps([swap("a/2", "ann", "01T00:00", "04T00:00")]).status() == 204
-    expect post_swaps([swap("z/1", "bo", "02T00:00", "03T00:00")]).status() == 204
-
-    listed = ann.get("/rotations/primary/swaps")
-    expect listed.int_at("items.size") == 2
-    expect listed.text_at("items.0.id") == "z/1" and listed.text_at("items.0.engineer") == "bo"
-
-    expect ann.delete("/rotations/primary/swaps?id=z%2F1").status() == 403
-    expect admin().delete("/rotations/primary/swaps?id=z%2F1").status() == 204
-    expect ann.get("/rotations/primary/swaps").text_at("items.0.id") == "a/2"
-  })
-}
-
-test "one bad swap refuses the whole upload" {
-  with_server(() => {
-    (ann, _) = (add_engineer("ann"), put_shifts([]))
-    good = swap("1", "ann", "02T00:00", "03T00:00")
-    expect post_swaps([good, good]).text_at("field") == "swaps[1].id"
-    expect post_swaps([good, swap("2", "cy", "02T00:00", "03T00:00")]).text_at("field")
-      == "swaps[1].engineer"
-    expect post_swaps([good], "unknown").status() == 404
-    expect ann.post("/rotations/primary/swaps", upload("swaps", [good])).status() == 403
-    expect ann.get("/rotations/primary/swaps").int_at("items.size") == 0
-  })
-}
-
-// ## Pages
-
-test "a page that's sent again is corrected, and not added twice" {
-  with_server(() => {
-    (ann, _, _) = (add_engineer("ann"), put_shifts([]), put_shifts([], "backup"))
-    first = page("1", "db", "02T03:00", "02T03:10")
-    expect post_pages([first, page("2", "api", "01T12:00", "01T12:00")]).status() == 204
-    expect post_pages([page("1", "dns", "02T03:00", "02T03:10")]).status() == 204
-    expect post_pages([first], "backup").status() == 204
-
-    listed = ann.get("/rotations/primary/pages?limit=1")
-    rest = ann.get("/rotations/primary/pages?after={listed.text_at("next")}")
-    expect listed.text_at("items.0.id") == "2"
-    expect rest.int_at("items.size") == 1 and rest.text_at("items.0.system") == "dns"
-
-    expect admin().delete("/rotations/primary/pages").status() == 400
-    expect ann.delete("/rotations/primary/pages?id=1").status() == 403
-    expect admin().delete("/rotations/primary/pages?id=1").status() == 204
-    expect ann.get("/rotations/primary/pages").int_at("items.size") == 1
-    expect ann.get("/rotations/backup/pages").int_at("items.size") == 1
-  })
-}
-
-test "a page with an odd id can be deleted" {
-  with_server(() => {
-    _ = put_shifts([])
-    for id in ["a/../b", "/", "a;b", "50% é?#", `a\b`, " ", "..", "two\nlines", "a+b&c"] {
-      expect post_pages([page(id, "db", "02T03:00", "02T03:10")]).status() == 204
-      expect admin().delete("/rotations/primary/pages?id={id.percent_encode()}").status() == 204
-    }
-  })
-}
-
-test "any text that a Label allows is stored as it's spelled" {
-  set_time_limit(5m)
-  with_server(() => {
-    _ = (add_engineer("ann"), put_shifts([]))
-    codes = List.filled_by(256, code => code) + [0x2028, 0xfeff, 0xfffd, 0xffff, 0x10_ffff]
-    longest = codes.map(code => "{Char.of(u32(code)) else panic("it's a character")}".repeat(200))
-    labels = longest.filter(text => Label.of(text) is not none)
-    expect labels.size >= codes.size - 1
-
-    expect post_swaps(labels.map(id => swap(id, "ann", "02T00:00", "03T00:00"))).status() == 204
-    expect post_pages(labels.map(id => page(id, id, "02T03:00", "02T03:10"))).status() == 204
-    expect stored("select id from swap order by position") == labels
-    expect stored("select id from page where system = id").sorted() == labels
-  })
-}
-
-test "one bad page refuses the whole upload" {
-  with_server(() => {
-    (ann, _) = (add_engineer("ann"), put_shifts([]))
-    good = page("1", "db", "02T03:00", "02T03:10")
-    bad_pages: List<(Text, Text)> = [
-      (good, "pages[1].id"),
-      (page("2", "", "02T03:00", "02T03:10"), "pages[1].system"),
-      (page("2", "db\u{0}", "02T03:00", "02T03:10"), "pages[1].system"),
-      (page("2", "db", "02T03:00", "02T02:59"), "pages[1].end"),
-      (page("2", "db", "2027-03-01T08:00:00Z", "2027-03-01T10:00:00Z"), "pages[1].end"),
-      (page("2", "db", "2026-02-02T03:00:00Z", "2027-02-02T03:10:00Z"), "pages[1].end"),
-      (page("2", "db", "2027-02-02T03:00:00", "2027-02-02T03:10:00Z"), "pages[1].start"),
-    ]
-    for (bad, field) in bad_pages {
-      reply = post_pages([good, bad])
-      expect reply.status() == 400 and reply.text_at("field") == field
-    }
-
-    expect post_pages([good], "unknown").status() == 404
-    expect ann.post("/rotations/primary/pages", upload("pages", [good])).status() == 403
-    expect ann.get("/rotations/primary/pages").int_at("items.size") == 0
-  })
-}
-
-test "whatever fails, an upload is saved whole or not at all, and a retry adds nothing twice" {
-  set_time_limit(5m)
-  with_server(() => {
-    _ = put_shifts([])
-    pages = [page("1", "db", "02T03:00", "02T03:10"), page("2", "db", "03T03:00", "03T03:10")]
-    reply = simulate(() => post_pages(pages))
-    saved = admin().get("/rotations/primary/pages").int_at("items.size")
-    expect saved == 2 or (saved == 0 and reply.end is not :status(204))
-
-    expect post_pages(pages).status() == 204
-    expect admin().get("/rotations/primary/pages").int_at("items.size") == 2
-  })
-}
-
 // ## Uploads that fail or race
-
-fn stored_shifts() -> List<Text> {
-  stored("select rotation || ' ' || engineer from shift order by rotation, starts_at")
-}
-
-fn two_shifts(engineer: Str, hour: Int = 0) -> List<Text> {
-  [shift(engineer, "01T0{hour}:00", "08T00:00"), shift(engineer, "09T0{hour}:00", "15T00:00")]
-}
-
-test "whatever fails, a rotation keeps all of its old shifts or gets all of the new" {
-  set_time_limit(5m)
-  with_history(() => {
-    reply = simulate(() => put_shifts(two_shifts("bo")))
-    saved = stored_shifts()
-    expect saved == ["primary bo", "primary bo"]
-      or (saved == ["primary ann"] and reply.end is not :status(204))
-
-    expect put_shifts(two_shifts("bo")).status() == 204
-    expect stored_shifts() == ["primary bo", "primary bo"]
-  })
-}
-
-test "whatever fails, a new rotation is never left without its shifts" {
-  set_time_limit(5m)
-  with_history(() => {
-    reply = simulate(() => put_shifts(two_shifts("bo"), "backup"))
-    saved = stored(
-      "select count(starts_at) from rotation left join shift on rotation = name where name = 'backup' group by name"
-    )
-    expect saved == ["2"] or (saved.is_empty() and reply.end is not :status(204))
-  })
-}
-
-test "whatever fails, swaps are added and corrected together, and a retry keeps their order" {
-  set_time_limit(5m)
-  with_history(() => {
-    swaps = [swap("new", "ann", "02T00:00", "03T00:00"), swap("old", "bo", "02T00:00", "03T00:00")]
-    reply = simulate(() => post_swaps(swaps))
-    saved = stored_swaps()
-    expect saved == ["old bo", "new ann"]
-      or (saved == ["old ann"] and reply.end is not :status(204))
-
-    expect post_swaps(swaps).status() == 204
-    expect stored_swaps() == ["old bo", "new ann"]
-  })
-}
-
-test "when two uploads of a rotation race, one of them is kept whole" {
-  set_time_limit(5m)
-  (rotation, lag) = (each("primary", "backup"), each_lag())  // Only the first is there already.
-  with_history(() => {
-    replies = race(2, lag, i => put_shifts(two_shifts(racers[i], i), rotation))
-    expect replies.all(reply => reply.status() == 204)
-    saved = stored_shifts().filter(row => row.starts_with(rotation))
-    expect saved.size == 2 and saved[0] == saved[1]
-  })
-}
-
-test "swaps that are uploaded at the same time are all kept" {
-  set_time_limit(5m)
-  lag = each_lag()
-  with_history(() => {
-    replies = race(3, lag, i => post_swaps([swap("{i}", "ann", "02T00:00", "03T00:00")]))
-    expect replies.all(reply => reply.status() == 204)
-    expect stored_swaps().sorted() == ["0 ann", "1 ann", "2 ann", "old ann"]
-  })
-}
-
-test "uploads that race to set the same swap are kept in one order or the other" {
-  set_time_limit(5m)
-  lag = each_lag()
-  with_history(() => {
-    replies = race(2, lag, i => post_swaps([
-      swap("{i}", racers[i], "02T00:00", "03T00:00"),
-      swap("both", racers[i], "02T00:00", "03T00:00"),
-    ]))
-
-    expect replies.all(reply => reply.status() == 204)
-    saved = stored_swaps()
-    expect saved == ["old ann", "0 ann", "both bo", "1 bo"]
-      or saved == ["old ann", "1 bo", "both ann", "0 ann"]
-  })
-}
 
 test "a report that races with a rotation's deletion sees all of it or none" {
   set_time_limit(5m)
@@ -338,42 +74,6 @@ test "a report that races with a rotation's deletion sees all of it or none" {
 }
 
 // ## The database's own rules
-
-test "the database refuses shifts that overlap, whatever writes them" {
-  with_server(() => {
-    _ = (set_up_team(), put_shifts([], "backup"))
-    expect not is_accepted(
-      "insert into shift values ('primary', 'bo', '2027-02-02 00:00Z', '2027-02-03 00:00Z')"
-    )
-    expect not is_accepted(
-      "insert into shift values ('primary', 'bo', '2027-01-01 00:00Z', '2027-03-01 00:00Z')"
-    )
-    expect not is_accepted("update shift set ends_at = '2027-02-08 09:01Z' where engineer = 'ann'")
-
-    expect is_accepted(
-      "insert into shift values ('primary', 'bo', '2027-02-15 09:00Z', '2027-02-16 00:00Z')"
-    )
-    expect is_accepted(
-      "insert into shift values ('backup', 'bo', '2027-02-02 00:00Z', '2027-02-03 00:00Z')"
-    )
-    expect not is_accepted("update shift set rotation = 'primary'")
-  })
-}
-
-test "the database refuses part of a minute in a turn, and a page of over 31 days" {
-  with_server(() => {
-    _ = (set_up_team(), post_swaps([swap("1", "bo", "02T00:00", "03T00:00")]))
-    expect not is_accepted("update shift set starts_at = starts_at + interval '1 ms'")
-    expect not is_accepted("update shift set ends_at = ends_at - interval '1 s'")
-    expect not is_accepted("update swap set starts_at = starts_at + interval '1 s'")
-    expect not is_accepted("update swap set ends_at = ends_at + interval '1 ms'")
-    expect is_accepted("update swap set ends_at = ends_at + interval '1 minute'")
-
-    expect post_pages([page("1", "db", "2027-01-02T03:00:00Z", "02T03:00")]).status() == 204
-    expect not is_accepted("update page set ends_at = ends_at + interval '1 ms'")
-    expect is_accepted("update page set ends_at = ends_at - interval '1 ms'")
-  })
-}
 
 test "the rules are added to a database that's in use" {
   inserts: Sql = """
@@ -1354,142 +1054,6 @@ test "a closing under a mistyped policy is put right, and then its grants are" {
     kill()
     start([])
     expect admin().get("/closings/{june}").int_at("policy.rest_threshold_minutes") == 300
-  })
-}
-
-test "a swap with a mistyped year doesn't take over the rotation" {
-  with_anns_year(() => {
-    mistyped = swap("s", "bo", "2025-11-04T18:00:00Z", "11-05T09:00")
-    expect is_refused(post_swaps([mistyped]), "swaps[0].end")
-
-    night = swap("1", "bo", "06-02T18:00", "06-03T09:00")
-    too_long = swap("2", "bo", "10-04T18:00", "11-04T18:01")
-    expect is_refused(post_swaps([night, too_long]), "swaps[1].end") and stored_swaps().is_empty()
-
-    expect post_swaps([too_long.replace("18:01", "18:00")]).status() == 204
-    expect recovery_in_2026("ann") == 120 and recovery_in_2026("bo") == 120
-  })
-}
-
-type Dated = shifts | swaps | pages
-
-// Uploads a good item, and then one with these times. A page corrects one that's stored, and so
-// does a swap if one has been sent before.
-fn Dated.send(self, start: Str, end: Str) -> Reply {
-  match self {
-    :shifts => put_shifts([shift("ann", "01T09:00", "02T09:00"), shift("bo", start, end)])
-    :swaps => post_swaps([swap(start, "bo", "01T09:00", "02T09:00"), swap("s", "bo", start, end)])
-    :pages => post_pages([page(start, "db", "01T09:00", "01T09:10"), page("p1", "db", start, end)])
-  }
-}
-
-test "only a shift lasts over 31 days, whichever part of a date is mistyped" {
-  set_time_limit(5m)
-  list = each(Dated.all)
-  (start, end) = ("2026-10-04T18:00:00Z", "2026-11-04T19:00:00+01:00")  // It's just 31 days.
-  slips: List<(Text, Text)> = [
-    ("2026-10", "2025-10"),
-    ("2026-10", "2016-10"),
-    ("2026-10", "0226-10"),
-    ("2026-10", "2026-01"),
-    ("10-04", "10-03"),
-    ("T18:00", "T17:59"),
-    ("Z", "+00:01"),
-    ("2026-11", "2026-12"),
-    ("11-04", "11-14"),
-    ("T19:00", "T19:01"),
-    ("+01:00", "-01:00"),
-  ]
-  with_anns_year(() => {
-    // Each slip is tried before the item has been sent right, and after.
-    for _ in 0..2 {
-      for (meant, typed) in slips {
-        before = test_db.read_rows()
-        reply = list.send(start.replace(meant, typed), end.replace(meant, typed))
-        if list == :shifts {
-          expect reply.status() == 204
-        } else {
-          expect is_refused(reply, "{list.name}[1].end") and test_db.read_rows() == before
-        }
-      }
-
-      expect list.send(start, end).status() == 204
-    }
-  })
-}
-
-test "an offset can't take a time outside the years 0001 to 9999" {
-  with_anns_year(() => {
-    endless = shift("ann", "01-01T00:00", "9999-12-31T23:59:00-12:00")
-    expect is_refused(put_shifts([endless]), "shifts[0].end")
-    expect put_shifts([endless.replace("-12:00", "Z")]).status() == 204
-    expect admin().get("/rotations/primary").text_at("shifts.0.end") == "9999-12-31T23:59:00.000Z"
-
-    late = swap("s", "bo", "9999-12-31T12:00:00-08:00", "9999-12-31T20:00:00-08:00")
-    expect is_refused(post_swaps([late]), "swaps[0].end")
-
-    early = page("p", "db", "0001-01-01T13:50:00+14:00", "0001-01-01T14:10:00+14:00")
-    expect is_refused(post_pages([early]), "pages[0].start")
-    expect is_refused(post_pages([early.replace("0001-01-01T1", "0000-01-01T0")]), "pages[0].start")
-    just_before = page("p", "db", "0000-12-31T23:59:59.9999999Z", "0001-01-01T00:10:00Z")
-    expect is_refused(post_pages([just_before]), "pages[0].start")
-    expect post_pages([page("p", "db", "0001-01-01T00:00:00Z", "0001-01-01T00:10:00Z")]).status()
-      == 204
-  })
-}
-
-fn moment(text: Str) -> Moment { time.parse(text) else panic("it's RFC 3339") }
-
-// As a clock that's this many minutes ahead of UTC shows it.
-fn at_offset(at: Moment, minutes: Int) -> Text {
-  "{at + 1m * minutes}".replace("Z", as_offset(minutes))
-}
-
-// Every start and end in the replies. Each has to be RFC 3339.
-fn times_in(paths: [Text]) -> List<Moment> {
-  pieces = paths.map(path => copy admin().get(path).body).join("").split('"').list()
-  var times = List<Moment>()
-  for at, piece in pieces {
-    if piece is "start" | "end" { times.push(moment(pieces[at + 2])) }
-  }
-
-  times
-}
-
-test "a time at either end of the calendar is refused by name, or comes back as RFC 3339" {
-  set_time_limit(5m)
-  (list, offset) = (each(Dated.all), each(-1439, -720, -1, 0, 1, 840, 1439))
-  (first, last) = (moment("0001-01-01T00:00:00Z"), moment("9999-12-31T23:59:00Z"))
-  (inside, outside) = ([first, last], [first - 24h * 366 - 1m, first - 1m, last + 1m, last + 12h])
-  with_anns_year(() => {
-    before = test_db.read_rows()
-    for at in outside {
-      bad = at_offset(at, offset)
-      expect is_refused(list.send(bad, at_offset(at + 1m, offset)), "{list.name}[1].start")
-      for good in inside.map(each => "{each}") {
-        expect is_refused(list.send(bad, good), "{list.name}[1].start")
-        expect is_refused(list.send(good, bad), "{list.name}[1].end")
-      }
-    }
-
-    expect test_db.read_rows() == before
-
-    // A page can't be in the future, and no time can be written with a year past 9999.
-    for start in [first, last - 24h] {
-      end = start + 24h
-      if start > first and (list == :pages or offset > 0) { continue }
-      expect list.send(at_offset(start, offset), at_offset(end, offset)).status() == 204
-
-      day = time.date(start)
-      shown = times_in([
-        "/rotations/primary",
-        "/rotations/primary/swaps",
-        "/rotations/primary/pages",
-        "/rotations/primary/pages/cost?id=p1",
-        "/engineers/bo/report?from={day}&to={time.date(end)}",
-      ])
-      expect shown.has(start) and shown.has(end)
-    }
   })
 }
 

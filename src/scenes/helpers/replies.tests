@@ -1,4 +1,5 @@
 // Puts the server's answers in short forms that a scene can compare.
+import time
 import server/scenarios { Reply }
 import ./requests { admin }
 
@@ -12,6 +13,19 @@ pub fn is_conflict(reply: Reply, code: Str) -> Bool {
 
 pub const first_policy: Str =
   `{"rest_threshold_minutes":360,"merge_gap_minutes":15,"lost_weekend_minutes":60}`
+
+pub fn moment(text: Str) -> Moment { time.parse(text) else panic("it's RFC 3339") }
+
+// Every start and end in the replies. Each has to be RFC 3339.
+pub fn times_in(paths: [Text]) -> List<Moment> {
+  pieces = paths.map(path => copy admin().get(path).body).join("").split('"').list()
+  var times = List<Moment>()
+  for at, piece in pieces {
+    if piece is "start" | "end" { times.push(moment(pieces[at + 2])) }
+  }
+
+  times
+}
 
 pub fn recovery_in_2026(name: Str) -> Int {
   admin()
