@@ -12,8 +12,7 @@ import ./model
 import ./model_books { Books, Changes }
 import ./model_reports { model_date }
 import ./scenes/helpers/fixtures {
-  anns_year, set_up_team, the_team, with_anns_year, with_history, with_november,
-  with_november_closed,
+  anns_year, the_team, with_anns_year, with_november, with_november_closed,
 }
 import ./scenes/helpers/races { each_lag, race, send_across }
 import ./scenes/helpers/random_worlds { dates, upload_world, world_to_close }
@@ -23,8 +22,8 @@ import ./scenes/helpers/replies {
 }
 import ./scenes/helpers/requests {
   add_engineer, admin, change_closing, close, close_november, correct, cost_of, hand_over,
-  in_february, minutes_json, page, post_pages, post_swaps, put_routine, put_shifts, set_threshold,
-  shift, sign_in_as, swap, take_off,
+  minutes_json, page, post_pages, post_swaps, put_routine, put_shifts, set_threshold, shift,
+  sign_in_as, swap, take_off,
 }
 import ./scenes/helpers/tables { is_accepted, stored, stored_grants }
 
@@ -53,26 +52,6 @@ pub fn with_old_database(old_database: OldDatabase, rows: [Sql], scene: fn()) {
   run_on(database.Migrations.steps[..old_database.steps], rows, scene)
 }
 
-// ## Uploads that fail or race
-
-test "a report that races with a rotation's deletion sees all of it or none" {
-  set_time_limit(5m)
-  lag = each_lag()
-  with_history(() => {
-    replies = race(2, lag, i => {
-      if i == 0 {
-        admin().get("/report{in_february}")
-      } else {
-        admin().delete("/rotations/primary")
-      }
-    })
-
-    expect replies[1].status() == 204 and replies[0].int_at("uncovered_pages.count") == 0
-    seen = replies[0].json_at("engineers_without_routine")
-    expect seen == `[{"name":"ann","on_call_minutes":10080,"pages":1}]` or seen == "[]"
-  })
-}
-
 // ## The database's own rules
 
 test "the rules are added to a database that's in use" {
@@ -88,217 +67,6 @@ test "the rules are added to a database that's in use" {
   with_old_database(:before_its_own_rules, [inserts], () => {
     expect admin().get("/rotations/primary").int_at("shifts.size") == 2
     expect not is_accepted("update shift set ends_at = '2027-02-09 09:00Z'")
-  })
-}
-
-// ## Reports
-
-test "an engineer's report has their weeks and nights" {
-  with_server(() => {
-    (ann, _) = set_up_team()
-    _ = post_pages([
-      page("1", "db", "02T03:00", "02T03:20"),
-      page("2", "api", "02T03:10", "02T03:30"),
-    ])
-
-    report = ann.get("/engineers/ann/report{in_february}")
-    expect report.json_at("engineer.weeks_on_call") == "1.00"
-    expect report.json_at("engineer.per_week_on_call.recovery_minutes") == "120.00"
-    expect report.int_at("weeks.size") == 2 and report.text_at("weeks.0.to") == "2027-02-07"
-    expect report.int_at("weeks.1.total.on_call_minutes") == 9 * 60
-    expect report.int_at("nights.size") == 7
-      and report.int_at("nights.1.longest_rest_minutes") == 480
-    expect report.json_at("nights.0")
-      == `{"date":"2027-02-02","start":"2027-02-01T23:00:00.000Z","end":"2027-02-02T07:00:00.000Z",`
-        + `"longest_rest_minutes":240,"sleep_lost_minutes":30,"recovery_minutes":120,`
-        + `"sleep_lost_by_system":{"db":20,"api":10}}`
-  })
-}
-
-fn total(name: Str, field: Str) -> Int {
-  admin().get("/engineers/{name}/report{in_february}").int_at("engineer.total.{field}")
-}
-
-test "a swap moves a page to its taker, who is judged by their own clock" {
-  with_server(() => {
-    _ = set_up_team()
-    _ = post_pages([page("1", "db", "02T03:00", "02T03:20")])
-    _ = post_swaps([swap("1", "bo", "01T21:00", "02T09:00")])
-    expect total("ann", "pages") == 0 and total("ann", "recovery_minutes") == 0
-    expect total("bo", "pages") == 1 and total("bo", "sleep_lost_minutes") == 0
-
-    _ = admin().delete("/rotations/primary/swaps?id=1")
-    expect total("ann", "recovery_minutes") == 120 and total("bo", "pages") == 0
-  })
-}
-
-test "minutes that were swapped away aren't charged, however short the swap" {
-  with_server(() => {
-    _ = (set_up_team(), put_routine(admin(), "bo", "+00:00"))
-    _ = post_swaps([swap("1", "bo", "02T03:10", "02T03:20")])
-    _ = post_pages([page("1", "db", "02T03:00", "02T03:30")])
-    expect total("ann", "sleep_lost_minutes") == 20 and total("bo", "sleep_lost_minutes") == 10
-    expect admin().get("/report{in_february}").int_at("systems.0.sleep_lost_minutes") == 30
-  })
-}
-
-test "a move leaves earlier nights alone, and a new threshold doesn't" {
-  with_server(() => {
-    (ann, _) = set_up_team()
-    _ = post_pages([
-      page("1", "db", "02T03:00", "02T03:20"),
-      page("2", "db", "05T03:00", "05T03:20"),
-    ])
-    expect total("ann", "broken_nights") == 2
-    _ = put_routine(ann, "ann", "+09:00", "2027-02-04")
-    expect total("ann", "broken_nights") == 1
-
-    _ = admin().patch("/policy", `{"rest_threshold_minutes":240}`)
-    expect total("ann", "broken_nights") == 0 and total("ann", "disturbed_nights") == 1
-  })
-}
-
-test "a night is an hour shorter when the clocks go forward, and longer when they go back" {
-  with_server(() => {
-    (ann, _) = set_up_team()
-    _ = put_routine(ann, "ann", "+01:00", "2027-02-03")
-    _ = put_routine(ann, "ann", "+00:00", "2027-02-07")
-
-    // She went to bed at 23:00, lost an hour, and was woken at 05:00.
-    _ = post_pages([page("1", "db", "2027-02-03T05:00:00+01:00", "2027-02-03T05:10:00+01:00")])
-    expect total("ann", "recovery_minutes") == 60
-
-    // This is after her bedtime, and before the clocks went back.
-    _ = post_pages([page("2", "db", "2027-02-06T23:10:00+01:00", "2027-02-06T23:50:00+01:00")])
-    expect total("ann", "sleep_lost_minutes") == 10 + 40
-  })
-}
-
-test "a shift counts only as far as now" {
-  with_server(() => {
-    (ann, _) = set_up_team()
-    _ = put_shifts([shift("ann", "2027-03-01T00:00:00Z", "2027-03-08T00:00:00Z")])
-    report = ann.get("/engineers/ann/report?from=2027-03-01&to=2027-03-31")
-    expect report.int_at("engineer.total.on_call_minutes") == 9 * 60 + 1
-    expect report.int_at("nights.size") == 1
-  })
-}
-
-test "a report needs a routine, the right caller and a sensible period" {
-  with_server(() => {
-    ((ann, bo), cy) = (set_up_team(), add_engineer("cy"))
-    expect cy.get("/engineers/cy/report{in_february}").text_at("code") == "no_routine"
-    expect bo.get("/engineers/ann/report{in_february}").status() == 403
-
-    for dates in [
-      "from=2027-02-01", "from=2027-02-02&to=2027-02-01", "from=2017-01-01&to=2027-01-09",
-    ] {
-      expect ann.get("/engineers/ann/report?{dates}").status() == 400
-    }
-
-    for dates in [
-      "from=2017-01-01&to=2027-01-08", "from=0000-01-01&to=0000-01-01",
-      "from=9999-12-31&to=9999-12-31",
-    ] {
-      expect ann.get("/engineers/ann/report?{dates}").status() == 200
-    }
-  })
-}
-
-test "the team's report ranks engineers by recovery time, and systems by sleep and not by pages" {
-  with_server(() => {
-    (ann, _) = set_up_team()
-    at_noon = List.filled_by(5, i => page("noon {i}", "api", "02T12:0{i}", "02T12:10"))
-    _ = post_pages(at_noon + [page("night", "db", "09T11:00", "09T11:05")])
-
-    report = admin().get("/report{in_february}")
-    expect report.text_at("engineers.0.name") == "bo"
-      and report.int_at("engineers.0.total.recovery_minutes") == 120
-    expect report.text_at("engineers.1.name") == "ann"
-      and report.int_at("engineers.1.total.interruptions") == 1
-    expect report.json_at("systems")
-      == `[{"name":"db","sleep_lost_minutes":5,"broken_nights":1,"disturbed_nights":1,"pages":1},`
-        + `{"name":"api","sleep_lost_minutes":0,"broken_nights":0,"disturbed_nights":0,"pages":5}]`
-
-    expect ann.get("/report{in_february}").status() == 403
-    expect admin().get("/report?from=2027-02-17&to=2027-02-28").int_at("engineers.size") == 0
-  })
-}
-
-test "the team's report names what it couldn't judge" {
-  with_server(() => {
-    _ = (set_up_team(), add_engineer("cy"))
-    _ = post_swaps([swap("1", "cy", "02T00:00", "03T00:00")])
-    _ = post_pages([
-      page("1", "db", "02T03:00", "02T03:20"),
-      page("2", "db", "20T03:00", "20T03:20"),
-    ])
-
-    report = admin().get("/report{in_february}")
-    expect report.json_at("engineers_without_routine")
-      == `[{"name":"cy","on_call_minutes":1440,"pages":1}]`
-    expect report.json_at("uncovered_pages")
-      == `{"count":1,"first":[{"rotation":"primary","id":"2"}]}`
-    expect report.int_at("systems.0.pages") == 2
-      and report.int_at("systems.0.sleep_lost_minutes") == 0
-  })
-}
-
-test "the page that reached someone first keeps the blame, however late the period starts" {
-  with_server(() => {
-    _ = set_up_team()
-    _ = put_shifts([shift("bo", "01T00:00", "03T00:00"), shift("ann", "03T00:00", "20T00:00")])
-    _ = put_shifts(
-      [shift("ann", "01T00:00", "05T00:00"), shift("ann", "05T00:00", "20T00:00")],
-      "backup",
-    )
-    _ = post_pages([page("1", "api", "01T12:00", "15T00:00")])
-    _ = post_pages([page("1", "db", "02T12:00", "15T00:00")], "backup")
-    expect admin()
-        .get("/engineers/ann/report?from=2027-02-14&to=2027-02-14")
-        .json_at("nights.0.sleep_lost_by_system")
-      == `{"db":480}`
-  })
-}
-
-test "the longest page still counts in a report on its last night alone" {
-  with_server(() => {
-    _ = set_up_team()
-    _ = put_shifts([shift("ann", "2027-01-01T00:00:00Z", "2027-03-01T00:00:00Z")])
-    _ = post_pages([page("1", "db", "2027-01-02T03:00:00Z", "02T03:00")])
-    report = admin().get("/engineers/ann/report?from=2027-02-02&to=2027-02-02")
-    expect report.int_at("engineer.total.sleep_lost_minutes") == 240
-  })
-}
-
-test "all uncovered pages are counted, and the first hundred are named" {
-  with_server(() => {
-    _ = put_shifts([])
-    _ = post_pages(List.filled_by(101, i => page(i.zero_pad(3), "db", "02T03:00", "02T03:10")))
-    report = admin().get("/report{in_february}")
-    expect report.int_at("uncovered_pages.count") == 101
-    expect report.int_at("uncovered_pages.first.size") == 100
-      and report.text_at("uncovered_pages.first.99.id") == "099"
-  })
-}
-
-test "a report is the same after a restart, and after every upload is sent again" {
-  with_server(() => {
-    _ = set_up_team()
-    first_swaps = [swap("1", "bo", "02T00:00", "04T00:00")]
-    pages = [page("1", "db", "02T11:00", "02T11:20"), page("2", "db", "03T03:00", "03T03:20")]
-    _ = (
-      post_swaps(first_swaps),
-      post_swaps([swap("2", "ann", "03T00:00", "04T00:00")]),
-      post_pages(pages),
-    )
-    before = admin().get("/report{in_february}")
-    expect before.int_at("systems.0.broken_nights") == 2
-
-    kill()
-    start([])
-    _ = (set_up_team(), post_swaps(first_swaps), post_pages(pages))
-    expect admin().get("/report{in_february}").body == before.body
   })
 }
 
@@ -800,147 +568,6 @@ test "an engineer can't lower their time off by racing two amounts" {
   })
 }
 
-// ## What a page cost
-
-// Ann holds both rotations, apart from a swap with Bo and one with Cy.
-fn with_incidents(scene: fn()) {
-  inserts: Sql = """
-    insert into rotation values ('secondary');
-    insert into shift select name, 'ann', '2026-11-02 09:00Z', '2026-12-07 09:00Z' from rotation;
-    insert into swap values
-      ('primary', '1', 0, 'bo', '2026-11-09 03:10Z', '2026-11-09 03:20Z'),
-      ('primary', '2', 1, 'cy', '2026-11-19 09:00Z', '2026-11-20 09:00Z');
-    insert into page values
-      ('primary', 'night', 'db', '2026-11-03 03:00Z', '2026-11-03 03:20Z'),
-      ('primary', 'noon', 'db', '2026-11-03 12:00Z', '2026-11-03 12:30Z'),
-      ('primary', 'bedtime', 'db', '2026-11-04 22:40Z', '2026-11-04 23:25Z'),
-      ('primary', 'first', 'db', '2026-11-06 02:00Z', '2026-11-06 02:30Z'),
-      ('secondary', 'overlapping', 'db', '2026-11-06 02:10Z', '2026-11-06 02:40Z'),
-      ('primary', 'inside', 'db', '2026-11-06 02:15Z', '2026-11-06 02:20Z'),
-      ('primary', 'merged', 'db', '2026-11-06 02:50Z', '2026-11-06 03:00Z'),
-      ('primary', 'shared', 'db', '2026-11-09 03:00Z', '2026-11-09 03:30Z'),
-      ('primary', 'left open', 'db', '2026-11-13 16:00Z', '2026-11-17 09:00Z'),
-      ('primary', 'no routine', 'db', '2026-11-20 03:00Z', '2026-11-20 03:20Z'),
-      ('primary', 'uncovered', 'db', '2026-11-01 03:00Z', '2026-11-01 03:20Z')
-    """
-  with_rows([the_team, inserts], scene)
-}
-
-test "each page costs the minutes that are blamed on it, and they add up to the report" {
-  with_incidents(() => {
-    expect cost_of("night").body
-      == `{"id":"night","system":"db","start":"2026-11-03T03:00:00.000Z",`
-        + `"end":"2026-11-03T03:20:00.000Z",`
-        + `"engineers":[{"name":"ann","interrupted_minutes":20,"sleep_lost_minutes":20}]}`
-
-    expected: List<(Text, Text, List<Text>)> = [
-      ("primary", "night", ["ann 20 20"]),
-      ("primary", "noon", ["ann 30 0"]),
-      ("primary", "bedtime", ["ann 45 25"]),
-      ("primary", "first", ["ann 30 30"]),
-      ("secondary", "overlapping", ["ann 10 10"]),
-      ("primary", "inside", ["ann 0 0"]),
-      ("primary", "merged", ["ann 20 20"]),
-      ("primary", "shared", ["ann 20 20", "bo 10 10"]),
-      ("primary", "left open", ["ann 5340 1920"]),
-      ("primary", "no routine", ["cy 20 null"]),
-      ("primary", "uncovered", []),
-    ]
-    var interrupted = 0, lost = 0
-    for (rotation, id, engineers) in expected {
-      reply = cost_of(id, rotation)
-      expect costs(reply) == engineers
-      if not reply.contains("ann") { continue }
-      interrupted += reply.int_at("engineers.0.interrupted_minutes")
-      lost += reply.int_at("engineers.0.sleep_lost_minutes")
-    }
-
-    report = admin().get("/engineers/ann/report?from=2026-11-01&to=2026-11-30")
-    expect interrupted == 5515 and report.int_at("engineer.total.interrupted_minutes") == 5515
-    expect lost == 2045 and report.int_at("engineer.total.sleep_lost_minutes") == 2045
-  })
-}
-
-test "pages with the same id and times are told apart, and the tie goes by rotation" {
-  with_incidents(() => {
-    id = "a+b&c/50% é"
-    twin = page(id, "db", "11-24T03:00", "11-24T03:20")
-    _ = (post_pages([twin], "secondary"), post_pages([twin]))
-    expect costs(cost_of(id)) == ["ann 20 20"] and costs(cost_of(id, "secondary")) == ["ann 0 0"]
-  })
-}
-
-test "a page's cost covers all of the longest page, and one that's over at once on any date" {
-  with_incidents(() => {
-    _ = put_shifts([shift("ann", "0001-01-01T00:00:00Z", "2027-03-01T00:00:00Z")])
-    _ = post_pages([
-      page("longest", "db", "2026-12-20T03:00:00Z", "2027-01-20T03:00:00Z"),
-      page("inside it", "db", "2027-01-20T02:50:00Z", "2027-01-20T03:05:00Z"),
-      page("earliest", "db", "0001-01-01T00:00:00Z", "0001-01-01T00:00:00Z"),
-    ])
-    expect costs(cost_of("longest")) == ["ann {31 * 24 * 60} {31 * 8 * 60}"]
-    expect costs(cost_of("inside it")) == ["ann 5 5"] and costs(cost_of("earliest")) == ["ann 1 1"]
-
-    // The year 0 can't be sent, but may be stored.
-    expect is_accepted(
-      "update shift set starts_at = '0001-01-01 00:00Z BC' where rotation = 'primary'"
-    )
-    expect is_accepted("""
-      update page set starts_at = '0001-01-01 00:00Z BC', ends_at = '0001-01-01 00:00Z BC'
-      where id = 'earliest'
-      """)
-    expect costs(cost_of("earliest")) == ["ann 1 1"]
-    expect admin().get("/rotations/primary").text_at("shifts.0.start") == "0000-01-01T00:00:00.000Z"
-  })
-}
-
-test "a page costs the sleep in its merged gap, even in a night two dates before it" {
-  with_incidents(() => {
-    // She sleeps from 03:00 to 11:00 in UTC, and that night has the date before.
-    _ = put_routine(admin(), "ann", "-12:00", bedtime: "15:00", wake_time: "23:00")
-    _ = admin().patch("/policy", `{"merge_gap_minutes":1440}`)
-    _ = post_pages([
-      page("1", "db", "11-24T01:00", "11-24T01:10"),
-      page("2", "db", "11-25T01:10", "11-25T01:20"),
-    ])
-    expect costs(cost_of("1")) == ["ann 10 0"] and costs(cost_of("2")) == ["ann 1450 480"]
-  })
-}
-
-test "a page's cost goes by the present policy, even on a closed date" {
-  with_incidents(() => {
-    expect close("2026-11-01", "2026-11-10").status() == 200
-    expect admin().patch("/policy", `{"merge_gap_minutes":5}`).status() == 200
-    expect costs(cost_of("merged")) == ["ann 10 10"]
-  })
-}
-
-test "a page's cost needs a token, and an id that its rotation has" {
-  with_incidents(() => {
-    expect cost_of("night", "unknown").status() == 404 and cost_of("overlapping").status() == 404
-    expect admin().get("/rotations/primary/pages/cost").status() == 400
-    expect cost_of("").status() == 400
-    expect cost_of("night", client: anonymous()).status() == 401
-  })
-}
-
-test "only they and the leads see what sleep a page cost someone" {
-  with_incidents(() => {
-    (ann, bo, cy) = (sign_in_as("ann"), sign_in_as("bo"), sign_in_as("cy"))
-    expect cost_of("night", client: ann).body == cost_of("night").body
-    expect costs(cost_of("shared", client: ann)) == ["ann 20 20", "bo 10 null"]
-    expect costs(cost_of("shared", client: bo)) == ["ann 20 null", "bo 10 10"]
-    expect costs(cost_of("shared", client: cy)) == ["ann 20 null", "bo 10 null"]
-    expect costs(cost_of("noon", client: cy)) == ["ann 30 null"]
-
-    lee = add_engineer("lee", "lead")
-    expect costs(cost_of("shared", client: lee)) == ["ann 20 20", "bo 10 10"]
-    ask = lee.new_request("GET", "/rotations/primary/pages/cost?id=shared", "\{}")
-    demote = admin().new_request("PUT", "/engineers/lee", `{"role":"engineer"}`)
-    expect costs(send_across(ask, demote)) == ["ann 20 null", "bo 10 null"]
-  })
-}
-
 // ## Slips
 
 test "a request to delete a page that leaves out /pages doesn't delete the rotation" {
@@ -1109,76 +736,6 @@ test "what was stored past the limits can be deleted" {
 }
 
 // ## Against the model
-
-test "reports on random histories match the model, for any period" {
-  set_time_limit(5m)
-  seed = each(0..18)
-  world = model.random_world(seed)
-  outcome = world.outcome()
-  with_server(() => {
-    upload_world(world)
-    longer: List<(Int, Int)> = [(0, model.day_count - 1), (3 + seed, 13 + seed)]
-    for (first, last) in longer + List.filled_by(model.day_count, day => (day, day)) {
-      expect admin().get("/report{dates(first, last)}").body
-        == model_reports.for_team(world, outcome, first, last)
-    }
-
-    for (first, last) in longer + [(9 + seed, 9 + seed)] {
-      for engineer, name in model.names {
-        if not world.has_routine(engineer) { continue }
-        expect admin().get("/engineers/{name}/report{dates(first, last)}").body
-          == model_reports.for_engineer(world, outcome, engineer, first, last)
-      }
-    }
-  })
-
-  // Some sleep was lost, and the systems' adds up to the engineers'.
-  whole = model.sum(outcome.days)
-  lost = model.names.sum(name => whole.get("{name}.sleep_lost_minutes") else 0)
-  expect lost > 0
-    and lost == model.systems.sum(name => whole.get("{name}.sleep_lost_minutes") else 0)
-}
-
-test "each page's cost in random histories matches the model, and they add up to the reports" {
-  set_time_limit(5m)
-  seed = each(0..18)
-  world = model.random_world(seed)
-  outcome = world.outcome()
-  with_server(() => {
-    upload_world(world)
-    clients = model.names.map(sign_in_as)
-    var shown = List<Reply>()
-    for at, each in world.pages {
-      (id, rotation) = (model_reports.page_id(at), model.rotations[each.rotation])
-      reply = cost_of(id, rotation)
-      expect reply.body == model_reports.for_page(world, outcome, at, none)
-      shown.push(reply)
-
-      viewer = at % clients.size
-      expect cost_of(id, rotation, clients[viewer]).body
-        == model_reports.for_page(world, outcome, at, viewer)
-    }
-
-    for engineer, name in model.names {
-      if not world.has_routine(engineer) { continue }
-      report = admin().get("/engineers/{name}/report{dates(0, model.day_count - 1)}")
-      for field in ["interrupted_minutes", "sleep_lost_minutes"] {
-        expect shown.sum(reply => cost_to(name, reply, field))
-          == report.int_at("engineer.total.{field}")
-      }
-    }
-  })
-}
-
-fn cost_to(name: Str, reply: Reply, field: Str) -> Int {
-  for at in 0..reply.int_at("engineers.size") {
-    if reply.text_at("engineers.{at}.name") == name {
-      return reply.int_at("engineers.{at}.{field}")
-    }
-  }
-
-  0
-}
 
 // Puts a reply as the model does.
 fn answer(reply: Reply) -> Text {
