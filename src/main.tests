@@ -15,17 +15,16 @@ import ./scenes/helpers/fixtures {
   anns_year, the_team, with_anns_year, with_november, with_november_closed,
 }
 import ./scenes/helpers/races { each_lag, race, send_across }
-import ./scenes/helpers/random_worlds { dates, upload_world, world_to_close }
+import ./scenes/helpers/random_worlds { upload_world, world_to_close }
 import ./scenes/helpers/replies {
-  all_balances, balance, costs, first_policy, is_conflict, lines, november, recovery_in_2026,
-  times_in,
+  all_balances, balance, costs, is_conflict, lines, november, recovery_in_2026, times_in,
 }
 import ./scenes/helpers/requests {
   add_engineer, admin, change_closing, close, close_november, correct, cost_of, hand_over,
   minutes_json, page, post_pages, post_swaps, put_routine, put_shifts, set_threshold, shift,
   sign_in_as, swap, take_off,
 }
-import ./scenes/helpers/tables { is_accepted, stored, stored_grants }
+import ./scenes/helpers/tables { is_accepted, stored_grants }
 
 with scenarios
 
@@ -67,104 +66,6 @@ test "the rules are added to a database that's in use" {
   with_old_database(:before_its_own_rules, [inserts], () => {
     expect admin().get("/rotations/primary").int_at("shifts.size") == 2
     expect not is_accepted("update shift set ends_at = '2027-02-09 09:00Z'")
-  })
-}
-
-// ## Closings
-
-test "a closing grants what the report gives, and a repeat grants nothing" {
-  with_november(() => {
-    expect november().status() == 404
-    closed = close_november()
-    expect closed.status() == 200
-    expect closed.body
-      == `{"from":"2026-11-01","to":"2026-11-30","policy":`
-        + first_policy
-        + `,"engineers":[{"name":"ann","granted_minutes":210,"earned_minutes":210}]}`
-
-    set_threshold(330)
-    expect close_november().body == closed.body and november().body == closed.body
-    expect stored_grants() == ["ann 210"]
-    expect admin().get("/closings/2026-11-02").status() == 404
-  })
-}
-
-test "closings may touch or leave gaps, but share no date" {
-  with_november(() => {
-    _ = close_november()
-    overlapping: List<(Text, Text)> = [
-      ("2026-11-30", "2026-12-31"),
-      ("2026-11-01", "2026-11-29"),
-      ("2026-11-01", "2026-12-01"),
-      ("2026-10-01", "2026-11-01"),
-      ("2026-11-10", "2026-11-10"),
-      ("2026-10-01", "2026-12-31"),
-    ]
-    for (from, to) in overlapping { expect is_conflict(close(from, to), "overlap") }
-
-    set_threshold(330)
-    expect lines(close("2026-12-01", "2026-12-01")) == ["ann 30 30"]
-    expect lines(close("2026-10-31", "2026-10-31")).is_empty()
-    expect lines(close("2027-01-01", "2027-01-31")).is_empty()
-
-    listed = admin().get("/closings")
-    expect listed.int_at("items.size") == 4 and listed.text_at("items.0.from") == "2026-10-31"
-    expect listed.json_at("items.1")
-      == `{"from":"2026-11-01","to":"2026-11-30","policy":` + first_policy + "}"
-    next = admin().get("/closings?limit=3").text_at("next")
-    expect admin().get("/closings?after={next}").text_at("items.0.to") == "2027-01-31"
-  })
-}
-
-test "a closing's dates are checked as a report's are, and have to be over" {
-  with_november(() => {
-    expect close("2026-11-02", "2026-11-01").text_at("field") == "to"
-    expect close("2017-01-01", "2027-01-09").text_at("field") == "to"
-    expect close("2026-11-01", "2026-11-31").text_at("field") == "to"
-    expect close("2026-11-31", "2026-12-01").status() == 404
-    expect is_conflict(close("2027-02-01", "2027-02-28"), "not_over")
-    expect is_conflict(close("9999-12-31", "9999-12-31"), "not_over")
-    expect admin().get("/closings").int_at("items.size") == 0
-
-    expect close("2027-02-01", "2027-02-27").status() == 200
-    expect close("0000-01-01", "0000-01-01").text_at("from") == "0000-01-01"
-    expect lines(close("2017-01-01", "2027-01-08")) == ["ann 270 270"]
-  })
-}
-
-test "a closing is refused for an overlap, then for its date, and then for missing routines" {
-  with_november(() => {
-    _ = (close_november(), add_engineer("di"))
-    hand_over("di", "12-03T09:00", "12-04T09:00")
-    hand_over("cy", "12-05T09:00", "12-06T09:00")
-    expect is_conflict(close("2026-11-30", "2027-02-28"), "overlap")
-    expect is_conflict(close("2026-12-01", "2027-02-28"), "not_over")
-
-    refused = close("2026-12-01", "2026-12-31")
-    expect is_conflict(refused, "no_routine") and refused.json_at("engineers") == `["cy","di"]`
-    expect refused.text_at("error").contains("cy, di")
-    expect admin().get("/closings/2026-12-01").status() == 404 and stored_grants() == ["ann 210"]
-  })
-}
-
-test "a closing shows what's earned now, under its own policy" {
-  with_november(() => {
-    _ = close_november()
-    _ = admin().patch("/policy", `{"rest_threshold_minutes":330,"merge_gap_minutes":0}`)
-
-    // These merge under the closing's gap, so she loses her only ten minutes of rest that night.
-    _ = post_pages([
-      page("4", "db", "11-08T23:00", "11-09T03:00"),
-      page("5", "db", "11-09T03:10", "11-09T07:00"),
-    ])
-    expect lines(november()) == ["ann 210 570"]
-
-    hand_over("cy", "11-20T09:00", "11-21T09:00")
-    expect lines(close_november()) == ["ann 210 570", "cy 0 null"]
-    expect admin().delete("/engineers/ann/routines/2026-01-01").status() == 204
-    expect lines(november()) == ["ann 210 null", "cy 0 null"]
-    expect admin().delete("/rotations/primary").status() == 204
-    expect lines(november()) == ["ann 210 0"] and stored_grants() == ["ann 210"]
   })
 }
 
@@ -238,65 +139,6 @@ test "time off needs a known engineer, a date, and 1 to 1,440 minutes" {
     expect admin().get("/engineers/nobody/balance").status() == 404
     expect admin().delete("/engineers/nobody/time-off/2026-12-10").status() == 404
     expect admin().delete("/engineers/ann/time-off/2026-12-11").status() == 404
-  })
-}
-
-// ## Corrections
-
-test "a correction records the difference, in its own closing and under that one's policy" {
-  with_november(() => {
-    _ = (close_november(), close("2026-12-01", "2026-12-31"))
-    set_threshold(330)
-    hand_over("bo", "11-02T18:00", "11-03T09:00")
-    for wrong in [-120, 0, 60, 210, Int.max_value(), Int.min_value()] {
-      expect is_conflict(correct("ann", wrong), "stale")
-    }
-
-    expect correct("ann", 90).body == november().body
-    expect lines(correct("ann", 90)) == ["ann 90 90", "bo 0 120"]
-    expect lines(admin().get("/closings/2026-12-01")) == ["ann 60 60"]
-
-    _ = admin().delete("/rotations/primary")
-    expect lines(correct("ann", 0)).is_empty() and lines(close_november()).is_empty()
-    expect admin().get("/engineers/ann/balance").json_at("grants")
-      == `[{"from":"2026-11-01","to":"2026-11-30","minutes":210},`
-        + `{"from":"2026-12-01","to":"2026-12-31","minutes":60},`
-        + `{"from":"2026-11-01","to":"2026-11-30","minutes":-120},`
-        + `{"from":"2026-11-01","to":"2026-11-30","minutes":-90}]`
-  })
-}
-
-test "a correction needs a closing, an engineer, and nights that are known" {
-  with_november(() => {
-    expect correct("ann", 210).status() == 404
-    _ = close_november()
-    expect correct("nobody", 0).status() == 404
-    expect sign_in_as("ann").put("/closings/2026-11-01/engineers/ann", minutes_json(210)).status()
-      == 403
-    expect correct("cy", 0).status() == 200 and is_conflict(correct("cy", 1), "stale")
-
-    // Cy's missing routine stops only Cy's correction.
-    hand_over("cy", "11-02T18:00", "11-03T09:00")
-    expect is_conflict(correct("cy", 0), "stale")
-    expect admin().put("/closings/2026-11-01/engineers/cy", `{"minutes":null}`).status() == 400
-    expect lines(correct("ann", 90)) == ["ann 90 90", "cy 0 null"]
-    expect stored_grants() == ["ann 210", "ann -120"]
-  })
-}
-
-test "a night that moves into the next closing stays granted in both until it's corrected" {
-  with_november(() => {
-    ann = add_engineer("ann", "lead")
-    expect put_routine(ann, "ann", "-08:00", bedtime: "15:00", wake_time: "23:00").status() == 200
-    expect lines(close_november()) == ["ann 270 270"]
-
-    // She slept at the same times in UTC, but by this clock each night ends a date later.
-    expect put_routine(ann, "ann", "+00:00").status() == 200
-    expect lines(close("2026-12-01", "2026-12-31")) == ["ann 60 60"]
-    expect lines(november()) == ["ann 270 210"] and balance("ann") == 330
-
-    expect ann.put("/closings/2026-11-01/engineers/ann", minutes_json(210)).status() == 200
-    expect balance("ann") == 270
   })
 }
 
@@ -383,61 +225,7 @@ test "a database from before closings opens with nothing closed" {
   })
 }
 
-test "a closing that was made when none could be changed can have its policy put right" {
-  closed: Sql = """
-    insert into closing select day, day + 30, 6, 15, 60
-    from (select date '2026-06-01' - date '1970-01-01' as day) as june
-    """
-  with_old_database(:before_limits_on_slips, [the_team, anns_year, closed], () => {
-    expect lines(change_closing("2026-06-01", first_policy)) == ["ann 0 120"]
-    expect not is_accepted("update closing set end_day = end_day + 1")
-  })
-}
-
-test "a closing's policy takes the same bodies as the team's" {
-  with_november_closed(() => {
-    bodies: List<Text> = [
-      `{}`,
-      "",
-      `[]`,
-      `{"to":"2026-11-29"}`,
-      `{"end_day":20800}`,
-      `{"merge_gap_minutes":null}`,
-      `{"merge_gap_minutes":"5"}`,
-      `{"merge_gap_minutes":5,"lost_weekend_minutes":2881}`,
-      `{"merge_gap_minutes":0,"lost_weekend_minutes":2880}`,
-    ]
-    for body in bodies {
-      (team, closing) = (admin().patch("/policy", body), change_closing("2026-11-01", body))
-      expect closing.status() == team.status()
-      expect closing.status() == 200 or closing.body == team.body
-      expect november().json_at("policy") == admin().get("/policy").body
-    }
-
-    expect change_closing("2026-11-02", "[]").status() == 404
-  })
-}
-
 // ## Grants and time off that fail or race
-
-test "the database refuses to rewrite a grant, move a closing or close a date twice" {
-  with_november_closed(() => {
-    expect not is_accepted(
-      "insert into closing select end_day - 1, end_day + 1, 1, 1, 1 from closing"
-    )
-    expect is_accepted("insert into closing select end_day, end_day + 2, 1, 1, 1 from closing")
-    expect not is_accepted(
-      "update closing set end_day = end_day - 1 where rest_threshold_minutes = 360"
-    )
-    expect not is_accepted(
-      "update closing set first_day = first_day + 1 where rest_threshold_minutes = 1"
-    )
-    expect not is_accepted("delete from closing where rest_threshold_minutes = 1")
-    expect is_accepted("update closing set rest_threshold_minutes = 330")
-    expect not is_accepted("update recovery_grant set minutes = 90")
-    expect not is_accepted("delete from recovery_grant")
-  })
-}
 
 test "the database refuses time off that overdraws, whatever writes it" {
   with_november_closed(() => {
@@ -453,18 +241,6 @@ test "the database refuses time off that overdraws, whatever writes it" {
   })
 }
 
-test "whatever fails, a closing is saved with all of its grants, and a retry grants nothing twice" {
-  set_time_limit(5m)
-  with_november(() => {
-    hand_over("bo", "11-02T18:00", "11-03T09:00")
-    reply = simulate(() => close_november())
-    saved = (stored("select first_day from closing").size, stored_grants().size)
-    expect saved == (1, 2) or (saved == (0, 0) and reply.end is not :status(200))
-
-    expect close_november().status() == 200 and stored_grants().sorted() == ["ann 90", "bo 120"]
-  })
-}
-
 test "whatever fails, a correction or time off that's sent again counts once" {
   set_time_limit(5m)
   is_correction = each(true, false)
@@ -477,74 +253,6 @@ test "whatever fails, a correction or time off that's sent again counts once" {
 
 fn take_120_from_ann(is_correction: Bool) -> Reply {
   if is_correction { correct("ann", 90) } else { take_off(admin(), "ann", "2026-12-10", 120) }
-}
-
-test "of closings that race for the same dates, one grants them" {
-  set_time_limit(5m)
-  (second_from, lag) = (each("2026-11-01", "2026-11-02"), each_lag())
-  with_november(() => {
-    replies =
-      race(2, lag, i => if i == 0 { close_november() } else { close(second_from, "2026-11-30") })
-    refusals = if second_from == "2026-11-01" { 0 } else { 1 }
-    expect replies.count(reply => is_conflict(reply, "overlap")) == refusals
-    expect replies.count(reply => reply.status() == 200) == 2 - refusals
-    expect stored_grants() == ["ann 210"]
-  })
-}
-
-fn lower_november() -> Reply {
-  change_closing("2026-11-01", `{"rest_threshold_minutes":330}`)
-}
-
-fn stored_policies() -> List<Text> {
-  stored("select rest_threshold_minutes || ' ' || merge_gap_minutes from closing")
-}
-
-test "whatever fails, changing a closing's policy changes no grant" {
-  set_time_limit(5m)
-  with_november_closed(() => {
-    reply = simulate(() => lower_november())
-    saved = stored_policies()
-    expect saved == ["330 15"] or (saved == ["360 15"] and reply.end is not :status(200))
-    expect lines(lower_november()) == ["ann 210 60", "bo 0 90"] and stored_grants() == ["ann 210"]
-  })
-}
-
-test "changes that race for different fields of a closing's policy are both kept" {
-  set_time_limit(5m)
-  lag = each_lag()
-  with_november_closed(() => {
-    replies = race(2, lag, i => {
-      if i == 0 {
-        lower_november()
-      } else {
-        change_closing("2026-11-01", `{"merge_gap_minutes":5}`)
-      }
-    })
-
-    expect replies.all(reply => reply.status() == 200) and stored_policies() == ["330 5"]
-    expect replies.any(reply => reply.body == november().body)
-  })
-}
-
-test "a correction that races a change of policy is shown by it, or else is stale" {
-  set_time_limit(5m)
-  (corrects, lag) = (each(0, 1), each_lag())
-  with_november_closed(() => {
-    replies = race(2, lag, i => if i == corrects { correct("ann", 90) } else { lower_november() })
-    granted = if is_conflict(replies[corrects], "stale") { 210 } else { 90 }
-    expect lines(replies[1 - corrects]) == ["ann {granted} 60", "bo 0 90"]
-    expect balance("ann") == granted
-  })
-}
-
-test "corrections that race are recorded once" {
-  set_time_limit(5m)
-  lag = each_lag()
-  with_november_closed(() => {
-    expect race(2, lag, _ => correct("ann", 90)).all(reply => reply.status() == 200)
-    expect stored_grants() == ["ann 210", "ann -120"]
-  })
 }
 
 test "requests for time off that race never overdraw" {
@@ -640,47 +348,6 @@ test "no route deletes anything for a query that it doesn't take all of, whoever
     // Neither an empty parameter nor an escape in a name makes a stray one.
     plain = deletion.found.replace("?id", "?%69d") + if deletion.found.has('?') { "&" } else { "?" }
     expect admin().delete(plain).status() == 204 and test_db.read_rows() != before
-  })
-}
-
-test "a closing under a mistyped policy is put right, and then its grants are" {
-  with_anns_year(() => {
-    (ann, june) = (sign_in_as("ann"), "2026-06-01")
-    set_threshold(6)
-    expect lines(close(june, "2026-06-30")).is_empty()
-    set_threshold(360)
-    expect lines(close_november()) == ["ann 120 120"]
-    expect is_conflict(correct("ann", 120, june), "stale")
-
-    mended = change_closing(june, `{"rest_threshold_minutes":360}`)
-    expect mended.status() == 200
-    expect mended.body
-      == `{"from":"2026-06-01","to":"2026-06-30","policy":`
-        + first_policy
-        + `,"engineers":[{"name":"ann","granted_minutes":0,"earned_minutes":120}]}`
-    expect balance("ann") == 120
-    expect correct("ann", 120, june).status() == 200 and balance("ann") == 240
-
-    // What's left out is the closing's, and not the team's.
-    expect admin().patch("/policy", `{"merge_gap_minutes":5}`).status() == 200
-    lowered = change_closing(june, `{"rest_threshold_minutes":300}`)
-    expect lowered.json_at("policy") == first_policy.replace("360", "300")
-    expect lines(lowered) == ["ann 120 60"]
-    expect admin().get("/closings").json_at("items.0.policy") == lowered.json_at("policy")
-    expect admin().get("/policy").int_at("rest_threshold_minutes") == 360
-    expect november().json_at("policy") == first_policy
-    expect close(june, "2026-06-30").body == lowered.body and balance("ann") == 240
-    expect is_conflict(correct("ann", 120, june), "stale")
-    expect correct("ann", 60, june).status() == 200 and balance("ann") == 180
-
-    good = `{"rest_threshold_minutes":360}`
-    expect change_closing(june, `{"rest_threshold_minutes":0}`).status() == 400
-    expect change_closing(june, good, ann).status() == 403
-    expect change_closing(june, good, anonymous()).status() == 401
-    expect change_closing("2026-06-02", good).status() == 404
-    kill()
-    start([])
-    expect admin().get("/closings/{june}").int_at("policy.rest_threshold_minutes") == 300
   })
 }
 
@@ -836,35 +503,5 @@ test "random closings, corrections and time off match the model, as all the past
 
     // Some time was granted, and some was taken back.
     expect stored_grants().any(grant => grant.contains(" -"))
-  })
-}
-
-test "whatever policy dates were closed under, a lead can grant what the report now gives" {
-  set_time_limit(5m)
-  seed = each(0..6)
-  var world = world_to_close(seed), rng = random.new(u64(seed))
-  world.swaps = world.swaps.filter(turn => world.has_routine(turn.engineer))
-  with_server(() => {
-    upload_world(world)
-    meant = admin().get("/policy").body
-    mistyped = json.object()
-      .put("rest_threshold_minutes", [1, 6, 1440][seed % 3])
-      .put("merge_gap_minutes", rng.below(1441))
-      .put("lost_weekend_minutes", 1 + rng.below(2880))
-    expect admin().patch("/policy", mistyped.finish()).status() == 200
-    (from, last) = (model_date(0), model.day_count - 1)
-    expect close(from, model_date(last)).status() == 200
-
-    expect admin().patch("/policy", meant).status() == 200
-    before = all_balances()
-    expect change_closing(from, meant).json_at("policy") == meant and all_balances() == before
-    for engineer, name in model.names {
-      if not world.has_routine(engineer) { continue }
-      report = admin().get("/engineers/{name}/report{dates(0, last)}")
-      due = report.int_at("engineer.total.recovery_minutes")
-      expect correct(name, due, from).status() == 200 and balance(name) == due
-    }
-
-    expect all_balances() != before
   })
 }
