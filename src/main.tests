@@ -3,7 +3,10 @@
 // scenes/, with a file for each subject.
 import sql
 import server/db { Schema }
+import server/scenarios { anonymous, run_command }
 import server/test_db
+
+with scenarios
 
 pub const admin_token: Str = "the admin's token for tests"
 
@@ -26,4 +29,16 @@ pub table OldDatabase    | steps: Size {
 // The server has to bring that database up to date as it starts.
 pub fn with_old_database(old_database: OldDatabase, rows: [Sql], scene: fn()) {
   run_on(database.Migrations.steps[..old_database.steps], rows, scene)
+}
+
+test "anyone may ask whether the server is up" {
+  with_server(() => { expect anonymous().get("/healthz").status() == 200 })
+}
+
+test "the server won't start without an admin's token of at least 16 bytes" {
+  setting = each("", "ADMIN_TOKEN={"x".repeat(15)}")
+  test_db.run(main, database.Migrations.steps, autostart: false, () => {
+    ended = run_command(setting)
+    expect ended.exit_code == 2 and ended.stderr.contains("ADMIN_TOKEN")
+  })
 }

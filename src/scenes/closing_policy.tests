@@ -11,7 +11,7 @@ import ./helpers/races { each_lag, race }
 import ./helpers/random_worlds { dates, upload_world, world_to_close }
 import ./helpers/replies { all_balances, balance, first_policy, is_conflict, lines, november }
 import ./helpers/requests {
-  admin, change_closing, close, close_november, correct, set_threshold, sign_in_as,
+  admin, change_closing, close, close_november, correct, put_routine, set_threshold, sign_in_as,
 }
 import ./helpers/tables { is_accepted, stored, stored_grants }
 
@@ -55,6 +55,22 @@ test "a closing under a mistyped policy is put right, and then its grants are" {
     kill()
     start([])
     expect admin().get("/closings/{june}").int_at("policy.rest_threshold_minutes") == 300
+  })
+}
+
+test "a missing routine doesn't stop a change of policy, but does stop the correction" {
+  with_anns_year(() => {
+    june = "2026-06-01"
+    expect close(june, "2026-06-30").status() == 200
+    expect admin().delete("/engineers/ann/routines/2026-01-01").status() == 204
+    raised = change_closing(june, `{"rest_threshold_minutes":420}`)
+    expect raised.status() == 200 and lines(raised) == ["ann 120 null"]
+    expect is_conflict(correct("ann", 180, june), "stale")
+
+    expect put_routine(admin(), "ann").status() == 200 and correct("ann", 180, june).status() == 200
+    shown = admin().get("/engineers/ann/balance")
+    expect shown.int_at("balance_minutes") == 180 and shown.int_at("grants.size") == 2
+    expect shown.int_at("grants.0.minutes") == 120 and shown.int_at("grants.1.minutes") == 60
   })
 }
 

@@ -2,8 +2,9 @@
 import server/scenarios { anonymous }
 import server/test_db
 import ./helpers/fixtures { with_anns_year }
-import ./helpers/replies { recovery_in_2026 }
+import ./helpers/replies { is_refused, recovery_in_2026 }
 import ./helpers/requests { admin, close_november, post_swaps, sign_in_as, swap, take_off }
+import ./helpers/tables { stored }
 
 with scenarios
 
@@ -21,6 +22,19 @@ test "a request to delete a page that leaves out /pages doesn't delete the rotat
     expect admin().delete("/rotations/primary/pages?id=p1").status() == 204
     expect recovery_in_2026("ann") == 120
     expect admin().delete("/rotations/primary").status() == 204
+  })
+}
+
+test "a page is deleted by the one id in the query, and the body is ignored" {
+  with_anns_year(() => {
+    path = "/rotations/primary/pages"
+    expect is_refused(admin().delete("{path}?id=p1&id=p2"), "id")
+    expect is_refused(admin().delete("{path}?system=db"), "system")
+    expect is_refused(admin().new_request("DELETE", path, `{"id":"p1"}`).send(), "id")
+    expect recovery_in_2026("ann") == 240
+
+    expect admin().new_request("DELETE", "{path}?id=p1", `{"id":"p2"}`).send().status() == 204
+    expect stored("select id from page") == ["p2"]
   })
 }
 

@@ -1,7 +1,9 @@
 // Engineers, their roles and their tokens.
 import server/scenarios { anonymous }
 import ../main { with_server }
-import ./helpers/requests { add_engineer, admin, with_token }
+import ./helpers/fixtures { with_anns_year }
+import ./helpers/replies { all_balances, lines }
+import ./helpers/requests { add_engineer, admin, close, sign_in_as, with_token }
 
 with scenarios
 
@@ -35,5 +37,23 @@ test "a token stops working once it's replaced or revoked" {
 
     expect admin().delete("/engineers/lee/token").status() == 204
     expect second.get("/engineers").status() == 401
+  })
+}
+
+test "revoking a token leaves its owner's history, and the tokens that they made for others" {
+  with_anns_year(() => {
+    (lee, _) = (add_engineer("lee", "lead"), sign_in_as("ann"))
+    bo = with_token("bo", lee.post("/engineers/bo/token", "").text_at("token"))
+    for name in ["lee", "ann"] {
+      expect admin().delete("/engineers/{name}/token").status() == 204
+    }
+
+    expect bo.get("/policy").status() == 200 and lee.get("/policy").status() == 401
+
+    report = admin().get("/report?from=2026-01-01&to=2026-12-31")
+    expect report.text_at("engineers.0.name") == "ann"
+      and report.int_at("engineers.0.total.recovery_minutes") == 240
+    expect lines(close("2026-06-01", "2026-06-30")) == ["ann 120 120"]
+    expect all_balances() == ["ann 120 0 120"]
   })
 }

@@ -3,12 +3,13 @@ import server/scenarios { kill, start }
 import ../main { with_server }
 import ../model
 import ../model_reports
-import ./helpers/fixtures { set_up_team, with_history }
+import ./helpers/fixtures { set_up_team, with_anns_year, with_history }
 import ./helpers/races { each_lag, race }
 import ./helpers/random_worlds { dates, upload_world }
+import ./helpers/replies { costs }
 import ./helpers/requests {
-  add_engineer, admin, in_february, page, post_pages, post_swaps, put_routine, put_shifts, shift,
-  swap,
+  add_engineer, admin, cost_of, in_february, page, post_pages, post_swaps, put_routine, put_shifts,
+  shift, swap,
 }
 
 with scenarios
@@ -154,6 +155,22 @@ test "the longest page still counts in a report on its last night alone" {
   })
 }
 
+test "a rate needs no least time on call, and a half goes to the even hundredth" {
+  with_anns_year(() => {
+    expected: List<(Text, Text, Text)> = [
+      ("06-03T09:00", "0.05", "18.67"),
+      ("06-03T21:00", "0.12", "8.00"),
+      ("06-05T15:00", "0.38", "2.67"),
+    ]
+    for (end, weeks, broken_nights) in expected {
+      expect put_shifts([shift("ann", "06-03T00:00", end)]).status() == 204
+      report = admin().get("/engineers/ann/report?from=2026-06-01&to=2026-06-30")
+      expect report.json_at("engineer.weeks_on_call") == weeks
+      expect report.json_at("engineer.per_week_on_call.broken_nights") == broken_nights
+    }
+  })
+}
+
 // ## The team's report
 
 test "the team's report ranks engineers by recovery time, and systems by sleep and not by pages" {
@@ -173,6 +190,27 @@ test "the team's report ranks engineers by recovery time, and systems by sleep a
 
     expect ann.get("/report{in_february}").status() == 403
     expect admin().get("/report?from=2027-02-17&to=2027-02-28").int_at("engineers.size") == 0
+  })
+}
+
+test "a late page's sleep goes to the next date, and to its system as that's spelled" {
+  with_anns_year(() => {
+    expect post_pages([page("p3", "DB", "11-30T23:30", "11-30T23:50")]).status() == 204
+    expect costs(cost_of("p3")) == ["ann 20 20"]
+
+    november = admin().get("/engineers/ann/report?from=2026-11-01&to=2026-11-30")
+    expect november.int_at("engineer.total.interrupted_minutes") == 40
+    expect november.int_at("engineer.total.sleep_lost_minutes") == 20
+    december = admin().get("/engineers/ann/report?from=2026-12-01&to=2026-12-31")
+    expect december.int_at("engineer.total.interrupted_minutes") == 0
+    expect december.int_at("engineer.total.sleep_lost_minutes") == 20
+    expect december.int_at("engineer.total.recovery_minutes") == 0
+
+    year = admin().get("/report?from=2026-01-01&to=2026-12-31")
+    expect year.text_at("systems.0.name") == "db"
+      and year.int_at("systems.0.sleep_lost_minutes") == 40
+    expect year.text_at("systems.1.name") == "DB"
+      and year.int_at("systems.1.sleep_lost_minutes") == 20
   })
 }
 

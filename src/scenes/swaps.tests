@@ -26,6 +26,21 @@ test "a swap that's sent again is corrected, and keeps its place" {
   })
 }
 
+test "the later swap in an upload wins, until the other is deleted and sent again" {
+  with_anns_year(() => {
+    to_bo = swap("a", "bo", "11-02T18:00", "11-03T09:00")
+    expect post_swaps([to_bo, swap("b", "lee", "11-02T18:00", "11-03T09:00")]).status() == 204
+    expect ["ann", "bo", "lee"].map(recovery_in_2026) == [120, 0, 120]
+
+    expect post_swaps([to_bo]).status() == 204
+    expect ["ann", "bo", "lee"].map(recovery_in_2026) == [120, 0, 120]
+
+    expect admin().delete("/rotations/primary/swaps?id=a").status() == 204
+    expect post_swaps([to_bo]).status() == 204
+    expect ["ann", "bo", "lee"].map(recovery_in_2026) == [120, 120, 0]
+  })
+}
+
 test "one bad swap refuses the whole upload" {
   with_server(() => {
     (ann, _) = (add_engineer("ann"), put_shifts([]))

@@ -29,6 +29,31 @@ test "any text that a Label allows is stored as it's spelled" {
   })
 }
 
+test "an item with several faults is refused for the first, and an unknown rotation before any" {
+  with_anns_year(() => {
+    (new_year, half_a_minute_on) = ("01-01T00:00", "2026-01-01T00:00:30Z")
+    to_nobody = swap("s", "nobody", half_a_minute_on, "03-01T00:00")
+    inside_a_minute = swap("s", "bo", half_a_minute_on, "03-01T00:00")
+    long_swap = swap("s", "bo", new_year, "03-01T00:00")
+    expect is_refused(post_swaps([to_nobody]), "swaps[0].engineer")
+    expect is_refused(post_swaps([inside_a_minute]), "swaps[0].start")
+    expect post_swaps([long_swap]).text_at("error")
+      == "swaps[0].end: must be within 31 days of start"
+
+    unfinished = page("p", "db", new_year, "2126-01-01T00:00:00Z")
+    long_page = page("p", "db", new_year, "03-01T00:00")
+    expect post_pages([unfinished]).text_at("error") == "pages[0].end: can't be in the future"
+    expect post_pages([long_page]).text_at("error")
+      == "pages[0].end: must be within 31 days of start"
+
+    for bad in [to_nobody, inside_a_minute, long_swap] {
+      expect post_swaps([bad], "unknown").status() == 404
+    }
+
+    for bad in [unfinished, long_page] { expect post_pages([bad], "unknown").status() == 404 }
+  })
+}
+
 // ## Lengths
 
 type Dated = shifts | swaps | pages
