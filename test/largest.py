@@ -1,42 +1,15 @@
 #!/usr/bin/env python3
 """Sends the built server its largest uploads, and asks for its longest reports, closing and page."""
-import json, os, subprocess, sys, time, urllib.error, urllib.request
-from datetime import datetime, timedelta, timezone
+import sys
+from datetime import timedelta
+
+from server import FIRST_DAY, HOURS, call, encode, running_server, stretch
 
 MAX_BODY = 4 << 20
 MAX_DAYS = 3660
 LONGEST = 31 * 24 * 60  # The minutes that a swap or a page may last.
 ENGINEERS = 200
 PAGE_UPLOADS = int(sys.argv[1]) if len(sys.argv) > 1 else 5
-TOKEN = "a token for the largest inputs"
-FIRST_DAY = datetime(2010, 1, 4, tzinfo=timezone.utc)
-
-
-def call(method, path, body=None, status=200):
-    request = urllib.request.Request(os.environ["URL"] + path, body, method=method)
-    request.add_header("authorization", f"Bearer {TOKEN}")
-    request.add_header("content-type", "application/json")
-    began = time.monotonic()
-    try:
-        reply = urllib.request.urlopen(request, timeout=60)
-    except urllib.error.HTTPError as refusal:
-        reply = refusal
-    text = reply.read()
-    assert reply.status == status, (method, path, reply.status, text[:300])
-    if max(len(body or b""), len(text)) > 10_000:
-        print(f"{method} {path}: {time.monotonic() - began:.2f} s")
-    return json.loads(text) if text else None
-
-
-def encode(value):
-    return json.dumps(value, separators=(",", ":")).encode()
-
-
-def stretch(start, minutes):
-    def at(minute):
-        return (FIRST_DAY + timedelta(minutes=minute)).strftime("%Y-%m-%dT%H:%M:%SZ")
-
-    return {"start": at(start), "end": at(start + minutes)}
 
 
 def date(day):
@@ -50,7 +23,7 @@ def fullest(name, make_item):
         item = make_item(len(items))
         size += len(encode(item)) + 1
         if size > MAX_BODY:
-            return encode({name: items}), len(items)
+            return {name: items}, len(items)
         items.append(item)
 
 
@@ -58,20 +31,10 @@ def engineer(n):
     return f"e{n % ENGINEERS}"
 
 
-def wait_until_healthy():
-    for _ in range(600):
-        try:
-            return urllib.request.urlopen(os.environ["URL"] + "/healthz", timeout=5).close()
-        except OSError:
-            time.sleep(0.1)
-    sys.exit("the server didn't start")
-
-
 def check():
     for n in range(ENGINEERS):
-        hours = {"utc_offset": "+00:00", "bedtime": "23:00", "wake_time": "07:00"}
-        call("PUT", f"/engineers/{engineer(n)}", encode({"role": "engineer"}))
-        call("PUT", f"/engineers/{engineer(n)}/routines/2010-01-01", encode(hours))
+        call("PUT", f"/engineers/{engineer(n)}", {"role": "engineer"})
+        call("PUT", f"/engineers/{engineer(n)}/routines/2010-01-01", HOURS)
 
     shifts, count = fullest("shifts", lambda n: {"engineer": engineer(n), **stretch(n * 120, 120)})
     call("PUT", "/rotations/primary", shifts, 204)
@@ -116,7 +79,7 @@ def check():
     assert call("GET", f"/engineers/{worst['name']}/report{period}")["engineer"] == worst
 
     earned = {each["name"]: each["total"]["recovery_minutes"] for each in report["engineers"]}
-    closing = call("PUT", f"/closings/{first}", encode({"to": last}))
+    closing = call("PUT", f"/closings/{first}", {"to": last})
     assert closing["engineers"] == [
         {"name": name, "granted_minutes": minutes, "earned_minutes": minutes}
         for name, minutes in sorted(earned.items())
@@ -125,14 +88,14 @@ def check():
     assert call("GET", f"/closings/{first}") == closing
     name = worst["name"]
     correction = f"/closings/{first}/engineers/{name}"
-    assert call("PUT", correction, encode({"minutes": earned[name]})) == closing
-    lenient = encode({"rest_threshold_minutes": 1, "merge_gap_minutes": 0})
+    assert call("PUT", correction, {"minutes": earned[name]}) == closing
+    lenient = {"rest_threshold_minutes": 1, "merge_gap_minutes": 0}
     lowered = call("PATCH", f"/closings/{first}/policy", lenient)
     assert lowered["engineers"] == [{**each, "earned_minutes": 0} for each in closing["engineers"]]
 
     call("DELETE", "/rotations/primary", status=204)
-    call("PUT", f"/engineers/{name}/time-off/{last}", encode({"minutes": 1440}))
-    call("PUT", correction, encode({"minutes": 0}))
+    call("PUT", f"/engineers/{name}/time-off/{last}", {"minutes": 1440})
+    call("PUT", correction, {"minutes": 0})
     left = {each["name"]: each["balance_minutes"] for each in call("GET", "/balances")["engineers"]}
     assert left == {**{each: minutes for each, minutes in earned.items() if minutes}, name: -1440}
     print(f"{page_count} pages")
@@ -161,11 +124,6 @@ def check_longest_page():
     assert [sum(cost[field] for cost in costs) for field in fields] == [minutes, minutes // 3]
 
 
-server = subprocess.Popen([os.environ["PROGRAM"]], env={**os.environ, "ADMIN_TOKEN": TOKEN})
-try:
-    wait_until_healthy()
+with running_server():
     check()
     check_longest_page()
-finally:
-    server.terminate()
-    server.wait()

@@ -1,36 +1,16 @@
 #!/usr/bin/env python3
 """Races large uploads, closings and time off through the built server. A scene can't show what
 happens between them, since its statements take no time."""
-import itertools, json, os, random, subprocess, sys, time, urllib.error, urllib.request
+import itertools, random
 from concurrent.futures import ThreadPoolExecutor
-from datetime import datetime, timedelta, timezone
+
+from server import HOURS, call, read_log, running_server, send, stretch
 
 ITEMS = 2000
-TOKEN = "a token for the uploads that race"
-FIRST_DAY = datetime(2010, 1, 4, tzinfo=timezone.utc)
-
-
-def send(method, path, body=None):
-    encoded = body and json.dumps(body).encode()
-    request = urllib.request.Request(os.environ["URL"] + path, encoded, method=method)
-    request.add_header("authorization", f"Bearer {TOKEN}")
-    request.add_header("content-type", "application/json")
-    try:
-        return urllib.request.urlopen(request, timeout=60)
-    except urllib.error.HTTPError as refusal:
-        return refusal
-
-
-def call(method, path, body=None):
-    """Returns the reply's status."""
-    return send(method, path, body).status
 
 
 def hour(n):
-    def at(hours):
-        return (FIRST_DAY + timedelta(hours=hours)).strftime("%Y-%m-%dT%H:%M:%SZ")
-
-    return {"start": at(n), "end": at(n + 1)}
+    return stretch(n * 60, 60)
 
 
 def pages(order):
@@ -49,29 +29,20 @@ def shifts(order):
 
 def race(requests):
     """Sends them all at once to an empty rotation, and returns their statuses."""
-    assert call("DELETE", "/rotations/primary") in (204, 404)
-    assert call("PUT", "/rotations/primary", {"shifts": []}) == 204
+    deleted, _ = send("DELETE", "/rotations/primary")
+    assert deleted in (204, 404)
+    call("PUT", "/rotations/primary", {"shifts": []}, 204)
     return all_at_once(requests)
 
 
 def all_at_once(requests):
     with ThreadPoolExecutor(len(requests)) as pool:
-        statuses = list(pool.map(lambda request: call(*request), requests))
+        statuses = [status for status, _ in pool.map(lambda request: send(*request), requests)]
 
     # 40P01 is Postgres's code for a deadlock. Each stalls the uploads for a second, even if a
     # retry then succeeds.
-    with open("server.log") as log:
-        assert "40P01" not in log.read(), "the requests deadlocked"
+    assert "40P01" not in read_log(), "the requests deadlocked"
     return statuses
-
-
-def wait_until_healthy():
-    for _ in range(600):
-        try:
-            return urllib.request.urlopen(os.environ["URL"] + "/healthz", timeout=5).close()
-        except OSError:
-            time.sleep(0.1)
-    sys.exit("the server didn't start")
 
 
 def check():
@@ -80,7 +51,7 @@ def check():
 
     # Each upload has some of the same items, in an order of its own.
     rng = random.Random(1)
-    assert call("PUT", "/engineers/ann", {"role": "engineer"}) == 200
+    call("PUT", "/engineers/ann", {"role": "engineer"})
     for kinds in itertools.combinations_with_replacement([shifts, swaps, pages], 2):
         uploads = [kind(rng.sample(range(2 * ITEMS), ITEMS)) for kind in kinds * 3]
         assert race(uploads) == [204] * len(uploads)
@@ -94,12 +65,11 @@ def check():
 
 def check_balances():
     def totals():
-        [ann] = json.load(send("GET", "/balances"))["engineers"]
+        [ann] = call("GET", "/balances")["engineers"]
         return ann["granted_minutes"], ann["taken_minutes"]
 
     # Ann is awake all night, every night, so each date earns her the whole threshold.
-    hours = {"utc_offset": "+00:00", "bedtime": "23:00", "wake_time": "07:00"}
-    assert call("PUT", "/engineers/ann/routines/2010-01-01", hours) == 200
+    call("PUT", "/engineers/ann/routines/2010-01-01", HOURS)
     assert race([shifts(range(ITEMS)), pages(range(ITEMS))]) == [204, 204]
 
     # Each of these has eleven dates, with 20 February among them. Each is sent three times.
@@ -114,19 +84,12 @@ def check_balances():
     assert sorted(all_at_once(days_off)) == [200] * 21 + [409] * 19
     assert totals() == (21 * 360, 21 * 350)
 
-    assert call("DELETE", "/rotations/primary") == 204
+    call("DELETE", "/rotations/primary", status=204)
     corrections = [("PUT", f"{path}/engineers/ann", {"minutes": 0}) for _, path, _ in march]
     assert all_at_once(corrections * 3) == [200] * 30
     assert totals() == (11 * 360, 21 * 350)
 
 
-with open("server.log", "w") as log:
-    environment = {**os.environ, "ADMIN_TOKEN": TOKEN}
-    server = subprocess.Popen([os.environ["PROGRAM"]], env=environment, stderr=log)
-try:
-    wait_until_healthy()
+with running_server():
     check()
     check_balances()
-finally:
-    server.terminate()
-    server.wait()
