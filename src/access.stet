@@ -10,6 +10,7 @@ import server/db { Tx }
 import server/http { MaybeStaff, SignedIn, Staff }
 import server/tables
 import server/verbs
+import ./dates { Period }
 import ./deletions
 import ./names { Name }
 
@@ -178,11 +179,7 @@ pub fn closings(_: Lead) -> sql.Rows<Closings> { Closings.rows().read_only() }
 pub fn editable_closings(_: Lead) -> sql.Writable<Closings, sql.Everyone> { Closings.rows() }
 
 // Anyone's grants show these.
-pub data ClosingDates is Row { first_day: Int, end_day: Int }
-
-pub fn closing_dates() -> sql.Rows<ClosingDates> {
-  "select first_day, end_day from {Closings.rows()}"
-}
+pub fn closed_periods() -> sql.Rows<Period> { "select first_day, end_day from {Closings.rows()}" }
 
 pub type Grants {}
 Grants is tables.Shared { name = "recovery_grant" }

@@ -3,14 +3,12 @@
 import error
 import json { Json }
 import sql { Row }
-import time { Date }
 import server/db { Tx }
 import server/verbs { Verbs }
 import ./access { Lead, SelfOrLead }
-import ./calendar { Day }
+import ./dates { Period, StoredDate }
 import ./ledger { Balance, DayOff, Grant, MinutesOff }
 import ./names { Name }
-import ./routines { StoredDate }
 
 pub fn add_routes(edit router: access.Router) {
   router.query("GET /balances", list_balances)
@@ -40,20 +38,17 @@ fn list_balances(lead: Lead, edit tx: Tx) -> Balances {
   Balances { engineers }
 }
 
-data StoredGrant is Row { first_day: Day, end_day: Day, minutes: Int }
+data StoredGrant is Row { period: Period, minutes: Int }
 
 fn StoredGrant.grant(self) -> Grant {
-  Grant {
-    from: Date.from_day_number(@first_day),
-    to: Date.from_day_number(@end_day - 1),
-    minutes: @minutes,
-  }
+  Grant { from: @period.first_date(), to: @period.last_date(), minutes: @minutes }
 }
 
 fn balance_of(caller: SelfOrLead, edit tx: Tx) -> Balance {
   grants = tx.all<StoredGrant>("""
     select first_day, end_day, minutes
-    from {access.grants(caller)} join {access.closing_dates()} on first_day = recovery_grant.closing
+    from {access.grants(caller)} join {access.closed_periods()}
+      on first_day = recovery_grant.closing
     order by position
     """)
   time_off = tx.all<DayOff>("select * from {access.time_off(caller)} order by day")

@@ -1,35 +1,11 @@
 // Judges one engineer's workload by their own calendar.
 import json { Json }
 import ./calendar { Calendar, Day }
+import ./dates { Period }
 import ./policy { Policy }
 import ./rest { Rest }
 import ./spans { Span }
 import ./workload { Workload }
-
-// The local days from `first` up to `end`, which isn't one of them. A night belongs to the day on
-// which it ends and a weekend to its Saturday, so the burdens of adjoining periods add up.
-pub data Period { first: Day, end: Day } where first < end
-
-// Cuts the period at each Monday.
-pub fn Period.weeks(self) -> List<Period> {
-  claim result.size > 0 and result[0].first == @first and result[result.size - 1].end == @end
-  claim every at in 1..result.size {
-    result[at].first == result[at - 1].end and calendar.is_monday(result[at].first)
-  }
-
-  claim every week in result {
-    every day in week.first + 1..week.end { not calendar.is_monday(day) }
-  }
-
-  var weeks = List<Period>(), first = @first
-  for end in @first + 1..=@end {
-    if end < @end and not calendar.is_monday(end) { continue }
-    weeks.push(Period { first, end })
-    first = end
-  }
-
-  weeks
-}
 
 pub data Burden is Json {
   on_call_minutes: Int = 0,
@@ -47,8 +23,6 @@ pub data Burden is Json {
 pub data Night { day: Day, span: Span, rest: Rest }
 
 pub data Engineer { calendar: Calendar, workload: Workload, policy: Policy }
-
-pub spec fn Period.days(self) -> [Int] { range_list(@first, @end) }
 
 // The night that ends on this day. If there's none, it costs nothing.
 pub spec fn Engineer.rest_on(self, day: Int) -> Rest {

@@ -66,9 +66,3 @@ test "rates are for each 168 hours on call" {
     and rates.recovery_minutes == 60.0
   expect Burden {}.weekly_rates() is none
 }
-
-test "a period's first and last weeks may be short" {
-  weeks = Period { first: monday - 1, end: monday + 9 }.weeks()
-  expect weeks.map(week => (week.first, week.end)) == [(3, 4), (4, 11), (11, 13)]
-  expect fortnight.weeks().size == 2
-}

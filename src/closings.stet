@@ -1,6 +1,7 @@
 // Leads close dates that are over, which grants the recovery time that was earned in them. A
 // closing has its own policy, and its grants stay as they are when that or the past is rewritten.
 import error
+import format
 import json { Json }
 import sql { Row }
 import time { Date }
@@ -9,13 +10,12 @@ import server/http
 import server/owned
 import server/verbs { Verbs }
 import ./access { Lead }
-import ./burden { Period }
 import ./calendar { Calendar, Day }
+import ./dates { Dates, Period }
 import ./earnings { Award, Earnings, Line }
 import ./history { History }
 import ./names { Name }
 import ./policy { Policy }
-import ./reports { Dates }
 import ./routines
 
 pub fn add_routes(edit router: access.Router) {
@@ -28,12 +28,8 @@ pub fn add_routes(edit router: access.Router) {
   })
 }
 
-data Closing { first_day: Day, end_day: Day, policy: Policy }
+data Closing { period: Period, policy: Policy }
 Closing is Row { keyed_by = ["first_day"] }
-
-fn Closing.period(self) -> Period { Period { first: @first_day, end: @end_day } }
-fn Closing.from(self) -> Date { Date.from_day_number(@first_day) }
-fn Closing.to(self) -> Date { Date.from_day_number(@end_day - 1) }
 
 fn find(edit tx: Tx, lead: Lead, from: Date) -> Closing? {
   tx.one<Closing>("select * from {access.closings(lead)} where first_day = {from.day_number()}")
@@ -41,12 +37,13 @@ fn find(edit tx: Tx, lead: Lead, from: Date) -> Closing? {
 
 data Listed is Json { from: Date, to: Date, policy: Policy }
 
+fn Closing.listed(self) -> Listed {
+  Listed { from: @period.first_date(), to: @period.last_date(), policy: @policy }
+}
+
 fn list_closings(lead: Lead, paging: owned.Wanted<1000>) -> Page<Listed> {
   page = db.page<Closing>(access.closings(lead), "first_day", paging.page())
-  Page {
-    items: page.items.map(each => Listed { from: each.from(), to: each.to(), policy: each.policy }),
-    next: page.next,
-  }
+  Page { items: page.items.map(each => each.listed()), next: page.next }
 }
 
 // ## What was granted, and what's earned now
@@ -57,8 +54,8 @@ data Evidence { calendars: Map<Text, Calendar>, past: History, period: Period }
 fn Closing.evidence(self, edit tx: Tx, lead: Lead) -> Evidence {
   Evidence {
     calendars: routines.all_calendars(edit tx, lead),
-    past: history.load(edit tx, @period(), @policy),
-    period: @period(),
+    past: history.load(edit tx, @period, @policy),
+    period: @period,
   }
 }
 
@@ -76,7 +73,7 @@ fn Closing.earnings_to_grant(self, edit tx: Tx, lead: Lead) -> Earnings {
 fn Closing.granted(self, edit tx: Tx, lead: Lead) -> Map<Text, Int> {
   totals = tx.all<Award>("""
     select engineer, sum(minutes) as minutes from {access.all_grants(lead)}
-    where closing = {@first_day} group by engineer
+    where closing = {@period.first} group by engineer
     """)
   Map.of(totals, total => (copy total.engineer, total.minutes))
 }
@@ -84,14 +81,14 @@ fn Closing.granted(self, edit tx: Tx, lead: Lead) -> Map<Text, Int> {
 data GrantRow is Row { closing: Day, award: Award }
 
 fn Closing.grant(self, edit tx: Tx, lead: Lead, awards: [Award]) {
-  rows = awards.map(award => GrantRow { closing: @first_day, award })
+  rows = awards.map(award => GrantRow { closing: @period.first, award })
   _ = tx.insert_all(access.editable_grants(lead), rows)
 }
 
-data Shown is Json { from: Date, to: Date, policy: Policy, engineers: List<Line> }
+data Shown is Json { closing: format.Flat<Listed>, engineers: List<Line> }
 
 fn Closing.show(self, earned: Earnings, granted: Map<Text, Int>) -> Shown {
-  Shown { from: @from(), to: @to(), policy: @policy, engineers: earned.beside(granted) }
+  Shown { closing: format.Flat(@listed()), engineers: earned.beside(granted) }
 }
 
 fn show_closing(lead: Lead, request: http.Request, from: Date) -> Shown {
@@ -109,13 +106,13 @@ data LastDate is Json { to: Date }
 
 fn close(lead: Lead, edit tx: Tx, from: Date, last: LastDate) -> http.Response {
   period = Dates { from, to: last.to }.period()
-  if find(edit tx, lead, from) is some(known) and known.period() == period {
+  if find(edit tx, lead, from) is some(known) and known.period == period {
     shown = known.show(known.earnings_to_grant(edit tx, lead), known.granted(edit tx, lead))
     return http.json(200, json.encode(shown))
   }
 
   // The table's constraint is what finds an overlap. A refusal further down undoes the insert.
-  closing = Closing { first_day: period.first, end_day: period.end, policy: policy.load(edit tx) }
+  closing = Closing { period, policy: policy.load(edit tx) }
   if tx.insert_all(access.editable_closings(lead), [closing], on_conflict: "do nothing") == 0 {
     fail error.conflict("Some of these dates are in another closing.", code: "overlap")
   }

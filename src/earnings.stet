@@ -1,8 +1,8 @@
 // What a team's report gives each engineer, set beside what they've been granted for its dates.
 import json { Json }
 import sql { Row }
-import ./burden { Period }
 import ./calendar { Calendar }
+import ./dates { Period }
 import ./history { History }
 import ./personal_report { Summary }
 import ./team_report

@@ -2,9 +2,9 @@
 import sql { Row }
 import server/db { Tx }
 import ./access
-import ./burden { Period }
 import ./calendar { Calendar, Day }
 import ./charges { Page, Rosters }
+import ./dates { Period }
 import ./interruptions { Gap }
 import ./pages
 import ./policy { Policy }

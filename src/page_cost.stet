@@ -1,8 +1,9 @@
 // What one page cost each engineer whom it reached.
 import json { Json }
-import ./burden { Engineer, Period }
+import ./burden { Engineer }
 import ./calendar { Calendar, Day }
 import ./charges { Page, Rosters, are_fair, holds }
+import ./dates { Period }
 import ./interruptions { Gap, Interruptions }
 import ./spans { Span, minutes_per_day }
 import ./timeline { Timeline }

@@ -1,8 +1,9 @@
 // One engineer's report: their totals, each week on call, and each night.
 import json { Json }
 import time { Date }
-import ./burden { Burden, Engineer, Night, Period, Rate, WeeklyRates }
-import ./calendar { Calendar, Day }
+import ./burden { Burden, Engineer, Night, Rate, WeeklyRates }
+import ./calendar { Calendar }
+import ./dates { Period }
 import ./history { History }
 import ./policy { Policy }
 import ./workload { Workload }
@@ -55,8 +56,8 @@ pub fn make(name: Str, calendar: Calendar, past: History, period: Period) -> Rep
   workload = past.assign().workloads.get(name) else Workload.idle(past.policy.merge_gap_minutes)
   engineer = Engineer { calendar, workload, policy: past.policy }
   weeks = period.weeks().map(week => Week {
-    from: date_of(week.first),
-    to: date_of(week.end - 1),
+    from: week.first_date(),
+    to: week.last_date(),
     total: engineer.burden(week),
   })
 
@@ -89,7 +90,7 @@ fn show_nights(engineer: Engineer, period: Period) -> List<ShownNight> {
     }
 
     shown.push(ShownNight {
-      date: date_of(night.day),
+      date: Date.from_day_number(night.day),
       start: history.moment_of(night.span.start),
       end: history.moment_of(night.span.end),
       longest_rest_minutes: night.rest.longest_minutes,
@@ -101,5 +102,3 @@ fn show_nights(engineer: Engineer, period: Period) -> List<ShownNight> {
 
   shown
 }
-
-fn date_of(day: Day) -> Date { Date.from_day_number(day) }

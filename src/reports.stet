@@ -3,12 +3,11 @@
 import error
 import format
 import json { Json }
-import time { Date }
 import server/db { Tx }
 import server/http
 import server/verbs { Verbs }
 import ./access { Lead, SelfOrLead, Teammate }
-import ./burden { Period }
+import ./dates { Dates, Period }
 import ./history { History }
 import ./names { Name }
 import ./page_cost { Cost }
@@ -25,23 +24,6 @@ pub fn add_routes(edit router: access.Router) {
     group.read("GET /engineers/:name/report", report_on_engineer)
     group.read("GET /rotations/:rotation/pages/cost", report_on_page)
   })
-}
-
-const max_days = 3660
-
-// Both are in the period.
-pub data Dates is http.Query { from: Date, to: Date }
-
-pub fn Dates.period(self) -> Period {
-  if @to < @from {
-    fail error.with_field(error.bad_request("can't be before from"), "to")
-  }
-
-  if time.days_between(@from, @to) >= max_days {
-    fail error.with_field(error.bad_request("makes the period over 3,660 days"), "to")
-  }
-
-  Period { first: @from.day_number(), end: @to.day_number() + 1 }
 }
 
 // A report goes by the present policy, even for dates that are closed.

@@ -9,6 +9,7 @@ import server/row
 import server/verbs { Verbs }
 import ./access { Lead, SelfOrLead, Teammate }
 import ./calendar { Calendar, MinuteOfDay, Offset, Routine }
+import ./dates { StoredDate }
 import ./spans { minutes_per_day }
 
 pub fn add_routes(edit router: access.Router) {
@@ -120,9 +121,6 @@ fn list_routines(caller: SelfOrLead, edit tx: Tx) -> Routines {
     routines: tx.all<Recorded>("select * from {access.routines(caller)} order by from_day"),
   }
 }
-
-// Postgres has no year 0.
-pub type StoredDate = Date where it.year >= 1
 
 fn put_routine(caller: SelfOrLead, edit tx: Tx, from: StoredDate, hours: Hours) -> Recorded {
   // They're up for at least ten hours a day.

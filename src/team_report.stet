@@ -1,7 +1,8 @@
 // The leads' report: each engineer's burden, the systems behind it, and what couldn't be judged.
 import json { Json }
-import ./burden { Burden, Engineer, Period }
+import ./burden { Burden, Engineer }
 import ./calendar { Calendar }
+import ./dates { Period }
 import ./history { History }
 import ./personal_report { Summary }
 import ./policy { Policy }
