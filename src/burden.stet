@@ -177,3 +177,16 @@ pub fn Burden.weekly_rates(self) -> WeeklyRates? {
     lost_weekends: @per_week(@lost_weekends),
   }
 }
+
+// One engineer's figures for a period, as both kinds of report show them.
+pub data Summary { name: Text, weeks_on_call: Rate, total: Burden, per_week_on_call: WeeklyRates? }
+pub Summary is Json { writes_null = true }
+
+pub fn Summary.new(name: Str, total: Burden) -> Summary {
+  Summary {
+    name,
+    weeks_on_call: total.weeks_on_call(),
+    total,
+    per_week_on_call: total.weekly_rates(),
+  }
+}

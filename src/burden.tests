@@ -1,5 +1,5 @@
 import ./calendar { Routine }
-import ./charges { Page }
+import ./charges { PageInMinutes }
 import ./roster { Roster, Turn }
 
 const monday = 4
@@ -17,7 +17,7 @@ fn ann(hours_ahead: Int, paged: [Span]) -> Engineer {
   shift = at(monday, 0, 2 * minutes_per_week)
   var rosters = Map<Text, Roster>()
   rosters["primary"] = Roster([Turn { engineer: "ann", span: shift }], [])
-  pages = paged.map(span => Page { rotation: "primary", id: "", system: "db", span })
+  pages = paged.map(span => PageInMinutes { rotation: "primary", id: "", system: "db", span })
   routine = Routine { from: 0, offset: hours_ahead * 60, bedtime: 23 * 60, wake_time: 7 * 60 }
   Engineer {
     calendar: Calendar.of([routine]) else panic("there's a routine"),

@@ -3,18 +3,19 @@ import ./interruptions { Call, Gap, Interruptions, Source, is_cause, joins }
 import ./roster { Roster }
 import ./spans { Span, covers }
 
-pub data Page { rotation: Text, id: Text, system: Text, span: Span }
+// An uploaded page, with the whole minutes that it touches in place of its times.
+pub data PageInMinutes { rotation: Text, id: Text, system: Text, span: Span }
 
 // By the name of the rotation.
 pub type Rosters = Map<Text, Roster>
 
 // The engineer held the page's rotation at this minute, after swaps.
-pub spec fn holds(rosters: Rosters, page: Page, engineer: Str, minute: Int) -> Bool {
+pub spec fn holds(rosters: Rosters, page: PageInMinutes, engineer: Str, minute: Int) -> Bool {
   rosters.get(page.rotation) is some(roster) and roster.is_held_by(engineer, minute)
 }
 
 // One of the pages was open at this minute, on a rotation that the engineer held.
-pub spec fn is_paged(rosters: Rosters, pages: [Page], engineer: Str, minute: Int) -> Bool {
+pub spec fn is_paged(rosters: Rosters, pages: [PageInMinutes], engineer: Str, minute: Int) -> Bool {
   any page in pages {
     page.span.has(minute) and holds(rosters, page, engineer, minute)
   }
@@ -24,9 +25,9 @@ pub spec fn is_paged(rosters: Rosters, pages: [Page], engineer: Str, minute: Int
 // gap of that. They held its rotation all the time between.
 pub spec fn merges_across(
   rosters: Rosters,
-  pages: [Page],
+  pages: [PageInMinutes],
   gap: Int,
-  page: Page,
+  page: PageInMinutes,
   engineer: Str,
   minute: Int,
 ) -> Bool {
@@ -39,9 +40,9 @@ pub spec fn merges_across(
 // They held the page's rotation at this minute, and the page was open or merges across it.
 pub spec fn falls_to(
   rosters: Rosters,
-  pages: [Page],
+  pages: [PageInMinutes],
   gap: Int,
-  page: Page,
+  page: PageInMinutes,
   engineer: Str,
   minute: Int,
 ) -> Bool {
@@ -50,7 +51,7 @@ pub spec fn falls_to(
 }
 
 // The source is one of the pages, and has that page's system.
-spec fn is_among(source: Source, pages: [Page]) -> Bool {
+spec fn is_among(source: Source, pages: [PageInMinutes]) -> Bool {
   source.page < pages.size and source.system == pages[source.page].system
 }
 
@@ -59,7 +60,7 @@ spec fn is_among(source: Source, pages: [Page]) -> Bool {
 pub spec fn are_fair(
   charged: Interruptions,
   rosters: Rosters,
-  pages: [Page],
+  pages: [PageInMinutes],
   gap: Int,
   engineer: Str,
 ) -> Bool {
@@ -83,7 +84,7 @@ pub spec fn are_fair(
 }
 
 // Has everyone who was paged, by name. `rosters` has each page's rotation.
-pub fn by_engineer(rosters: Rosters, pages: [Page], gap: Gap) -> Map<Text, Interruptions> {
+pub fn by_engineer(rosters: Rosters, pages: [PageInMinutes], gap: Gap) -> Map<Text, Interruptions> {
   claim every engineer, charged in result { are_fair(charged, rosters, pages, gap, engineer) }
   claim every engineer: Text {
     every minute: Int {
@@ -105,7 +106,13 @@ pub fn by_engineer(rosters: Rosters, pages: [Page], gap: Gap) -> Map<Text, Inter
 }
 
 // The call is a part of the page that the engineer held, and says truly since when.
-spec fn is_part(call: Call, page: Page, rosters: Rosters, engineer: Str, gap: Int) -> Bool {
+spec fn is_part(
+  call: Call,
+  page: PageInMinutes,
+  rosters: Rosters,
+  engineer: Str,
+  gap: Int,
+) -> Bool {
   page.span.start <= call.span.start
     and call.span.end <= page.span.end
     and call.held_since <= call.span.start
@@ -120,14 +127,26 @@ type Calls = Map<Text, List<Call>>
 spec fn calls_of(calls: Calls, engineer: Str) -> [Call] { calls.get(engineer) else [] }
 
 // Each of the calls is the engineer's part of the page that it names.
-spec fn are_parts(calls: [Call], pages: [Page], rosters: Rosters, engineer: Str, gap: Int) -> Bool {
+spec fn are_parts(
+  calls: [Call],
+  pages: [PageInMinutes],
+  rosters: Rosters,
+  engineer: Str,
+  gap: Int,
+) -> Bool {
   every call in calls {
     is_among(call.source, pages) and is_part(call, pages[call.source.page], rosters, engineer, gap)
   }
 }
 
 // The calls have each minute of the page that the engineer held.
-spec fn has_parts(calls: [Call], page: Page, rosters: Rosters, engineer: Str, gap: Int) -> Bool {
+spec fn has_parts(
+  calls: [Call],
+  page: PageInMinutes,
+  rosters: Rosters,
+  engineer: Str,
+  gap: Int,
+) -> Bool {
   every minute in page.span.start..page.span.end {
     if holds(rosters, page, engineer, minute) {
       any call in calls {
@@ -137,7 +156,7 @@ spec fn has_parts(calls: [Call], page: Page, rosters: Rosters, engineer: Str, ga
   }
 }
 
-fn gather(rosters: Rosters, pages: [Page], gap: Gap) -> Calls {
+fn gather(rosters: Rosters, pages: [PageInMinutes], gap: Gap) -> Calls {
   claim every engineer: Text {
     are_parts(calls_of(result, engineer), pages, rosters, engineer, gap)
   }
@@ -167,7 +186,7 @@ fn gather(rosters: Rosters, pages: [Page], gap: Gap) -> Calls {
   calls
 }
 
-fn add_calls(edit calls: Calls, page: Page, position: Size, rosters: Rosters, gap: Gap) {
+fn add_calls(edit calls: Calls, page: PageInMinutes, position: Size, rosters: Rosters, gap: Gap) {
   spec source = Source { page: position, system: page.system }
   claim every engineer: Text {
     every call in calls_of(calls, engineer) {
@@ -221,7 +240,7 @@ fn add_calls(edit calls: Calls, page: Page, position: Size, rosters: Rosters, ga
 proof fn calls_come_from_pages(
   calls: [Call],
   rosters: Rosters,
-  pages: [Page],
+  pages: [PageInMinutes],
   gap: Gap,
   engineer: Str,
 ) {
@@ -238,7 +257,7 @@ proof fn calls_come_from_pages(
 proof fn merging_pages_have_calls(
   calls: [Call],
   rosters: Rosters,
-  pages: [Page],
+  pages: [PageInMinutes],
   gap: Gap,
   engineer: Str,
 ) {

@@ -5,7 +5,7 @@ import format
 import json { Json }
 import sql { Row }
 import time { Date }
-import server/db { Page, Tx }
+import server/db { Tx }
 import server/http
 import server/owned
 import server/verbs { Verbs }
@@ -41,9 +41,9 @@ fn Closing.listed(self) -> Listed {
   Listed { from: @period.first_date(), to: @period.last_date(), policy: @policy }
 }
 
-fn list_closings(lead: Lead, paging: owned.Wanted<1000>) -> Page<Listed> {
+fn list_closings(lead: Lead, paging: owned.Wanted<1000>) -> db.Page<Listed> {
   page = db.page<Closing>(access.closings(lead), "first_day", paging.page())
-  Page { items: page.items.map(each => each.listed()), next: page.next }
+  db.Page { items: page.items.map(each => each.listed()), next: page.next }
 }
 
 // ## What was granted, and what's earned now

@@ -1,10 +1,10 @@
 // What a team's report gives each engineer, set beside what they've been granted for its dates.
 import json { Json }
 import sql { Row }
+import ./burden { Summary }
 import ./calendar { Calendar }
 import ./dates { Period }
 import ./history { History }
-import ./personal_report { Summary }
 import ./team_report
 
 pub type Earnings { recovery_minutes: Map<Text, Int>, pub readonly without_routine: List<Text> }

@@ -2,7 +2,7 @@
 import json { Json }
 import sql { Row }
 import server/auth
-import server/db { Page, Tx }
+import server/db { Tx }
 import server/http
 import server/owned
 import server/verbs { Verbs }
@@ -19,7 +19,7 @@ pub fn add_routes(edit router: access.Router) {
 data Engineer is Json, Row { name: Text, role: Role }
 data GivenRole is Json { role: Role }
 
-fn list_engineers(lead: Lead, paging: owned.Wanted<1000>) -> Page<Engineer> {
+fn list_engineers(lead: Lead, paging: owned.Wanted<1000>) -> db.Page<Engineer> {
   db.page<Engineer>(access.engineers(lead), "name", paging.page())
 }
 

@@ -3,7 +3,7 @@ import sql { Row }
 import server/db { Tx }
 import ./access
 import ./calendar { Calendar, Day }
-import ./charges { Page, Rosters }
+import ./charges { PageInMinutes, Rosters }
 import ./dates { Period }
 import ./interruptions { Gap }
 import ./pages
@@ -93,8 +93,8 @@ pub fn History.rosters(self) -> Rosters {
 }
 
 // The pages, in the order that they fired.
-pub fn History.fired(self) -> List<Page> {
-  @pages.map(page => Page {
+pub fn History.fired(self) -> List<PageInMinutes> {
+  @pages.map(page => PageInMinutes {
     rotation: page.rotation,
     id: page.id,
     system: page.system,

@@ -2,7 +2,7 @@
 import json { Json }
 import ./burden { Engineer }
 import ./calendar { Calendar, Day }
-import ./charges { Page, Rosters, are_fair, holds }
+import ./charges { PageInMinutes, Rosters, are_fair, holds }
 import ./dates { Period }
 import ./interruptions { Gap, Interruptions }
 import ./spans { Span, minutes_per_day }
@@ -20,7 +20,7 @@ pub fn dates_around(page: Span) -> Period {
   }
 }
 
-spec fn was_reached(rosters: Rosters, page: Page, name: Str) -> Bool {
+spec fn was_reached(rosters: Rosters, page: PageInMinutes, name: Str) -> Bool {
   any minute in page.span.start..page.span.end { holds(rosters, page, name, minute) }
 }
 
@@ -46,7 +46,7 @@ spec fn sleep_to(theirs: Interruptions, position: Int, page: Span, calendar: Cal
 // in `calendars`.
 pub fn by_engineer(
   rosters: Rosters,
-  pages: [Page],
+  pages: [PageInMinutes],
   position: Size,
   gap: Gap,
   calendars: Map<Text, Calendar>,
@@ -76,7 +76,7 @@ pub fn by_engineer(
   costs.sorted_by(cost => cost.name[..])
 }
 
-fn holders(rosters: Rosters, page: Page) -> Set<Text> {
+fn holders(rosters: Rosters, page: PageInMinutes) -> Set<Text> {
   claim every name: Text { result.has(name) == was_reached(rosters, page, name) }
 
   rotation = rosters.get(page.rotation) else panic("every page's rotation has a roster")
@@ -144,7 +144,7 @@ pub proof fn costs_add_up(
   engineer: Engineer,
   name: Str,
   rosters: Rosters,
-  pages: [Page],
+  pages: [PageInMinutes],
   gap: Gap,
   period: Period,
 ) {
@@ -178,7 +178,7 @@ spec fn has_dates_of(period: Period, page: Span) -> Bool {
 }
 
 // Each minute is blamed on one of the pages, and is in that page or in the gap before it.
-spec fn stays_near(theirs: Interruptions, pages: [Page], gap: Int) -> Bool {
+spec fn stays_near(theirs: Interruptions, pages: [PageInMinutes], gap: Int) -> Bool {
   every at: Int {
     every minute: Int {
       if theirs.blames_page(at, minute) {
@@ -192,7 +192,7 @@ proof fn blame_stays_near(
   theirs: Interruptions,
   name: Str,
   rosters: Rosters,
-  pages: [Page],
+  pages: [PageInMinutes],
   gap: Gap,
 ) {
   require are_fair(theirs, rosters, pages, gap, name)
@@ -206,7 +206,7 @@ proof fn blame_stays_near(
   interruptions.blame_is_undivided(theirs)
 }
 
-proof fn minutes_add_up(engineer: Engineer, pages: [Page], gap: Gap, period: Period) {
+proof fn minutes_add_up(engineer: Engineer, pages: [PageInMinutes], gap: Gap, period: Period) {
   spec theirs = engineer.workload.interruptions
   spec start = engineer.calendar.start_of(period.first)
   spec end = engineer.calendar.start_of(period.end)
@@ -232,7 +232,7 @@ proof fn minutes_add_up(engineer: Engineer, pages: [Page], gap: Gap, period: Per
   )
 }
 
-proof fn sleep_adds_up(engineer: Engineer, pages: [Page], gap: Gap, period: Period) {
+proof fn sleep_adds_up(engineer: Engineer, pages: [PageInMinutes], gap: Gap, period: Period) {
   spec theirs = engineer.workload.interruptions
   spec own = engineer.calendar
 
@@ -264,7 +264,7 @@ proof fn sleep_adds_up(engineer: Engineer, pages: [Page], gap: Gap, period: Peri
   )
 }
 
-proof fn a_night_adds_up(engineer: Engineer, pages: [Page], gap: Gap, day: Day) {
+proof fn a_night_adds_up(engineer: Engineer, pages: [PageInMinutes], gap: Gap, day: Day) {
   spec theirs = engineer.workload.interruptions
   spec own = engineer.calendar
 

@@ -1,24 +1,12 @@
 // One engineer's report: their totals, each week on call, and each night.
 import json { Json }
 import time { Date }
-import ./burden { Burden, Engineer, Night, Rate, WeeklyRates }
+import ./burden { Burden, Engineer, Night, Summary }
 import ./calendar { Calendar }
 import ./dates { Period }
 import ./history { History }
 import ./policy { Policy }
 import ./workload { Workload }
-
-pub data Summary { name: Text, weeks_on_call: Rate, total: Burden, per_week_on_call: WeeklyRates? }
-pub Summary is Json { writes_null = true }
-
-pub fn Summary.new(name: Str, total: Burden) -> Summary {
-  Summary {
-    name,
-    weeks_on_call: total.weeks_on_call(),
-    total,
-    per_week_on_call: total.weekly_rates(),
-  }
-}
 
 pub data Week is Json { from: Date, to: Date, total: Burden }
 

@@ -1,7 +1,7 @@
 // Leads upload each rotation's shifts, as they were planned before any swaps.
 import json { Json }
 import sql { Row }
-import server/db { Page, Tx }
+import server/db { Tx }
 import server/owned
 import server/verbs { Verbs }
 import ./access { Lead, Teammate }
@@ -29,7 +29,7 @@ Shift is Row {
 data Schedule is Json { shifts: List<Shift> }
 data ShiftRow is Row { rotation: Text, shift: Shift }
 
-fn list_rotations(_: Teammate, paging: owned.Wanted<1000>) -> Page<Rotation> {
+fn list_rotations(_: Teammate, paging: owned.Wanted<1000>) -> db.Page<Rotation> {
   db.page<Rotation>(access.rotations(), "name", paging.page())
 }
 

@@ -1,7 +1,7 @@
 // Leads upload swaps. Each hands a stretch of one rotation to an engineer, so a trade is two swaps.
 import json { Json }
 import sql { Row }
-import server/db { Page, Tx }
+import server/db { Tx }
 import server/owned
 import server/row
 import server/verbs { Verbs }
@@ -43,7 +43,7 @@ fn list_swaps(
   edit tx: Tx,
   rotation: Name,
   paging: owned.Wanted<1000>,
-) -> Page<Listed> {
+) -> db.Page<Listed> {
   uploads.check_rotation(edit tx, rotation)
   tx.page<Listed>(access.swaps().where("rotation = {rotation}"), "position", paging.page())
 }

@@ -1,10 +1,9 @@
 // The leads' report: each engineer's burden, the systems behind it, and what couldn't be judged.
 import json { Json }
-import ./burden { Burden, Engineer }
+import ./burden { Burden, Engineer, Summary }
 import ./calendar { Calendar }
 import ./dates { Period }
 import ./history { History }
-import ./personal_report { Summary }
 import ./policy { Policy }
 import ./spans { Span, minutes_per_day }
 import ./workload { Workload }

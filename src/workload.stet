@@ -1,5 +1,5 @@
 // Gives each page to whoever held its rotation, and gathers what fell to each engineer.
-import ./charges { Page, Rosters, are_fair, holds, is_paged }
+import ./charges { PageInMinutes, Rosters, are_fair, holds, is_paged }
 import ./interruptions { Gap, Interruptions }
 import ./roster { Roster }
 import ./spans { Minute, Span, covers }
@@ -39,7 +39,7 @@ pub fn Workload.idle(gap: Gap) -> Workload {
 
 pub data Assigned {
   workloads: Map<Text, Workload>,
-  uncovered: List<Page>,  // These fired while nobody held their rotation.
+  uncovered: List<PageInMinutes>,  // These fired while nobody held their rotation.
 }
 
 // The engineer held some rotation at this minute, which has passed.
@@ -49,19 +49,19 @@ spec fn was_on_call(rosters: Rosters, elapsed: Span?, engineer: Str, minute: Int
     and any _, roster in rosters { roster.is_held_by(engineer, minute) }
 }
 
-spec fn fired_for(rosters: Rosters, pages: [Page], engineer: Str) -> [Fired] {
+spec fn fired_for(rosters: Rosters, pages: [PageInMinutes], engineer: Str) -> [Fired] {
   pages
     .filter(page => holds(rosters, page, engineer, page.span.start))
     .map(page => Fired { system: page.system, at: page.span.start })
 }
 
-spec fn is_uncovered(rosters: Rosters, page: Page) -> Bool {
+spec fn is_uncovered(rosters: Rosters, page: PageInMinutes) -> Bool {
   rosters.get(page.rotation) is some(roster) and not roster.is_held(page.span.start)
 }
 
 // `rosters` has each page's rotation. Time on call counts only inside `elapsed`, since shifts that
 // are yet to come would make the rates look low.
-pub fn assign(rosters: Rosters, pages: [Page], elapsed: Span?, gap: Gap) -> Assigned {
+pub fn assign(rosters: Rosters, pages: [PageInMinutes], elapsed: Span?, gap: Gap) -> Assigned {
   require every at in 1..pages.size { pages[at - 1].span.start <= pages[at].span.start }
 
   // Each engineer is charged for just the minutes that fell to them, and nobody is left out.
@@ -175,7 +175,10 @@ fn add_turns(edit on_call: Map<Text, List<Span>>, rotation: Roster, window: Span
 }
 
 // Also returns the pages that fired while nobody held their rotation.
-fn fired_by_engineer(rosters: Rosters, pages: [Page]) -> (Map<Text, List<Fired>>, List<Page>) {
+fn fired_by_engineer(
+  rosters: Rosters,
+  pages: [PageInMinutes],
+) -> (Map<Text, List<Fired>>, List<PageInMinutes>) {
   proved require every at in 1..pages.size { pages[at - 1].span.start <= pages[at].span.start }
   claim every _, theirs in result.0 { are_in_order(theirs) }
   claim every engineer: Text {
@@ -184,7 +187,7 @@ fn fired_by_engineer(rosters: Rosters, pages: [Page]) -> (Map<Text, List<Fired>>
 
   claim result.1 == pages.filter(page => is_uncovered(rosters, page))
 
-  var fired = Map<Text, List<Fired>>(), uncovered = List<Page>()
+  var fired = Map<Text, List<Fired>>(), uncovered = List<PageInMinutes>()
   for at, page in pages {
     invariant every engineer: Text {
       (fired.get(engineer) else []) == fired_for(rosters, pages[..at], engineer)

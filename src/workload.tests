@@ -2,14 +2,14 @@ import ./roster { Roster, Turn }
 
 fn span(start: Int, end: Int) -> Span { Span { start, end } }
 
-fn page(rotation: Str, start: Int, end: Int) -> Page {
-  Page { rotation, id: "{start}", system: "db", span: span(start, end) }
+fn page(rotation: Str, start: Int, end: Int) -> PageInMinutes {
+  PageInMinutes { rotation, id: "{start}", system: "db", span: span(start, end) }
 }
 
 const all_day = Span { start: 0, end: 1440 }
 
 // Ann hands the primary rotation to Bo at minute 100, and is also the backup from 50 to 150.
-fn assigned(pages: [Page], elapsed: Span? = all_day) -> Assigned {
+fn assigned(pages: [PageInMinutes], elapsed: Span? = all_day) -> Assigned {
   primary = [
     Turn { engineer: "ann", span: span(10, 100) },
     Turn { engineer: "bo", span: span(100, 200) },
