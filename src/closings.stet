@@ -61,10 +61,10 @@ fn Closing.evidence(self, edit tx: Tx, lead: Lead) -> Evidence {
 
 fn Evidence.earnings(self) -> Earnings { Earnings(@calendars, @past, @period) }
 
-// A write works out the report inside its transaction, so that what it grants is still what's
-// earned when it commits. That can take all of a request's 30 seconds, and by default Postgres
-// would end the transaction after 3.
-fn Closing.earnings_to_grant(self, edit tx: Tx, lead: Lead) -> Earnings {
+// A write works out the report inside its transaction, so that what it grants or shows is still
+// what's earned when it commits. That can take all of a request's 30 seconds, and by default
+// Postgres would end the transaction after 3.
+fn Closing.earnings_in_write(self, edit tx: Tx, lead: Lead) -> Earnings {
   tx.execute("set local idle_in_transaction_session_timeout = '30s'")
   @evidence(edit tx, lead).earnings()
 }
@@ -87,8 +87,18 @@ fn Closing.grant(self, edit tx: Tx, lead: Lead, awards: [Award]) {
 
 data Shown is Json { closing: format.Flat<Listed>, engineers: List<Line> }
 
-fn Closing.show(self, earned: Earnings, granted: Map<Text, Int>) -> Shown {
-  Shown { closing: format.Flat(@listed()), engineers: earned.beside(granted) }
+fn Shown.new(closing: Closing, earned: Earnings, granted: Map<Text, Int>) -> Shown {
+  Shown { closing: format.Flat(closing.listed()), engineers: earned.beside(granted) }
+}
+
+// The reply to a write. It reads the grants, so it has any that the write has added.
+fn Closing.show(self, edit tx: Tx, lead: Lead, earned: Earnings) -> Shown {
+  Shown(self, earned, @granted(edit tx, lead))
+}
+
+// The same, for a write that grants nothing, and so hasn't yet worked out what's earned.
+fn Closing.show_afresh(self, edit tx: Tx, lead: Lead) -> Shown {
+  @show(edit tx, lead, @earnings_in_write(edit tx, lead))
 }
 
 fn show_closing(lead: Lead, request: http.Request, from: Date) -> Shown {
@@ -97,7 +107,7 @@ fn show_closing(lead: Lead, request: http.Request, from: Date) -> Shown {
     (found, found.evidence(edit tx, lead), found.granted(edit tx, lead))
   })
 
-  request.compute(() => closing.show(evidence.earnings(), granted))
+  request.compute(() => Shown(closing, evidence.earnings(), granted))
 }
 
 // ## Closing
@@ -106,35 +116,51 @@ data LastDate is Json { to: Date }
 
 fn close(lead: Lead, edit tx: Tx, from: Date, last: LastDate) -> http.Response {
   period = Dates { from, to: last.to }.period()
-  if find(edit tx, lead, from) is some(known) and known.period == period {
-    shown = known.show(known.earnings_to_grant(edit tx, lead), known.granted(edit tx, lead))
-    return http.json(200, json.encode(shown))
+  shown = if find(edit tx, lead, from) is some(repeated) and repeated.period == period {
+    repeated.show_afresh(edit tx, lead)
+  } else {
+    close_anew(edit tx, lead, period) catch NoRoutine(refusal) { return refusal.response() }
   }
 
-  // The table's constraint is what finds an overlap. A refusal further down undoes the insert.
+  http.json(200, json.encode(shown))
+}
+
+// A refusal undoes the transaction, and so the closing that was added first.
+fn close_anew(edit tx: Tx, lead: Lead, period: Period) -> Shown {
+  closing = add_closing(edit tx, lead, period)
+  check_is_over(period)
+  earned = closing.earnings_in_write(edit tx, lead)
+  if not earned.without_routine.is_empty() { fail NoRoutine(earned.without_routine) }
+
+  closing.grant(edit tx, lead, earned.awards())
+  closing.show(edit tx, lead, earned)
+}
+
+// It gets the team's policy. The table's constraint is what finds an overlap.
+fn add_closing(edit tx: Tx, lead: Lead, period: Period) -> Closing {
   closing = Closing { period, policy: policy.load(edit tx) }
   if tx.insert_all(access.editable_closings(lead), [closing], on_conflict: "do nothing") == 0 {
     fail error.conflict("Some of these dates are in another closing.", code: "overlap")
   }
 
-  if time.days_between(last.to, time.date(Clock.now())) < 2 {
+  closing
+}
+
+fn check_is_over(period: Period) {
+  if time.days_between(period.last_date(), time.date(Clock.now())) < 2 {
     fail error.conflict("The last date must be at least two days ago, in UTC.", code: "not_over")
   }
-
-  earned = closing.earnings_to_grant(edit tx, lead)
-  if not earned.without_routine.is_empty() { return no_routine(earned.without_routine) }
-
-  closing.grant(edit tx, lead, earned.awards())
-  http.json(200, json.encode(closing.show(earned, closing.granted(edit tx, lead))))
 }
-
-data NoRoutine is Json { error: Text, code: Text, engineers: List<Text> }
 
 // This isn't an error.Error, since one of those can't have people's names in its message.
-fn no_routine(names: [Text]) -> http.Response {
+data NoRoutine is Json { error: Text, code: Text, engineers: List<Text> }
+
+fn NoRoutine.new(names: [Text]) -> NoRoutine {
   message = "Record an offset and sleeping hours first for {names.join(", ")}."
-  http.json(409, json.encode(NoRoutine { error: message, code: "no_routine", engineers: names }))
+  NoRoutine { error: message, code: "no_routine", engineers: names }
 }
+
+fn NoRoutine.response(self) -> http.Response { http.json(409, json.encode(self)) }
 
 // ## Correcting
 
@@ -147,7 +173,7 @@ fn change_policy(lead: Lead, edit tx: Tx, from: Date, changes: http.Patch<Policy
   known = error.found(find(edit tx, lead, from))
   closing = Closing { ..known, policy: changes.applied_to(known.policy) }
   tx.save(access.editable_closings(lead), known, closing)
-  closing.show(closing.earnings_to_grant(edit tx, lead), closing.granted(edit tx, lead))
+  closing.show_afresh(edit tx, lead)
 }
 
 data Agreed is Json { minutes: Int }
@@ -156,12 +182,12 @@ fn correct(lead: Lead, edit tx: Tx, from: Date, name: Name, agreed: Agreed) -> S
   closing = error.found(find(edit tx, lead, from))
   _ = error.found(tx.one<Text>("select name from {access.engineers(lead)} where name = {name}"))
 
-  earned = closing.earnings_to_grant(edit tx, lead)
+  earned = closing.earnings_in_write(edit tx, lead)
   minutes = earned.correction(name, closing.granted(edit tx, lead), agreed.minutes)
     else fail error.conflict("That isn't what they've earned in this closing.", code: "stale")
   if minutes != 0 {
     closing.grant(edit tx, lead, [Award { engineer: name, minutes }])
   }
 
-  closing.show(earned, closing.granted(edit tx, lead))
+  closing.show(edit tx, lead, earned)
 }

@@ -146,9 +146,10 @@ pub Migrations is db.Schema {
           primary key (engineer, day))
         """,
     ),
-    // A grant is only changed by adding a correction.
+    // A later step drops this rule, and `closing_keeps_its_dates` takes its place.
     db_rules.on_update("closing_is_never_changed", "closing", "false"),
     db_rules.on_delete("closing_is_never_deleted", "closing", "false"),
+    // A grant is only changed by adding a correction.
     db_rules.on_update("grant_is_never_changed", "recovery_grant", "false"),
     db_rules.on_delete("grant_is_never_deleted", "recovery_grant", "false"),
     // These aren't an `always`, because a correction may leave a balance below zero.
@@ -169,7 +170,7 @@ pub Migrations is db.Schema {
             <= (select coalesce(sum(minutes), 0) from recovery_grant where engineer = new.engineer)
         """,
     ),
-    // A lead may put a closing's policy right.
+    // These two let a lead put a closing's policy right.
     db_rules.on_update(
       "closing_keeps_its_dates",
       "closing",
