@@ -133,8 +133,7 @@ pub SelfOrLead is verbs.Caller<Identity> {
       staff = by.staff else fail error.forbidden()
       if role != :lead { fail error.forbidden() }
       deletions.check_query(given.request)
-      everyone = engineers(Lead { staff })
-      _ = error.found(tx.one<Text>("select name from {everyone} where name = {given.name}"))
+      check_engineer(edit tx, Lead { staff }, given.name)
     }
 
     SelfOrLead { engineer: given.name, is_lead: role == :lead }
@@ -152,6 +151,11 @@ Engineers is tables.OfMember {
 
 pub fn engineers(lead: Lead) -> sql.Writable<Engineers, sql.Everyone> {
   Engineers.whole().for_staff(lead.staff)
+}
+
+// Fails with 404 if there's no such engineer.
+pub fn check_engineer(edit tx: Tx, lead: Lead, name: Name) {
+  _ = error.found(tx.one<Text>("select name from {engineers(lead)} where name = {name}"))
 }
 
 pub type Routines {}
@@ -217,6 +221,11 @@ Rotations is tables.Shared { name = "rotation" }
 
 pub fn rotations() -> sql.Rows<Rotations> { Rotations.rows().read_only() }
 pub fn editable_rotations(_: Lead) -> sql.Writable<Rotations, sql.Everyone> { Rotations.rows() }
+
+// Fails with 404 if there's no such rotation.
+pub fn check_rotation(edit tx: Tx, name: Name) {
+  _ = error.found(tx.one<Text>("select name from {rotations()} where name = {name}"))
+}
 
 // Writes to a rotation's shifts, swaps and pages take turns. Otherwise two uploads that list the
 // same rows in different orders would deadlock.

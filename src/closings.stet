@@ -180,7 +180,7 @@ data Agreed is Json { minutes: Int }
 
 fn correct(lead: Lead, edit tx: Tx, from: Date, name: Name, agreed: Agreed) -> Shown {
   closing = error.found(find(edit tx, lead, from))
-  _ = error.found(tx.one<Text>("select name from {access.engineers(lead)} where name = {name}"))
+  access.check_engineer(edit tx, lead, name)
 
   earned = closing.earnings_in_write(edit tx, lead)
   minutes = earned.correction(name, closing.granted(edit tx, lead), agreed.minutes)

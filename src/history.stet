@@ -6,10 +6,10 @@ import ./calendar { Calendar, Day }
 import ./charges { PageInMinutes, Rosters }
 import ./dates { Period }
 import ./interruptions { Gap }
-import ./pages
 import ./policy { Policy }
 import ./roster { Roster, Turn }
 import ./spans { Minute, Span, minutes_per_day }
+import ./uploads
 import ./workload { Assigned }
 
 // What happens this near a period can change its report. A night can begin a day before its date
@@ -58,7 +58,7 @@ pub fn load(edit tx: Tx, period: Period, policy: Policy) -> History {
   (from, to) = (moment_of(window.start), moment_of(window.end))
   fired = tx.all<StoredPage>("""
     select * from {access.pages()}
-    where starts_at >= {from - pages.longest_page} and starts_at < {to} and ends_at >= {from}
+    where starts_at >= {from - uploads.max_length} and starts_at < {to} and ends_at >= {from}
     order by starts_at, rotation collate "C", id collate "C"
     """)
 

@@ -1,4 +1,5 @@
 // The names by which requests and uploads refer to things.
+import server/http
 
 // An engineer's or a rotation's name. It has one spelling, and needs no escaping in a path.
 pub type Name = Text
@@ -8,6 +9,9 @@ pub type Name = Text
 // Postgres can't store a NUL.
 pub type Label = Text
   where 1 <= it.char_count() <= 200 and not it.has(0), "must be 1 to 200 characters, with no NUL"
+
+// Names a swap or a page in the query string, since some ids wouldn't be allowed in a path.
+pub data Which is http.Query { id: Label }
 
 fn is_name(text: Str) -> Bool {
   first = text.get(0) else return false

@@ -5,7 +5,7 @@ import server/db { Tx }
 import server/owned
 import server/verbs { Verbs }
 import ./access { Lead, Teammate }
-import ./names { Label, Name }
+import ./names { Label, Name, Which }
 import ./uploads { Place }
 
 pub fn add_routes(edit router: access.Router) {
@@ -13,10 +13,6 @@ pub fn add_routes(edit router: access.Router) {
   router.change("DELETE /rotations/:rotation/pages", delete_page)
   router.with(uploads.options, group => group.change("POST /rotations/:rotation/pages", add_pages))
 }
-
-// A longer page is taken for a mistyped date, which would break every night that it spans. The
-// table has this limit too.
-pub const longest_page = 24h * 31
 
 // It starts when it fired, and ends when the engineer was done with it.
 pub data Page is Json { id: Label, system: Label, start: Moment, end: Moment }
@@ -35,7 +31,7 @@ fn list_pages(
   rotation: Name,
   paging: owned.Wanted<1000>,
 ) -> db.Page<Page> {
-  uploads.check_rotation(edit tx, rotation)
+  access.check_rotation(edit tx, rotation)
   tx.page<Page>(access.pages().where("rotation = {rotation}"), "starts_at, id", paging.page())
 }
 
@@ -54,9 +50,7 @@ fn add_pages(lead: Lead, edit tx: Tx, rotation: Name, upload: Upload) {
     uploads.check_years(place, page.start, page.end)
     if page.end < page.start { fail place.invalid("end", "can't be before start") }
     if page.end > now { fail place.invalid("end", "can't be in the future") }
-    if page.end - page.start > longest_page {
-      fail place.invalid("end", "must be within 31 days of start")
-    }
+    uploads.check_length(place, page.start, page.end)
   }
 
   rows = upload.pages.map(page => PageRow { rotation, page })
@@ -66,7 +60,7 @@ fn add_pages(lead: Lead, edit tx: Tx, rotation: Name, upload: Upload) {
     """)
 }
 
-fn delete_page(lead: Lead, edit tx: Tx, rotation: Name, which: uploads.Which) {
+fn delete_page(lead: Lead, edit tx: Tx, rotation: Name, which: Which) {
   locked = access.lock_rotation(edit tx, lead, rotation)
   tx.must_change("delete from {access.editable_pages(locked)} where id = {which.id}")
 }

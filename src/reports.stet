@@ -9,14 +9,13 @@ import server/verbs { Verbs }
 import ./access { Lead, SelfOrLead, Teammate }
 import ./dates { Dates, Period }
 import ./history { History }
-import ./names { Name }
+import ./names { Name, Which }
 import ./page_cost { Cost }
 import ./pages
 import ./personal_report
 import ./policy
 import ./routines
 import ./team_report
-import ./uploads
 
 pub fn add_routes(edit router: access.Router) {
   router.with(http.Options { cpu: 2s }, group => {
@@ -59,7 +58,7 @@ fn report_on_page(
   caller: Teammate,
   request: http.Request,
   rotation: Name,
-  which: uploads.Which,
+  which: Which,
 ) -> PageReport {
   (page, calendars, past) = db.snapshot(tx => {
     found = error.found(pages.find(edit tx, rotation, which.id))

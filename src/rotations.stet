@@ -34,7 +34,7 @@ fn list_rotations(_: Teammate, paging: owned.Wanted<1000>) -> db.Page<Rotation> 
 }
 
 fn show_rotation(_: Teammate, edit tx: Tx, rotation: Name) -> Schedule {
-  uploads.check_rotation(edit tx, rotation)
+  access.check_rotation(edit tx, rotation)
   shifts =
     tx.all<Shift>("select * from {access.shifts()} where rotation = {rotation} order by starts_at")
   Schedule { shifts }

@@ -6,7 +6,7 @@ import server/owned
 import server/row
 import server/verbs { Verbs }
 import ./access { Lead, Teammate }
-import ./names { Label, Name }
+import ./names { Label, Name, Which }
 import ./uploads { Place }
 
 pub fn add_routes(edit router: access.Router) {
@@ -14,10 +14,6 @@ pub fn add_routes(edit router: access.Router) {
   router.change("DELETE /rotations/:rotation/swaps", delete_swap)
   router.with(uploads.options, group => group.change("POST /rotations/:rotation/swaps", add_swaps))
 }
-
-// A longer swap is taken for a mistyped date, which would take over the rotation. The table has no
-// such limit, and may have longer ones.
-const longest_swap = 24h * 31
 
 data Swap is Json { id: Label, engineer: Name, start: Moment, end: Moment }
 
@@ -44,7 +40,7 @@ fn list_swaps(
   rotation: Name,
   paging: owned.Wanted<1000>,
 ) -> db.Page<Listed> {
-  uploads.check_rotation(edit tx, rotation)
+  access.check_rotation(edit tx, rotation)
   tx.page<Listed>(access.swaps().where("rotation = {rotation}"), "position", paging.page())
 }
 
@@ -65,10 +61,7 @@ fn add_swaps(lead: Lead, edit tx: Tx, rotation: Name, upload: Upload) {
     place = Place { list: "swaps", index }
     uploads.check_new_id(place, edit ids, swap.id)
     uploads.check_turn(place, engineers, swap.engineer, swap.start, swap.end)
-    if swap.end - swap.start > longest_swap {
-      fail place.invalid("end", "must be within 31 days of start")
-    }
-
+    uploads.check_length(place, swap.start, swap.end)
     rows.push(SwapRow { rotation, position: next + index, swap })
   }
 
@@ -78,7 +71,7 @@ fn add_swaps(lead: Lead, edit tx: Tx, rotation: Name, upload: Upload) {
     """)
 }
 
-fn delete_swap(lead: Lead, edit tx: Tx, rotation: Name, which: uploads.Which) {
+fn delete_swap(lead: Lead, edit tx: Tx, rotation: Name, which: Which) {
   locked = access.lock_rotation(edit tx, lead, rotation)
   tx.must_change("delete from {access.editable_swaps(locked)} where id = {which.id}")
 }

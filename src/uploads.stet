@@ -4,13 +4,9 @@ import time
 import server/db { Tx }
 import server/http
 import ./access
-import ./names { Label }
 
 // This is room for over 30,000 pages at once.
 pub const options = http.Options { max_body: 4 << 20, cpu: 2s }
-
-// Names a swap or a page in the query string, since some ids wouldn't be allowed in a path.
-pub data Which is http.Query { id: Label }
 
 // One item of an upload, by which an error says where it is.
 pub data Place { list: Literal, index: Int }
@@ -39,6 +35,17 @@ pub fn check_turn(place: Place, engineers: Set<Text>, engineer: Str, start: Mome
   if end <= start { fail place.invalid("end", "must be after start") }
 }
 
+// A longer swap or page is taken for a mistyped date, which would take over the rotation, or break
+// every night that it spans. The table of pages has this limit too, and reports rely on that. The
+// table of swaps doesn't, and may have longer ones.
+pub const max_length = 24h * 31
+
+pub fn check_length(place: Place, start: Moment, end: Moment) {
+  claim succeeds == (end - start <= 24h * 31)
+
+  if end - start > max_length { fail place.invalid("end", "must be within 31 days of start") }
+}
+
 pub fn check_new_id(place: Place, edit seen: Set<Text>, id: Str) {
   if seen.has(id) { fail place.invalid("id", "is in this upload twice") }
   seen.add(id)
@@ -46,9 +53,4 @@ pub fn check_new_id(place: Place, edit seen: Set<Text>, id: Str) {
 
 pub fn known_engineers(edit tx: Tx, lead: access.Lead) -> Set<Text> {
   Set.of(tx.all<Text>("select name from {access.engineers(lead)}"))
-}
-
-// Fails with 404 if there's no such rotation.
-pub fn check_rotation(edit tx: Tx, rotation: Str) {
-  _ = error.found(tx.one<Text>("select name from {access.rotations()} where name = {rotation}"))
 }
