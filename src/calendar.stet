@@ -13,6 +13,11 @@ pub type MinuteOfDay = Int where 0 <= it < minutes_per_day
 pub data Routine { from: Day, offset: Offset, bedtime: MinuteOfDay, wake_time: MinuteOfDay }
   where bedtime != wake_time
 
+// From bedtime to wake time, on a night when the clocks don't change.
+pub fn sleep_minutes(bedtime: MinuteOfDay, wake_time: MinuteOfDay) -> MinuteOfDay {
+  (wake_time - bedtime).floor_mod(minutes_per_day)
+}
+
 pub type Calendar { routines: List<Routine> }
   claim @routines.size > 0
   claim every j in 0..@routines.size {
@@ -101,7 +106,7 @@ pub fn Calendar.days(self, first: Day, end: Day) -> Span? {
 // Returns none if they're so short that daylight saving skips them.
 fn Calendar.sleeping_hours(self, day: Int) -> Span? {
   routine = @routine_on(day)
-  length = (routine.wake_time - routine.bedtime).floor_mod(minutes_per_day)
+  length = sleep_minutes(routine.bedtime, routine.wake_time)
   Span.between(@minute_at(day, routine.wake_time - length), @minute_at(day, routine.wake_time))
 }
 

@@ -10,7 +10,6 @@ import server/verbs { Verbs }
 import ./access { Lead, SelfOrLead, Teammate }
 import ./calendar { Calendar, MinuteOfDay, Offset, Routine }
 import ./dates { StoredDate }
-import ./spans { minutes_per_day }
 
 pub fn add_routes(edit router: access.Router) {
   router.query("GET /engineers/:name/routines", list_routines)
@@ -129,37 +128,49 @@ fn put_routine(caller: SelfOrLead, edit tx: Tx, from: StoredDate, hours: Hours) 
     wake_time + 10 * 60 <= if wake_time < bedtime { bedtime } else { bedtime + 24 * 60 }
   }
 
-  if hours.bedtime == hours.wake_time {
-    fail error.with_field(error.bad_request("can't be the same as bedtime"), "wake_time")
-  }
-
-  sleep_minutes = (hours.wake_time.minute - hours.bedtime.minute).floor_mod(minutes_per_day)
-  if sleep_minutes > max_sleep_minutes {
-    fail error.with_field(
-      error.bad_request(
-        "must be within 14 hours after bedtime, and times are on the 24-hour clock"
-      ),
-      "wake_time",
-    )
-  }
-
-  routines = access.routines(caller)
-  others = row.required(tx.one<Int>("select count(*) from {routines} where from_day <> {from}"))
-  if others >= max_routines_per_engineer {
-    fail error.conflict("This engineer has too many routines.", code: "too_many_routines")
-  }
-
-  tx.execute("delete from {routines} where from_day = {from}")
-  tx.execute("""
-    insert into {routines} (engineer, from_day, utc_offset, bedtime, wake_time)
-    values ({caller.engineer}, {from}, {hours.utc_offset}, {hours.bedtime}, {hours.wake_time})
-    """)
+  hours.check()
+  check_quota(edit tx, caller, from)
+  save(edit tx, caller, from, hours)
   Recorded {
     from,
     utc_offset: hours.utc_offset,
     bedtime: hours.bedtime,
     wake_time: hours.wake_time,
   }
+}
+
+fn Hours.check(self) {
+  claim succeeds == (0 < calendar.sleep_minutes(@bedtime.minute, @wake_time.minute) <= 14 * 60)
+
+  if @bedtime == @wake_time { fail invalid_wake_time("can't be the same as bedtime") }
+  if calendar.sleep_minutes(@bedtime.minute, @wake_time.minute) > max_sleep_minutes {
+    fail invalid_wake_time(
+      "must be within 14 hours after bedtime, and times are on the 24-hour clock"
+    )
+  }
+}
+
+fn invalid_wake_time(take reason: error.Sentence) -> error.Error {
+  error.with_field(error.bad_request(reason), "wake_time")
+}
+
+// A routine that replaces another needs no more room.
+fn check_quota(edit tx: Tx, caller: SelfOrLead, from: StoredDate) {
+  others = row.required(
+    tx.one<Int>("select count(*) from {access.routines(caller)} where from_day <> {from}")
+  )
+  if others >= max_routines_per_engineer {
+    fail error.conflict("This engineer has too many routines.", code: "too_many_routines")
+  }
+}
+
+fn save(edit tx: Tx, caller: SelfOrLead, from: StoredDate, hours: Hours) {
+  tx.execute("""
+    insert into {access.routines(caller)} (engineer, from_day, utc_offset, bedtime, wake_time)
+    values ({caller.engineer}, {from}, {hours.utc_offset}, {hours.bedtime}, {hours.wake_time})
+    on conflict (engineer, from_day) do update
+    set utc_offset = excluded.utc_offset, bedtime = excluded.bedtime, wake_time = excluded.wake_time
+    """)
 }
 
 fn delete_routine(caller: SelfOrLead, edit tx: Tx, from: StoredDate) {

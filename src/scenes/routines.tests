@@ -4,8 +4,10 @@ import server/scenarios
 import server/test_db
 import ../main { with_rows, with_server }
 import ./helpers/fixtures { with_anns_year }
+import ./helpers/races { each_lag, race }
 import ./helpers/replies { is_refused, recovery_in_2026 }
 import ./helpers/requests { add_engineer, admin, on_clock, put_routine }
+import ./helpers/tables { stored }
 
 with scenarios
 
@@ -61,6 +63,19 @@ test "at the quota, a routine can be corrected but not added" {
   with_rows([inserts], () => {
     expect put_routine(admin(), "ann", "+01:00").text_at("code") == "too_many_routines"
     expect put_routine(admin(), "ann", "+01:00", "2020-01-01").status() == 200
+  })
+}
+
+test "of routines that race for one date, one is kept whole" {
+  set_time_limit(5m)
+  (from, lag) = (each("2026-01-01", "2026-06-01"), each_lag())  // Only the first is there already.
+  with_anns_year(() => {
+    replies = race(2, lag, i => put_routine(admin(), "ann", "+0{i}:30", from, "2{i}:30", "0{i}:30"))
+    expect replies.all(reply => reply.status() == 200)
+    saved = stored(
+      "select concat_ws(' ', utc_offset, bedtime, wake_time) from routine where bedtime <> '23:00'"
+    )
+    expect saved == ["+00:30 20:30 00:30"] or saved == ["+01:30 21:30 01:30"]
   })
 }
 
