@@ -1,5 +1,6 @@
 // Who is calling, and which rows they may reach. A statement takes each table from one of these
 // functions, so a handler can't forget a check.
+part admission
 
 import error
 import json { Json }
@@ -9,9 +10,7 @@ import server/auth
 import server/db { Tx }
 import server/http { MaybeStaff, SignedIn, Staff }
 import server/tables
-import server/verbs
 import ./dates { Period }
-import ./deletions
 import ./names { Name }
 
 // ## Callers
@@ -58,7 +57,7 @@ fn find_owner(take hash: [u8; 32]) -> auth.LookupResult<Identity> {
 }
 
 // Fails with 401 if their token has been revoked or replaced. `sign_in` ran before the body
-// arrived, and a caller can take their time over that, so each `admit` asks again in the
+// arrived, and a caller can take their time over that, so each check below asks again in the
 // transaction.
 fn current_role(edit tx: Tx, caller: SignedIn<Identity>) -> Role {
   :engineer(token) = caller.id else return :lead
@@ -67,77 +66,55 @@ fn current_role(edit tx: Tx, caller: SignedIn<Identity>) -> Role {
     else fail error.new(401, "sign in to do this")
 }
 
-// Every route goes through one of the `admit`s below, so they check a DELETE's query too. They do
-// so after the caller's role, since 401 and 403 come before 400.
-data Asked { request: http.Request }
-
 // Anyone whose token works.
 pub check Teammate { account: Text, is_lead: Bool }
 
-pub Teammate is verbs.Caller<Identity> {
-  checks = ["teammate"]
+fn as_teammate(edit tx: Tx, by: SignedIn<Identity>) -> Teammate {
+  claim succeeds == (current_role(caller: by) returned _)
+  claim if succeeds { result.account == account_of(by.id) }
+  claim if succeeds { result.is_lead == (current_role(caller: by) returned :lead) }
 
-  fn admit(take by: SignedIn<Identity>, given: Asked, edit tx: Tx) -> Teammate {
-    claim succeeds == (current_role(caller: by) returned _ and deletions.check_query never failed)
-    claim if succeeds { deletions.check_query returned _ }
-    claim if succeeds { result.account == account_of((old by).id) }
-    claim if succeeds { result.is_lead == (current_role(caller: by) returned :lead) }
-
-    role = current_role(edit tx, by)
-    deletions.check_query(given.request)
-    Teammate { account: account_of(by.id), is_lead: role == :lead }
-  }
+  role = current_role(edit tx, by)
+  Teammate { account: account_of(by.id), is_lead: role == :lead }
 }
 
 pub check Lead { staff: Staff<Identity> }
 
-pub Lead is verbs.Caller<Identity> {
-  checks = ["lead"]
+fn as_lead(edit tx: Tx, take by: Staff<Identity>) -> Lead {
+  claim succeeds == (current_role returned :lead)
 
-  fn admit(take by: Staff<Identity>, given: Asked, edit tx: Tx) -> Lead {
-    claim succeeds == (current_role returned :lead and deletions.check_query never failed)
-    claim if succeeds { deletions.check_query returned _ }
-
-    if current_role(edit tx, http.caller_of_staff(by)) != :lead { fail error.forbidden() }
-    deletions.check_query(given.request)
-    Lead { staff: by }
-  }
+  if current_role(edit tx, http.caller_of_staff(by)) != :lead { fail error.forbidden() }
+  Lead { staff: by }
 }
 
 // The engineer whom the path names, or a lead who's acting on them.
-pub check SelfOrLead { pub readonly engineer: Name, pub readonly is_lead: Bool }
+pub check SelfOrLead {
+  pub readonly engineer: Name,
+  pub readonly is_lead: Bool,
+  acting_lead: Lead?,  // It's none if they named themselves.
+}
 
-data NamedInPath { name: Name, request: http.Request }
-
-pub SelfOrLead is verbs.Caller<Identity> {
-  checks = ["self or lead"]
-
-  fn admit(take by: MaybeStaff<Identity>, given: NamedInPath, edit tx: Tx) -> SelfOrLead {
-    spec is_self = (old by).caller.id is :engineer(token) and token.owner == given.name
-    claim if succeeds { deletions.check_query returned _ }
-    claim if succeeds { result.engineer == given.name }
-    claim if is_self {
-      succeeds
-        == (current_role(caller: (old by).caller) returned _ and deletions.check_query never failed)
-    }
-
-    claim if succeeds and not is_self { current_role(caller: (old by).caller) returned :lead }
-    claim if succeeds {
-      result.is_lead == (current_role(caller: (old by).caller) returned :lead)
-    }
-
-    role = current_role(edit tx, by.caller)
-    if account_of(by.caller.id) == given.name {
-      deletions.check_query(given.request)
-    } else {
-      staff = by.staff else fail error.forbidden()
-      if role != :lead { fail error.forbidden() }
-      deletions.check_query(given.request)
-      check_engineer(edit tx, Lead { staff }, given.name)
-    }
-
-    SelfOrLead { engineer: given.name, is_lead: role == :lead }
+fn as_self_or_lead(edit tx: Tx, take by: MaybeStaff<Identity>, name: Name) -> SelfOrLead {
+  spec is_self = (old by).caller.id is :engineer(token) and token.owner == name
+  claim if succeeds { result.engineer == name }
+  claim if is_self {
+    succeeds == (current_role(caller: (old by).caller) returned _)
   }
+
+  claim if succeeds and is_self { result.acting_lead is none }
+  claim if succeeds and not is_self { current_role(caller: (old by).caller) returned :lead }
+  claim if succeeds {
+    result.is_lead == (current_role(caller: (old by).caller) returned :lead)
+  }
+
+  is_lead = current_role(edit tx, by.caller) == :lead
+  if account_of(by.caller.id) == name {
+    return SelfOrLead { engineer: name, is_lead, acting_lead: none }
+  }
+
+  staff = by.staff else fail error.forbidden()
+  if not is_lead { fail error.forbidden() }
+  SelfOrLead { engineer: name, is_lead, acting_lead: Lead { staff } }
 }
 
 // ## Tables

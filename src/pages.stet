@@ -4,7 +4,7 @@ import sql { Row }
 import server/db { Tx }
 import server/owned
 import server/verbs { Verbs }
-import ./access { Lead, Teammate }
+import ./access { Lead, LeadWith, Teammate }
 import ./names { Label, Name, Which }
 import ./uploads { Place }
 
@@ -60,7 +60,7 @@ fn add_pages(lead: Lead, edit tx: Tx, rotation: Name, upload: Upload) {
     """)
 }
 
-fn delete_page(lead: Lead, edit tx: Tx, rotation: Name, which: Which) {
-  locked = access.lock_rotation(edit tx, lead, rotation)
+fn delete_page(caller: LeadWith<Which>, edit tx: Tx, rotation: Name, which: Which) {
+  locked = access.lock_rotation(edit tx, caller.lead, rotation)
   tx.must_change("delete from {access.editable_pages(locked)} where id = {which.id}")
 }

@@ -5,7 +5,7 @@ import server/db { Tx }
 import server/owned
 import server/row
 import server/verbs { Verbs }
-import ./access { Lead, Teammate }
+import ./access { Lead, LeadWith, Teammate }
 import ./names { Label, Name, Which }
 import ./uploads { Place }
 
@@ -71,7 +71,7 @@ fn add_swaps(lead: Lead, edit tx: Tx, rotation: Name, upload: Upload) {
     """)
 }
 
-fn delete_swap(lead: Lead, edit tx: Tx, rotation: Name, which: Which) {
-  locked = access.lock_rotation(edit tx, lead, rotation)
+fn delete_swap(caller: LeadWith<Which>, edit tx: Tx, rotation: Name, which: Which) {
+  locked = access.lock_rotation(edit tx, caller.lead, rotation)
   tx.must_change("delete from {access.editable_swaps(locked)} where id = {which.id}")
 }
